@@ -1,0 +1,48 @@
+// Warns an internet exchange's members about maintenance. Any number of copies can share the
+// database. NOTES.md lists the rules that must always hold.
+
+import cores
+import keys
+import settings
+import server/config
+import server/db { Db }
+import server/http
+import ./access
+import ./database
+import ./gear
+
+fn add_routes(edit router: http.Router<Text>) {
+  gear.add_routes(edit router)
+  router.health("/healthz", () => true)
+}
+
+fn main() {
+  host = settings.host("HOST") else "127.0.0.1"
+  port = settings.port("PORT") else 8080
+  token = Keys.get("OPERATOR_TOKEN") else fail config.invalid("OPERATOR_TOKEN", "it isn't set")
+  if not keys.has_min_size(token, 16) {
+    fail config.invalid("OPERATOR_TOKEN", "it's under 16 bytes, so it could be guessed")
+  }
+
+  // Check the settings first, since a migration can't be undone.
+  http_config = http.Config { max_body: 65_536 }
+  http_config.validate(host)
+
+  // Transactions behave as if they ran one at a time, across all copies of the server. So what a
+  // handler has checked is still true when it commits.
+  var opened = db.open_from_settings(db.all_serializable())
+  opened.migrate<database.Migrations>()
+
+  cores.each(config.core_count(port), _ => {
+    with Db = opened {
+      http.serve(
+        host,
+        port,
+        http_config,
+        request => access.sign_in(request, token),
+        http.json_errors,
+        add_routes,
+      )
+    }
+  })
+}
