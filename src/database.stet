@@ -19,5 +19,19 @@ pub Migrations is db.Schema {
           city text not null)
         """,
     ),
+    db.step(
+      "create_line_card_and_route_server",
+      """
+        create table line_card (
+          id bigserial primary key,
+          switch_id bigint not null references switch,
+          slot bigint not null,
+          unique (switch_id, slot));
+        create table route_server (
+          id bigserial primary key,
+          name text not null unique,
+          line_card_id bigint not null references line_card)
+        """,
+    ),
   ]
 }

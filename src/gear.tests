@@ -22,3 +22,47 @@ test "a name is one short line" {
     }
   })
 }
+
+test "gear is listed and corrected" {
+  with_server(() => {
+    switch_id = scene.add_switch("ams-1", "Amsterdm")
+    (card, _) = (scene.add_line_card(switch_id, 0), scene.add_line_card(switch_id, 1))
+    _ = scene.add_route_server("rs1", card)
+
+    expect operator().put("/switches/1", `{"name":"ams-1","city":"Amsterdam"}`).status() == 200
+    expect operator().put("/switches/2", `{"name":"ams-2","city":"Amsterdam"}`).status() == 404
+    expect operator().put("/route-servers/1", `{"name":"rs1","line_card_id":2}`).status() == 200
+
+    expect operator().get("/switches").text_at("items.0.city") == "Amsterdam"
+    expect operator().get("/route-servers").int_at("items.0.line_card_id") == 2
+    next = operator().get("/line-cards?limit=1").text_at("next")
+    expect operator().get("/line-cards?after={next}").int_at("items.0.slot") == 1
+  })
+}
+
+test "gear has to be plugged into a free place that exists" {
+  with_server(() => {
+    _ = scene.add_line_card(scene.add_switch("ams-1", "Amsterdam"), 0)
+    expect operator().post("/line-cards", `{"switch_id":1,"slot":0}`).status() == 409
+    expect operator().post("/line-cards", `{"switch_id":1,"slot":-1}`).text_at("field") == "slot"
+    expect operator().post("/line-cards", `{"switch_id":9,"slot":0}`).text_at("field")
+      == "switch_id"
+    server = operator().post("/route-servers", `{"name":"rs1","line_card_id":9}`)
+    expect server.status() == 400 and server.text_at("field") == "line_card_id"
+  })
+}
+
+test "gear is only deleted once nothing is plugged into it" {
+  with_server(() => {
+    _ = scene.add_route_server(
+      "rs1",
+      scene.add_line_card(scene.add_switch("ams-1", "Amsterdam"), 0),
+    )
+    expect operator().delete("/switches/1").status() == 409
+    expect operator().delete("/line-cards/1").status() == 409
+    for path in ["/route-servers/1", "/line-cards/1", "/switches/1"] {
+      expect operator().delete(path).status() == 204
+      expect operator().delete(path).status() == 404
+    }
+  })
+}

@@ -1,5 +1,6 @@
 // Helpers for tests that run the real server beside an empty database, on a simulated network and
 // clock. The clock starts on 2027-03-01, just after 09:00 UTC.
+import json
 import keys { FakeKeys }
 import server/db { Schema }
 import server/scenarios { TestClient, as_user }
@@ -18,4 +19,23 @@ pub fn with_server(scene: fn()) { test_db.run(main.main, database.Migrations.ste
 
 pub fn operator() -> TestClient {
   as_user("operator").with_header("authorization", "Bearer {token}")
+}
+
+// Posts a new row, and returns its id.
+pub fn create(path: Str, body: Str) -> Int {
+  reply = operator().post(path, body)
+  expect reply.status() == 201
+  reply.int_at("id")
+}
+
+pub fn add_switch(name: Str, city: Str) -> Int {
+  create("/switches", json.object().put("name", name).put("city", city).finish())
+}
+
+pub fn add_line_card(switch_id: Int, slot: Int) -> Int {
+  create("/line-cards", json.object().put("switch_id", switch_id).put("slot", slot).finish())
+}
+
+pub fn add_route_server(name: Str, card_id: Int) -> Int {
+  create("/route-servers", json.object().put("name", name).put("line_card_id", card_id).finish())
 }
