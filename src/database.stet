@@ -33,5 +33,15 @@ pub Migrations is db.Schema {
           line_card_id bigint not null references line_card)
         """,
     ),
+    db.step(
+      "create_member",
+      """
+        create table member (
+          id bigserial primary key,
+          name text not null,
+          asn bigint not null unique,
+          email text not null)
+        """,
+    ),
   ]
 }

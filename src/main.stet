@@ -10,9 +10,11 @@ import server/http
 import ./access
 import ./database
 import ./gear
+import ./members
 
 fn add_routes(edit router: http.Router<Text>) {
   gear.add_routes(edit router)
+  members.add_routes(edit router)
   router.health("/healthz", () => true)
 }
 

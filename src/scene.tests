@@ -39,3 +39,12 @@ pub fn add_line_card(switch_id: Int, slot: Int) -> Int {
 pub fn add_route_server(name: Str, card_id: Int) -> Int {
   create("/route-servers", json.object().put("name", name).put("line_card_id", card_id).finish())
 }
+
+// The member's address is NAME@example.net.
+pub fn add_member(name: Str, asn: Int) -> Int {
+  create("/members", member_body(name, asn, "{name}@example.net"))
+}
+
+pub fn member_body(name: Str, asn: Int, email: Str) -> Text {
+  json.object().put("name", name).put("asn", asn).put("email", email).finish()
+}
