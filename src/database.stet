@@ -43,5 +43,26 @@ pub Migrations is db.Schema {
           email text not null)
         """,
     ),
+    db.step(
+      "create_bundle_and_port",
+      """
+        create table bundle (
+          id bigserial primary key,
+          member_id bigint not null references member on delete cascade,
+          name text not null,
+          unique (member_id, id),
+          unique (member_id, name));
+        create table port (
+          id bigserial primary key,
+          member_id bigint not null references member on delete cascade,
+          line_card_id bigint not null references line_card,
+          number bigint not null,
+          speed_mbps bigint not null,
+          bundle_id bigint,
+          unique (member_id, id),
+          unique (line_card_id, number),
+          foreign key (member_id, bundle_id) references bundle (member_id, id))
+        """,
+    ),
   ]
 }

@@ -11,10 +11,12 @@ import ./access
 import ./database
 import ./gear
 import ./members
+import ./ports
 
 fn add_routes(edit router: http.Router<Text>) {
   gear.add_routes(edit router)
   members.add_routes(edit router)
+  ports.add_routes(edit router)
   router.health("/healthz", () => true)
 }
 

@@ -48,3 +48,18 @@ pub fn add_member(name: Str, asn: Int) -> Int {
 pub fn member_body(name: Str, asn: Int, email: Str) -> Text {
   json.object().put("name", name).put("asn", asn).put("email", email).finish()
 }
+
+pub fn add_bundle(member_id: Int, name: Str) -> Int {
+  create("/members/{member_id}/bundles", json.object().put("name", name).finish())
+}
+
+pub data PortBody is json.Json {
+  line_card_id: Int,
+  number: Int,
+  speed_mbps: Int = 100_000,
+  bundle_id: Int? = none,
+}
+
+pub fn add_port(member_id: Int, port: PortBody) -> Int {
+  create("/members/{member_id}/ports", json.encode(port))
+}
