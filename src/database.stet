@@ -64,5 +64,19 @@ pub Migrations is db.Schema {
           foreign key (member_id, bundle_id) references bundle (member_id, id))
         """,
     ),
+    db.step(
+      "create_session",
+      """
+        create table session (
+          id bigserial primary key,
+          member_id bigint not null references member on delete cascade,
+          route_server_id bigint not null references route_server,
+          address text not null,
+          port_id bigint,
+          unique (route_server_id, address),
+          foreign key (member_id, port_id) references port (member_id, id));
+        create index session_by_member on session (member_id, id)
+        """,
+    ),
   ]
 }

@@ -12,11 +12,13 @@ import ./database
 import ./gear
 import ./members
 import ./ports
+import ./sessions
 
 fn add_routes(edit router: http.Router<Text>) {
   gear.add_routes(edit router)
   members.add_routes(edit router)
   ports.add_routes(edit router)
+  sessions.add_routes(edit router)
   router.health("/healthz", () => true)
 }
 

@@ -63,3 +63,10 @@ pub data PortBody is json.Json {
 pub fn add_port(member_id: Int, port: PortBody) -> Int {
   create("/members/{member_id}/ports", json.encode(port))
 }
+
+pub data SessionBody { route_server_id: Int, address: Text, port_id: Int? }
+pub SessionBody is json.Json { writes_null = true }
+
+pub fn add_session(member_id: Int, session: SessionBody) -> Int {
+  create("/members/{member_id}/sessions", json.encode(session))
+}
