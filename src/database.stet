@@ -15,8 +15,9 @@ pub Migrations is db.Schema {
       """
         create table switch (
           id bigserial primary key,
-          name text not null constraint switch_name_taken unique,
-          city text not null)
+          name text not null unique,
+          city text not null,
+          city_key text not null)
         """,
     ),
     db.step(
@@ -76,6 +77,15 @@ pub Migrations is db.Schema {
           unique (route_server_id, address),
           foreign key (member_id, port_id) references port (member_id, id));
         create index session_by_member on session (member_id, id)
+        """,
+    ),
+    db.step(
+      "create_audience_filter",
+      """
+        create table audience_filter (
+          id bigserial primary key,
+          name text not null unique,
+          expression text not null)
         """,
     ),
   ]

@@ -2,6 +2,7 @@
 import error
 import json { Json }
 import sql { Row }
+import unicode
 import server/db { Page, Tx }
 import server/http { Created }
 import server/row
@@ -39,23 +40,24 @@ pub Switch is row_ids.Table {
 
 data SwitchInput is Json { name: Name, city: Name }
 
+// Filters compare cities by this, so that a switch in "ZÜRICH" isn't missed by one for "Zürich".
+pub fn city_key(city: Str) -> Text { unicode.name_key(city) }
+
 fn list_switches(_: Operator, paging: Paging) -> Page<Switch> {
   db.page<Switch>(Switch.rows(), "id", paging.page())
 }
 
 fn add_switch(_: Operator, edit tx: Tx, input: SwitchInput) -> Created<Switch> {
-  Created(
-    row.required(
-      tx.execute_one<Switch>(
-        "insert into {Switch.rows()} (name, city) values ({input.name}, {input.city}) returning *"
-      )
-    )
-  )
+  Created(row.required(tx.execute_one<Switch>("""
+    insert into {Switch.rows()} (name, city, city_key)
+    values ({input.name}, {input.city}, {city_key(input.city)}) returning *
+    """)))
 }
 
 fn replace_switch(_: Operator, edit tx: Tx, id: Int, input: SwitchInput) -> Switch {
   error.found(tx.execute_one<Switch>("""
-    update {Switch.rows()} set name = {input.name}, city = {input.city}
+    update {Switch.rows()}
+    set name = {input.name}, city = {input.city}, city_key = {city_key(input.city)}
     where id = {id} returning *
     """))
 }

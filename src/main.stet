@@ -12,6 +12,7 @@ import ./database
 import ./gear
 import ./members
 import ./ports
+import ./saved_filters
 import ./sessions
 
 fn add_routes(edit router: http.Router<Text>) {
@@ -19,6 +20,7 @@ fn add_routes(edit router: http.Router<Text>) {
   members.add_routes(edit router)
   ports.add_routes(edit router)
   sessions.add_routes(edit router)
+  saved_filters.add_routes(edit router)
   router.health("/healthz", () => true)
 }
 

@@ -70,3 +70,51 @@ pub SessionBody is json.Json { writes_null = true }
 pub fn add_session(member_id: Int, session: SessionBody) -> Int {
   create("/members/{member_id}/sessions", json.encode(session))
 }
+
+pub fn filter_body(name: Str, expression: Str) -> Text {
+  json.object().put("name", name).put("expression", expression).finish()
+}
+
+pub fn add_filter(name: Str, expression: Str) -> Int {
+  create("/filters", filter_body(name, expression))
+}
+
+// The text `field` of each item in the reply's list `path`, with spaces between them.
+pub fn each_of(reply: scenarios.Reply, path: Str, field: Str) -> Text {
+  List.filled_by(reply.int_at("{path}.size"), at => reply.text_at("{path}.{at}.{field}")).join(" ")
+}
+
+// Switches 1 and 2 are in Amsterdam, and 3 is in Zürich. Each has a line card with the switch's own
+// id, and switch 1 also has line card 4. Route server 1 is on line card 4.
+//
+// 1. acme has a bundle of 100G ports on line cards 1 and 2, and a session over it.
+// 2. bolt has 100G ports on line cards 1 and 4, and a session over the first.
+// 3. cirrus has a 10G port on line card 1, and a 100G port in Zürich.
+// 4. dune has a 400G port on line card 2.
+// 5. echo has no port, and a session through a reseller.
+pub fn with_sample_exchange(scene: fn()) {
+  with_server(() => {
+    for (name, city) in [("ams-1", "Amsterdam"), ("ams-2", "amsterdam"), ("zrh-1", "Zürich")] {
+      _ = add_line_card(add_switch(name, city), 0)
+    }
+
+    route_server_id = add_route_server("rs1", add_line_card(1, 1))
+    for at, name in ["acme", "bolt", "cirrus", "dune", "echo"] { _ = add_member(name, 64501 + at) }
+
+    bundle_id = add_bundle(1, "lag-1")
+    _ = add_port(1, PortBody { line_card_id: 1, number: 1, bundle_id })
+    _ = add_port(1, PortBody { line_card_id: 2, number: 1, bundle_id })
+    _ = add_port(2, PortBody { line_card_id: 1, number: 2 })
+    _ = add_port(2, PortBody { line_card_id: 4, number: 2 })
+    _ = add_port(3, PortBody { line_card_id: 1, number: 3, speed_mbps: 10_000 })
+    _ = add_port(3, PortBody { line_card_id: 3, number: 3 })
+    _ = add_port(4, PortBody { line_card_id: 2, number: 4, speed_mbps: 400_000 })
+
+    _ = add_session(1, SessionBody { route_server_id, address: "192.0.2.1", port_id: 1 })
+    _ = add_session(2, SessionBody { route_server_id, address: "192.0.2.2", port_id: 3 })
+    _ = add_session(5, SessionBody { route_server_id, address: "192.0.2.5", port_id: none })
+    scene()
+  })
+}
+
+pub const large_in_amsterdam: Str = `ports.any(speed_mbps >= 100000 and city = "Amsterdam")`

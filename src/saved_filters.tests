@@ -1,0 +1,58 @@
+import keys
+import server/scenarios
+import ./scene { each_of, filter_body, operator, test_keys, with_sample_exchange, with_server }
+
+with scenarios
+with Keys, keys.KeyChecks = test_keys()
+
+test "a filter lists each matching member once" {
+  with_sample_exchange(() => {
+    id = scene.add_filter("all", "true")
+    for (expression, names) in [
+      (scene.large_in_amsterdam, "acme bolt dune"),
+      ("true", "acme bolt cirrus dune echo"),
+      ("false", ""),
+      (`ports.city = "ZÜRICH"`, "cirrus"),
+      (`ports.any(switch = "ams-1" and slot = 1 and number = 2)`, "bolt"),
+      ("not ports.any()", "echo"),
+      (`bundles.ports.switch = "ams-2"`, "acme"),
+      (`sessions.route_server = "rs1" and asn != 64502`, "acme echo"),
+      (`name = "x' or 1=1 --"`, ""),
+    ] {
+      expect operator().put("/filters/{id}", filter_body("f", expression)).status() == 200
+      expect each_of(operator().get("/filters/{id}/members"), "items", "name") == names
+    }
+  })
+}
+
+test "a filter follows a switch to its corrected city" {
+  with_sample_exchange(() => {
+    id = scene.add_filter("Geneva", `ports.city = "Geneva"`)
+    expect operator().put("/switches/3", `{"name":"gva-1","city":"GENEVA"}`).status() == 200
+    expect each_of(operator().get("/filters/{id}/members"), "items", "name") == "cirrus"
+  })
+}
+
+test "a filter that can't be run isn't saved" {
+  with_server(() => {
+    id = scene.add_filter("all", "true")
+    deep = "{"ports.any(".repeat(500)}{")".repeat(500)}"
+    for expression in [
+      "",
+      "asn >",
+      "speed = 1",
+      "ports.town = 1",
+      `asn = "x"`,
+      "asn = $me",
+      "name = \"\0\"",
+      deep,
+    ] {
+      expect operator().post("/filters", filter_body("bad", expression)).status() == 400
+      expect operator().put("/filters/{id}", filter_body("bad", expression)).status() == 400
+    }
+
+    expect each_of(operator().get("/filters"), "items", "expression") == "true"
+    expect operator().delete("/filters/{id}").status() == 204
+    expect operator().get("/filters/{id}/members").status() == 404
+  })
+}
