@@ -88,5 +88,20 @@ pub Migrations is db.Schema {
           expression text not null)
         """,
     ),
+    db.step(
+      "create_maintenance",
+      """
+        create table maintenance (
+          id bigserial primary key,
+          title text not null,
+          details text not null,
+          starts_at timestamptz not null,
+          ends_at timestamptz not null check (ends_at > starts_at),
+          switch_ids bigint[] not null,
+          line_card_ids bigint[] not null,
+          filter_name text not null,
+          filter_expression text not null)
+        """,
+    ),
   ]
 }

@@ -11,5 +11,12 @@ fn is_short_line(text: Str) -> Bool {
     and not text.char_list().any(c => c.is_unsafe_to_print())
 }
 
+// Text for a mail's body, which may have several lines.
+pub type Prose = Text where is_prose(it), "can't have control characters"
+
+fn is_prose(text: Str) -> Bool {
+  text.char_list().all(c => c is '\n' | '\r' | '\t' or not c.is_unsafe_to_print())
+}
+
 // Reads a list's `after` and `limit` from the query string.
 pub type Paging = owned.Wanted<500>

@@ -10,6 +10,7 @@ import server/http
 import ./access
 import ./database
 import ./gear
+import ./maintenances
 import ./members
 import ./ports
 import ./saved_filters
@@ -21,6 +22,7 @@ fn add_routes(edit router: http.Router<Text>) {
   ports.add_routes(edit router)
   sessions.add_routes(edit router)
   saved_filters.add_routes(edit router)
+  maintenances.add_routes(edit router)
   router.health("/healthz", () => true)
 }
 

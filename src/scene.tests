@@ -118,3 +118,15 @@ pub fn with_sample_exchange(scene: fn()) {
 }
 
 pub const large_in_amsterdam: Str = `ports.any(speed_mbps >= 100000 and city = "Amsterdam")`
+
+pub data PlanBody is json.Json {
+  title: Text = "Firmware upgrade",
+  details: Text = "",
+  starts_at: Text = "2027-03-02T02:00:00Z",
+  ends_at: Text = "2027-03-02T04:00:00Z",
+  switch_ids: List<Int> = [],
+  line_card_ids: List<Int> = [],
+  filter_id: Int = 1,
+}
+
+pub fn plan(body: PlanBody) -> Int { create("/maintenances", json.encode(body)) }

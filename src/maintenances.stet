@@ -1,0 +1,107 @@
+// Planned maintenances: when, which gear, and which members may be told.
+import error
+import json { Json }
+import sql { Row }
+import server/db { Page, Tx }
+import server/http { Created }
+import server/row
+import server/row_ids { Id }
+import server/tables
+import server/verbs { Verbs }
+import ./access { Operator }
+import ./fields { Name, Paging, Prose }
+import ./gear { LineCard, Switch }
+import ./saved_filters { SavedFilter }
+
+pub fn add_routes(edit router: http.Router<Text>) {
+  router.read("GET /maintenances", list_maintenances)
+  router.change("POST /maintenances", plan)
+  router.read("GET /maintenances/:id", show_maintenance)
+  router.change("DELETE /maintenances/:id", delete_maintenance)
+}
+
+// A maintenance never changes. It has a copy of the filter as it was when it was chosen, so an edit
+// to the saved one can't widen its audience.
+pub data Maintenance is Json, Row {
+  id: Id<Maintenance>,
+  title: Text,
+  details: Text,
+  starts_at: Moment,
+  ends_at: Moment,
+  switch_ids: List<Int>,
+  line_card_ids: List<Int>,
+  filter_name: Text,
+  filter_expression: Text,
+}
+
+pub Maintenance is tables.Shared { name = "maintenance" }
+
+pub Maintenance is row_ids.Table {
+  Key = Int
+  fn column() -> row_ids.Column { Maintenance.whole().ids_in("id") }
+}
+
+pub fn Maintenance.is_over(self, now: Moment) -> Bool { now >= @ends_at }
+
+// Fails with 404 if there's no such maintenance.
+pub fn find(edit tx: Tx, id: Int) -> Maintenance {
+  error.found(tx.find<Maintenance>(Maintenance.rows(), id))
+}
+
+data Plan is Json {
+  title: Name,
+  details: Prose = "",
+  starts_at: Moment,
+  ends_at: Moment,
+  switch_ids: List<Int> = [],
+  line_card_ids: List<Int> = [],
+  filter_id: Int,
+}
+
+fn plan(_: Operator, edit tx: Tx, input: Plan) -> Created<Maintenance> {
+  error.check(input.starts_at < input.ends_at, "it has to end after it starts")
+  error.check(Clock.now() < input.ends_at, "it has to end in the future")
+  error.check(
+    not (input.switch_ids.is_empty() and input.line_card_ids.is_empty()),
+    "it has to name a switch or a line card",
+  )
+
+  // A mistyped id would otherwise affect nobody, and its members would go unwarned.
+  switch_ids =
+    tx.all<Int>("select id from {Switch.rows()} where id = any({input.switch_ids}) order by id")
+  check_all_found("switch_ids", input.switch_ids, switch_ids)
+  line_card_ids = tx.all<Int>(
+    "select id from {LineCard.rows()} where id = any({input.line_card_ids}) order by id"
+  )
+  check_all_found("line_card_ids", input.line_card_ids, line_card_ids)
+
+  saved = tx.find<SavedFilter>(SavedFilter.rows(), input.filter_id)
+  filter = error.check_field("filter_id", saved, "isn't a saved filter")
+
+  Created(row.required(tx.execute_one<Maintenance>("""
+    insert into {Maintenance.rows()}
+      (title, details, starts_at, ends_at, switch_ids, line_card_ids, filter_name, filter_expression)
+    values ({input.title}, {input.details}, {input.starts_at}, {input.ends_at},
+      {switch_ids}::bigint[], {line_card_ids}::bigint[], {filter.name}, {filter.expression})
+    returning *
+    """)))
+}
+
+fn check_all_found(field: Str, wanted: [Int], found: [Int]) {
+  known = Set.of(found)
+  if wanted.first_where(id => not known.has(id)) is some(id) {
+    fail error.with_field(error.bad_request("there's no such gear as {id}"), field)
+  }
+}
+
+fn list_maintenances(_: Operator, paging: Paging) -> Page<Maintenance> {
+  db.page<Maintenance>(Maintenance.rows(), "id", paging.page())
+}
+
+fn show_maintenance(_: Operator, id: Int) -> Maintenance {
+  error.found(db.find<Maintenance>(Maintenance.rows(), id))
+}
+
+fn delete_maintenance(_: Operator, edit tx: Tx, id: Int) {
+  tx.must_change("delete from {Maintenance.rows()} where id = {id}")
+}
