@@ -8,6 +8,7 @@ import server/config
 import server/db { Db }
 import server/http
 import ./access
+import ./audience
 import ./database
 import ./gear
 import ./maintenances
@@ -23,6 +24,7 @@ fn add_routes(edit router: http.Router<Text>) {
   sessions.add_routes(edit router)
   saved_filters.add_routes(edit router)
   maintenances.add_routes(edit router)
+  audience.add_routes(edit router)
   router.health("/healthz", () => true)
 }
 

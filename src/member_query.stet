@@ -9,8 +9,9 @@ import ./ports { Bundle, Port }
 import ./sessions { Session }
 
 // The members who pass the filter, in order of id. Fails with a 400 that says what's wrong with it.
-pub fn matching(filter: Filter) -> db_query.Query {
-  db_query.build("members", filter, [], name => table_for(name))
+// With `only_id`, no other member is considered.
+pub fn matching(filter: Filter, only_id: Int? = none) -> db_query.Query {
+  db_query.build("members", filter, [], name => table_for(name, only_id))
 }
 
 pub data LocatedPort is Row {
@@ -60,7 +61,7 @@ pub fn located_sessions() -> sql.Rows<LocatedSession> {
 }
 
 // Saved filters use these names, so renaming or dropping one breaks them.
-fn table_for(name: Str) -> db_query.Table {
+fn table_for(name: Str, only_id: Int?) -> db_query.Table {
   from constants
 
   match name {
@@ -72,7 +73,12 @@ fn table_for(name: Str) -> db_query.Table {
         column("asn", :int),
         column("email", :text),
       ],
-      rule: filters.everything(),
+      // As a rule, this doesn't count toward the limits on a filter's size.
+      rule: if only_id is some(id) {
+        filters.compare("id", :equal, :int(id))
+      } else {
+        filters.everything()
+      },
       relations: [
         relation("ports", "id", "ports", "member_id"),
         relation("bundles", "id", "bundles", "member_id"),
