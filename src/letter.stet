@@ -1,0 +1,55 @@
+// The words of a notice. It tells a member about its own connections, and nobody else's.
+import time
+import ./audience { Affected }
+import ./impact { Impact }
+import ./maintenances { Maintenance }
+
+pub data Letter { to_name: Text, to_email: Text, impact: Impact, subject: Text, text: Text }
+
+table headline(impact: Impact) -> Str {
+  :loses_service    => "loss of service"
+  :loses_redundancy => "loss of redundancy"
+}
+
+table explanation(impact: Impact) -> Str {
+  :loses_service    => "You will lose service: all of your ports and sessions will be down."
+  :loses_redundancy => "You will lose redundancy: some of your ports or sessions will be down."
+}
+
+pub fn write(maintenance: Maintenance, affected: Affected) -> Letter {
+  (member, damage) = (affected.member, affected.damage)
+  paragraphs: List<Text> = [
+    "To {member.name} (AS{member.asn}),",
+    """
+      Maintenance {maintenance.id.value}: {maintenance.title}
+      From:  {time.format_http(maintenance.starts_at)}
+      Until: {time.format_http(maintenance.ends_at)}
+      """,
+    explanation(damage.impact),
+    section("Ports that will be down", damage.ports.map(port => port.name)),
+    section("Bundles that will be down", damage.bundles.map(bundle => bundle.name)),
+    section(
+      "Bundles that will stay up on fewer links",
+      damage.partly_affected_bundles.map(bundle => bundle.name),
+    ),
+    section(
+      "Route server sessions that will be down",
+      damage.sessions.map(session => session.name),
+    ),
+    maintenance.details,
+  ]
+
+  Letter {
+    to_name: member.name,
+    to_email: member.email,
+    impact: damage.impact,
+    subject: "Maintenance, {headline(damage.impact)}: {maintenance.title}",
+    text: paragraphs.filter(paragraph => not paragraph.is_blank()).join("\n\n") + "\n",
+  }
+}
+
+// It's empty if there are no names.
+fn section(heading: Str, names: [Text]) -> Text {
+  if names.is_empty() { return "" }
+  "{heading}:\n{names.map(name => "- {name}").join("\n")}"
+}
