@@ -1,6 +1,7 @@
 // The tables.
 import server/db
 import server/idempotency_sql
+import server/jobs_sql
 
 pub type Migrations {}
 
@@ -101,6 +102,23 @@ pub Migrations is db.Schema {
           line_card_ids bigint[] not null,
           filter_name text not null,
           filter_expression text not null)
+        """,
+    ),
+    jobs_sql.create_calls_table,
+    db.step(
+      "create_notice",
+      """
+        create table notice (
+          id bigserial primary key,
+          maintenance_id bigint not null references maintenance,
+          member_id bigint not null references member on delete cascade,
+          impact text not null,
+          email text not null,
+          status text not null,
+          attempt text,
+          problem text,
+          constraint one_notice_each unique (maintenance_id, member_id));
+        create index notice_by_member on notice (member_id)
         """,
     ),
   ]

@@ -10,6 +10,7 @@ import server/http
 import ./access
 import ./audience
 import ./database
+import ./delivery { Mailer }
 import ./gear
 import ./maintenances
 import ./members
@@ -17,7 +18,9 @@ import ./ports
 import ./saved_filters
 import ./sessions
 
-fn add_routes(edit router: http.Router<Text>) {
+fn add_routes(edit router: http.Router<Text>, mailer: Mailer) {
+  from mailer
+
   gear.add_routes(edit router)
   members.add_routes(edit router)
   ports.add_routes(edit router)
@@ -25,6 +28,8 @@ fn add_routes(edit router: http.Router<Text>) {
   saved_filters.add_routes(edit router)
   maintenances.add_routes(edit router)
   audience.add_routes(edit router)
+  delivery.add_routes(edit router)
+  router.background(() => mailer.run())
   router.health("/healthz", () => true)
 }
 
@@ -39,6 +44,7 @@ fn main() {
   // Check the settings first, since a migration can't be undone.
   http_config = http.Config { max_body: 65_536 }
   http_config.validate(host)
+  mailer = Mailer.from_settings()
 
   // Transactions behave as if they ran one at a time, across all copies of the server. So what a
   // handler has checked is still true when it commits.
@@ -53,7 +59,7 @@ fn main() {
         http_config,
         request => access.sign_in(request, token),
         http.json_errors,
-        add_routes,
+        router => add_routes(edit router, mailer),
       )
     }
   })

@@ -102,6 +102,7 @@ fn show_maintenance(_: Operator, id: Int) -> Maintenance {
   error.found(db.find<Maintenance>(Maintenance.rows(), id))
 }
 
+// A foreign key refuses this once it has notices.
 fn delete_maintenance(_: Operator, edit tx: Tx, id: Int) {
   tx.must_change("delete from {Maintenance.rows()} where id = {id}")
 }

@@ -15,7 +15,15 @@ pub fn test_keys() -> FakeKeys {
   FakeKeys.with_keys([("DATABASE_URL", "".bytes), ("OPERATOR_TOKEN", token.bytes)])
 }
 
-pub fn with_server(scene: fn()) { test_db.run(main.main, database.Migrations.steps, scene) }
+pub fn with_server(scene: fn()) {
+  relay = scenarios.mail_relay_address("smtp")
+  test_db.run(
+    main.main,
+    database.Migrations.steps,
+    settings: ["SMTP={relay}", "MAIL_FROM=noc@ix.example"],
+    scene,
+  )
+}
 
 pub fn operator() -> TestClient {
   as_user("operator").with_header("authorization", "Bearer {token}")

@@ -1,0 +1,149 @@
+// Sends a maintenance's notices, each as a saved job.
+//
+// A job is run again after a crash, and a relay can't be asked whether it has a mail already. So a
+// job reserves its notice at the last moment, when the relay has all of the mail but its final
+// line, and only completes the mail if that has committed.
+import error
+import json { Json }
+import settings
+import smtp
+import uuid
+import server/db { Page, Tx }
+import server/http { Accepted }
+import server/jobs
+import server/jobs_sql
+import server/mail
+import server/verbs { Verbs }
+import ./access { Operator }
+import ./audience
+import ./fields { Paging }
+import ./letter { Letter }
+import ./maintenances
+import ./notices { Notice, Outcome, Status }
+
+pub fn add_routes(edit router: http.Router<Text>) {
+  router.change("POST /maintenances/:id/send", send_notices)
+  router.query("GET /maintenances/:id/notices", list_notices)
+}
+
+// A job holds a notice's id. Its owner is the maintenance's, so a large one doesn't hold up others.
+data Deliveries {}
+
+Deliveries is jobs_sql.Queue<Text> {
+  name = "notices"
+  Value = Delivery
+}
+
+data Delivery { notice_id: Int }
+Delivery is Json { is_saved = true }
+
+data Queued is Json { queued: Int }
+
+fn send_notices(_: Operator, edit tx: Tx, id: Int) -> Accepted<Queued> {
+  maintenance = maintenances.find(edit tx, id)
+  if maintenance.is_over(Clock.now()) { fail error.conflict("the maintenance is over") }
+
+  affected = audience.of(edit tx, maintenance)
+  notice_ids = notices.add_missing(edit tx, id, affected)
+  for notice_id in notice_ids { Deliveries {}.add(edit tx, "{id}", Delivery { notice_id }) }
+  Accepted(Queued { queued: notice_ids.size })
+}
+
+data Search is http.Query { status: Status? = none }
+
+fn list_notices(_: Operator, edit tx: Tx, id: Int, search: Search, paging: Paging) -> Page<Notice> {
+  _ = maintenances.find(edit tx, id)
+  notices.page(edit tx, id, search.status, paging.page())
+}
+
+// ## The jobs
+
+pub type Mailer { relay: mail.Relay, sender: smtp.Address }
+
+pub fn Mailer.from_settings() -> Mailer {
+  sender = settings.parsed("MAIL_FROM", text => smtp.Address.parse(text), "an email address")
+    else fail settings.invalid("MAIL_FROM", "it isn't set")
+
+  var relay = if settings.bool("SMTP_TLS") else true {
+    mail.relay("SMTP")
+  } else {
+    mail.relay_plain("SMTP")
+  }
+
+  if settings.has("SMTP_LOGIN") { relay = relay.with_login_from_env("SMTP_LOGIN") }
+  Mailer { relay, sender }
+}
+
+// Runs until the server stops. No job is given up, since its notice is withdrawn once the
+// maintenance is over.
+pub fn Mailer.run(self) {
+  Deliveries {}.run(
+    :one_peer,
+    (_: Text, job: jobs.Job<Delivery>) => @deliver(job.value.notice_id),
+    save_outcome,
+    jobs.Options { give_up: :not_ever, try_timeout: mail.try_timeout },
+  )
+}
+
+// One attempt. It returns none if there was nothing to send, and fails if there should be another.
+fn Mailer.deliver(self, notice_id: Int) -> Outcome? {
+  draft = try db.transaction(tx => letter_to_send(edit tx, notice_id))
+  attempt = "{uuid.v4(Random.bytes(16))}"
+  verdict = mail.try_send_smtp_if(@relay, "", @mail_of(draft), confirm: () => {
+    db.transaction(tx => reserve_if_unchanged(edit tx, notice_id, attempt, draft))
+  })
+
+  outcome = Outcome { attempt, status: notices.status_after(verdict), problem: problem_of(verdict) }
+  if outcome.status is :waiting {
+    db.transaction(tx => notices.settle(edit tx, notice_id, outcome))
+    jobs.require_sent(verdict)
+  }
+
+  outcome
+}
+
+fn save_outcome(_: Text, edit tx: Tx, delivery: Delivery, found: Outcome?) {
+  if found is some(outcome) { notices.settle(edit tx, delivery.notice_id, outcome) }
+}
+
+// What a waiting notice should say now. It may have waited for hours, so this applies the filter
+// and the rules again, and withdraws the notice if its member is no longer in the audience.
+fn letter_to_send(edit tx: Tx, notice_id: Int) -> Letter? {
+  notice = try notices.find_waiting(edit tx, notice_id)
+  maintenance = maintenances.find(edit tx, notice.maintenance_id)
+  if maintenance.is_over(Clock.now()) {
+    notices.withdraw(edit tx, notice_id, "the maintenance ended before it could be sent")
+    return none
+  }
+
+  found = audience.of(edit tx, maintenance, only_id: notice.member_id)
+  affected = found.first() else {
+    notices.withdraw(edit tx, notice_id, "the member is no longer in the audience")
+    return none
+  }
+
+  letter.write(maintenance, affected)
+}
+
+fn reserve_if_unchanged(edit tx: Tx, notice_id: Int, attempt: Str, draft: Letter) -> Bool {
+  is_current = letter_to_send(edit tx, notice_id) is some(latest) and latest == draft
+  if is_current { notices.reserve(edit tx, notice_id, attempt, draft) }
+  is_current
+}
+
+fn Mailer.mail_of(self, draft: Letter) -> smtp.Mail {
+  address = smtp.Address.parse(draft.to_email) else panic("it was checked when it was saved")
+  smtp.Mail {
+    sender: smtp.Mailbox { name: "", address: @sender },
+    to: [smtp.Mailbox { name: draft.to_name, address }],
+    subject: draft.subject,
+    text: draft.text,
+  }
+}
+
+fn problem_of(verdict: error.Verdict<Text>) -> Text? {
+  match verdict {
+    :done(_) => none
+    :give_up(e, _) | :retry(e) | :busy(e) | :outcome_unknown(e) => e.operator_message()
+  }
+}

@@ -1,0 +1,115 @@
+// The record of who has been told about a maintenance. A member has at most one row for each, and
+// only this module changes its status:
+//
+//     waiting ──> unconfirmed ──> sent
+//     waiting <── unconfirmed            the relay said that it didn't take the mail, for now
+//     waiting or unconfirmed ──> refused
+//     waiting ──> withdrawn
+import error
+import json { Json }
+import sql { Row }
+import server/db { Page, Tx }
+import server/tables
+import ./audience { Affected }
+import ./impact { Impact }
+import ./letter { Letter }
+
+// A notice is `unconfirmed` from just before the relay can have its mail until the relay's answer
+// is saved. If none comes it stays so, since the member may have the mail. It's `withdrawn` if it
+// was no longer called for when its turn came.
+pub type Status = waiting | unconfirmed | sent | refused | withdrawn
+pub Status is Json
+pub Status is Row
+
+// `impact` and `email` are those of the mail, once there has been one. `problem` says why the
+// latest try didn't end with the mail being sent.
+pub data Notice is Json, Row {
+  id: Int,
+  maintenance_id: Int,
+  member_id: Int,
+  impact: Impact,
+  email: Text,
+  status: Status,
+  problem: Text?,
+}
+
+Notice is tables.Shared {
+  name = "notice"
+  fixed = ["maintenance_id", "member_id"]
+}
+
+pub fn page(
+  edit tx: Tx,
+  maintenance_id: Int,
+  status: Status?,
+  wanted: db.PageRequest,
+) -> Page<Notice> {
+  var rows = Notice.rows().where("maintenance_id = {maintenance_id}")
+  if status is some(only) { rows = rows.where("status = {only}") }
+  tx.page<Notice>(rows, "member_id", wanted)
+}
+
+// Adds a waiting notice for each of these members who has none, and returns the notices' ids.
+pub fn add_missing(edit tx: Tx, maintenance_id: Int, affected: [Affected]) -> List<Int> {
+  member_ids = affected.map(one => one.member.id.value)
+  impacts = affected.map(one => one.damage.impact)
+  emails = affected.map(one => copy one.member.email)
+  tx.execute_all<Int>("""
+    insert into {Notice.rows()} (maintenance_id, member_id, impact, email, status)
+    select {maintenance_id}, new.member_id, new.impact, new.email, 'waiting'
+    from unnest({member_ids}::bigint[], {impacts}::text[], {emails}::text[])
+      as new (member_id, impact, email)
+    on conflict (maintenance_id, member_id) do nothing returning id
+    """)
+}
+
+pub fn find_waiting(edit tx: Tx, id: Int) -> Notice? {
+  tx.find<Notice>(Notice.rows().where("status = 'waiting'"), id)
+}
+
+pub fn withdraw(edit tx: Tx, id: Int, reason: Str) {
+  tx.must_change("""
+    update {Notice.rows()} set status = 'withdrawn', problem = {reason}
+    where id = {id} and status = 'waiting'
+    """)
+}
+
+// Gives one attempt the sole right to complete the notice's mail. It has to commit first.
+pub fn reserve(edit tx: Tx, id: Int, attempt: Str, mailed: Letter) {
+  tx.must_change("""
+    update {Notice.rows()}
+    set status = 'unconfirmed', attempt = {attempt}, impact = {mailed.impact},
+      email = {mailed.to_email}, problem = null
+    where id = {id} and status = 'waiting'
+    """)
+}
+
+// How an attempt ended.
+pub data Outcome { attempt: Text, status: Status, problem: Text? }
+
+// An attempt knows nothing of another's mail, so this leaves alone a notice that another reserved.
+pub fn settle(edit tx: Tx, id: Int, outcome: Outcome) {
+  tx.execute("""
+    update {Notice.rows()} set status = {outcome.status}, problem = {outcome.problem}
+    where id = {id}
+      and (status = 'waiting' or (status = 'unconfirmed' and attempt = {outcome.attempt}))
+    """)
+}
+
+// The status that the relay's answer leads to.
+pub fn status_after(verdict: error.Verdict<Text>) -> Status {
+  claim (result is :sent) == (verdict is :done(_))
+
+  // A mail that the relay may have is never left to be sent again.
+  claim if verdict is :done(_) | :outcome_unknown(_) { result is :sent | :unconfirmed }
+
+  // Nor is one dropped because the relay was down or busy.
+  claim (result is :waiting) == (verdict is :retry(_) | :busy(_))
+
+  match verdict {
+    :done(_) => :sent
+    :outcome_unknown(_) => :unconfirmed
+    :give_up(_, _) => :refused
+    :retry(_) | :busy(_) => :waiting
+  }
+}
