@@ -1,5 +1,9 @@
 import keys
-import server/scenarios { Checkpoint, becomes_true, checkpoint, consistently, last_as_reply }
+import tasks
+import server/scenarios {
+  Checkpoint, becomes_true, checkpoint, consistently, kill, last_as_reply, set_peer, start, wait,
+}
+import server/test_db
 import ./scene { PlanBody, each_of, operator, test_keys, with_sample_exchange }
 
 with scenarios
@@ -74,5 +78,108 @@ test "a maintenance that's over or unknown can't be sent" {
     expect operator().post("/maintenances/1/send", "").status() == 409
     expect operator().post("/maintenances/9/send", "").status() == 404
     expect operator().get("/maintenances/9/notices").status() == 404
+  })
+}
+
+// ## When the relay misbehaves
+
+test "notices wait for a relay that's down, even across a restart" {
+  with_maintenance(since => {
+    set_peer("smtp", :down)
+    _ = send()
+    wait(10s)
+    expect statuses() == "waiting waiting"
+    expect operator().get("/maintenances/1/notices").contains("problem")
+
+    kill()
+    set_peer("smtp", :ok)
+    start([])
+    expect becomes_true(5m, () => statuses() == "sent sent")
+    expect recipients(since) == "acme bolt"
+  })
+}
+
+test "a mail that the relay took but never confirmed isn't sent again" {
+  with_maintenance(since => {
+    set_peer("smtp", each(:drop, :stall))
+    _ = send()
+    expect becomes_true(10s, () => recipients(since) == "acme bolt")
+    set_peer("smtp", :ok)
+    wait(20m, jumps: 20)
+    expect send() == 0
+    expect consistently(5s, () => recipients(since) == "acme bolt")
+    expect statuses() == "unconfirmed unconfirmed"
+  })
+}
+
+test "a crash while the relay has the mail doesn't lead to a second copy" {
+  with_maintenance(since => {
+    set_peer("smtp", :slow(5s))
+    _ = send()
+    expect becomes_true(1m, () => statuses() == "unconfirmed unconfirmed")
+    wait(1s)
+    kill()
+    set_peer("smtp", :ok)
+    start([])
+    wait(2m)
+    expect recipients(since) == "acme bolt" and statuses() == "unconfirmed unconfirmed"
+  })
+}
+
+test "a deferred mail is tried again" {
+  with_maintenance(since => {
+    set_peer("smtp", :status(451))
+    _ = send()
+    wait(10s)
+    expect statuses() == "waiting waiting"
+
+    set_peer("smtp", :ok)
+    wait(10m, jumps: 20)
+    expect statuses() == "sent sent" and recipients(since) == "acme bolt"
+  })
+}
+
+test "a mail that the relay refuses is listed" {
+  with_maintenance(since => {
+    set_peer("smtp", :status(550))
+    _ = send()
+    wait(10s)
+    expect statuses() == "refused refused" and recipients(since) == ""
+    expect operator().get("/maintenances/1/notices").text_at("items.0.problem").contains("550")
+  })
+}
+
+// ## Races and faults
+
+test "operators who send at the same time queue each notice once" {
+  with_maintenance(since => {
+    queued = simulate(only: [], () => tasks.map_index(3, _ => send()))
+    expect queued.sum() == 2
+    expect becomes_true(1m, () => statuses() == "sent sent")
+    expect consistently(2s, () => recipients(since) == "acme bolt")
+  })
+}
+
+test "whatever fails, nobody gets two notices, and a missing one is listed as unconfirmed" {
+  set_time_limit(5m)
+  with_maintenance(since => {
+    simulate(() => {
+      _ = operator().post("/maintenances/1/send", "")
+      wait(1s)
+    })
+
+    // The first request may have been lost.
+    expect becomes_true(1m, () => operator().post("/maintenances/1/send", "").end is :status(202))
+    expect becomes_true(30m, () => test_db.rows("select id from st_jobs").is_empty())
+
+    listed = operator().get("/maintenances/1/notices")
+    expect each_of(listed, "items", "email") == "acme@example.net bolt@example.net"
+    for at, name in ["acme", "bolt"] {
+      (status, mails) = (listed.text_at("items.{at}.status"), mails_to(since, name).size)
+      expect (status == "sent" and mails == 1) or (status == "unconfirmed" and mails <= 1)
+    }
+
+    expect since.outgoing_calls("MAIL").size
+      == mails_to(since, "acme").size + mails_to(since, "bolt").size
   })
 }
