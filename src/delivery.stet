@@ -39,6 +39,7 @@ Delivery is Json { is_saved = true }
 
 data Queued is Json { queued: Int }
 
+// It can be repeated, to reach the members who have joined the audience or couldn't be mailed.
 fn send_notices(_: Operator, edit tx: Tx, id: Int) -> Accepted<Queued> {
   maintenance = maintenances.find(edit tx, id)
   if maintenance.is_over(Clock.now()) { fail error.conflict("the maintenance is over") }

@@ -149,6 +149,93 @@ test "a mail that the relay refuses is listed" {
   })
 }
 
+// ## When the records change
+
+fn change_email(member_id: Int, name: Str, email: Str) {
+  body = scene.member_body(name, 64500 + member_id, email)
+  expect operator().put("/members/{member_id}", body).status() == 200
+}
+
+// Port 4 is bolt's second, and port 5 is cirrus's in Amsterdam.
+fn change_port(id: Int, port: scene.PortBody) {
+  expect operator().put("/ports/{id}", json.encode(port)).status() == 200
+}
+
+fn send_while_relay_is_down() -> Int {
+  set_peer("smtp", :down)
+  queued = send()
+  wait(2s)
+  queued
+}
+
+test "sending again reaches only those who have joined the audience" {
+  with_maintenance(since => {
+    _ = send()
+    expect becomes_true(10s, () => statuses() == "sent sent")
+
+    change_port(5, scene.PortBody { line_card_id: 1, number: 3, speed_mbps: 100_000 })
+    change_port(4, scene.PortBody { line_card_id: 2, number: 2 })
+    change_email(1, "acme", "echo@example.net")
+    expect send() == 1
+    expect becomes_true(10s, () => statuses() == "sent sent sent")
+    expect recipients(since) == "acme bolt cirrus"
+  })
+}
+
+test "a refused notice can be sent again, to a corrected address" {
+  with_maintenance(since => {
+    set_peer("smtp", :status(550))
+    _ = send()
+    expect becomes_true(10s, () => statuses() == "refused refused")
+
+    set_peer("smtp", :ok)
+    change_email(1, "acme", "noc@example.net")
+    expect send() == 2
+    expect becomes_true(1m, () => statuses() == "sent sent")
+    expect recipients(since) == "bolt" and mails_to(since, "noc").size == 1
+  })
+}
+
+test "a notice that has waited says what's true when it's mailed" {
+  with_maintenance(since => {
+    expect send_while_relay_is_down() == 2
+    change_port(4, scene.PortBody { line_card_id: 2, number: 2 })
+    expect operator().delete("/members/1").status() == 204
+
+    set_peer("smtp", :ok)
+    expect becomes_true(5m, () => statuses() == "sent")
+    expect recipients(since) == "bolt"
+    expect mails_to(since, "bolt")[0].header("subject").contains("loss of redundancy")
+    expect operator().get("/maintenances/1/notices").text_at("items.0.impact") == "loses_redundancy"
+  })
+}
+
+test "a member who leaves the filter while its notice waits isn't mailed until it's back" {
+  with_maintenance(since => {
+    change_port(5, scene.PortBody { line_card_id: 1, number: 3, speed_mbps: 100_000 })
+    expect send_while_relay_is_down() == 3
+    change_port(5, scene.PortBody { line_card_id: 1, number: 3, speed_mbps: 10_000 })
+
+    set_peer("smtp", :ok)
+    expect becomes_true(5m, () => statuses() == "sent sent withdrawn")
+    expect send() == 0 and recipients(since) == "acme bolt"
+
+    change_port(5, scene.PortBody { line_card_id: 1, number: 3, speed_mbps: 100_000 })
+    expect send() == 1
+    expect becomes_true(10s, () => recipients(since) == "acme bolt cirrus")
+  })
+}
+
+test "a notice that's still waiting when the maintenance ends is withdrawn" {
+  with_maintenance(since => {
+    expect send_while_relay_is_down() == 2
+    scenarios.move_clock(24h)
+    set_peer("smtp", :ok)
+    expect becomes_true(5m, () => statuses() == "withdrawn withdrawn")
+    expect recipients(since) == ""
+  })
+}
+
 // ## Races and faults
 
 test "operators who send at the same time queue each notice once" {

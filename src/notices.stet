@@ -5,6 +5,7 @@
 //     waiting <── unconfirmed            the relay said that it didn't take the mail, for now
 //     waiting or unconfirmed ──> refused
 //     waiting ──> withdrawn
+//     waiting <── refused or withdrawn   an operator sent the maintenance's notices again
 import error
 import json { Json }
 import sql { Row }
@@ -49,7 +50,8 @@ pub fn page(
   tx.page<Notice>(rows, "member_id", wanted)
 }
 
-// Adds a waiting notice for each of these members who has none, and returns the notices' ids.
+// Leaves a notice waiting for each of these members who has none, or whose mail certainly never
+// went out. Returns those notices' ids.
 pub fn add_missing(edit tx: Tx, maintenance_id: Int, affected: [Affected]) -> List<Int> {
   member_ids = affected.map(one => one.member.id.value)
   impacts = affected.map(one => one.damage.impact)
@@ -59,7 +61,10 @@ pub fn add_missing(edit tx: Tx, maintenance_id: Int, affected: [Affected]) -> Li
     select {maintenance_id}, new.member_id, new.impact, new.email, 'waiting'
     from unnest({member_ids}::bigint[], {impacts}::text[], {emails}::text[])
       as new (member_id, impact, email)
-    on conflict (maintenance_id, member_id) do nothing returning id
+    on conflict (maintenance_id, member_id) do update
+      set status = 'waiting', impact = excluded.impact, email = excluded.email, problem = null
+      where notice.status in ('refused', 'withdrawn')
+    returning id
     """)
 }
 
