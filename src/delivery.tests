@@ -236,6 +236,89 @@ test "a notice that's still waiting when the maintenance ends is withdrawn" {
   })
 }
 
+// ## In the middle of a mail
+
+// Only acme is in the audience, and the test plays the relay. `steps` begins once the server has
+// asked to send the mail's text.
+fn with_mail_under_way(steps: fn(Checkpoint)) {
+  with_sample_exchange(() => {
+    _ = scene.plan(PlanBody { switch_ids: [1], filter_id: scene.add_filter("f", `name = "acme"`) })
+    kill()
+    scenarios.listen_at("relay", 2525)
+    start(["SMTP=127.0.0.1:2525", "SMTP_TLS=false"])
+    expect send() == 1
+    expect answer("220 relay").starts_with("EHLO") and answer("250 relay").starts_with("MAIL")
+    expect answer("250 ok").starts_with("RCPT") and answer("250 ok").starts_with("DATA")
+    steps(checkpoint())
+  })
+}
+
+// Sends a line as the relay, and returns what the server sends next.
+fn answer(line: Str) -> Text {
+  scenarios.write_bytes("relay", "{line}\r\n", 5s).bytes().utf8_lossy()
+}
+
+fn completes_mail() -> Bool { answer("354 go on").ends_with("\r\n.\r\n") }
+
+fn restart_with_working_relay() {
+  scenarios.close("relay")
+  scenarios.send_sigterm()
+  start(["SMTP={scenarios.mail_relay_address("smtp")}", "SMTP_TLS=true"])
+}
+
+test "a mail is broken off if its member leaves the filter at the last moment" {
+  with_mail_under_way(_ => {
+    change_email(1, "renamed", "acme@example.net")
+    expect not completes_mail()
+    expect statuses() == "withdrawn"
+  })
+}
+
+test "a mail is broken off and written again if its address changes at the last moment" {
+  with_mail_under_way(since => {
+    change_email(1, "acme", "noc@example.net")
+    expect not completes_mail()
+    restart_with_working_relay()
+    expect becomes_true(10m, () => statuses() == "sent")
+    expect recipients(since) == "" and mails_to(since, "noc").size == 1
+  })
+}
+
+test "a mail that's deferred after its last line is tried again" {
+  with_mail_under_way(since => {
+    expect completes_mail() and statuses() == "unconfirmed"
+    _ = answer("451 try later")
+    expect becomes_true(5s, () => statuses() == "waiting")
+    restart_with_working_relay()
+    wait(10m, jumps: 20)
+    expect statuses() == "sent" and recipients(since) == "acme"
+  })
+}
+
+test "a crash before the mail's last line doesn't lose the notice" {
+  with_mail_under_way(since => {
+    kill()
+    start(["SMTP={scenarios.mail_relay_address("smtp")}", "SMTP_TLS=true"])
+    expect becomes_true(5m, () => statuses() == "sent")
+    expect recipients(since) == "acme"
+  })
+}
+
+// As when a copy of the server froze, and another took over its job.
+test "an attempt leaves alone a notice that another has reserved" {
+  with_mail_under_way(_ => {
+    with db.Pool = db.new_pool(), db.Db = test_db.of_scene() {
+      db.transaction(tx => {
+        draft = letter_to_send(edit tx, 1) else panic("it's waiting")
+        notices.reserve(edit tx, 1, "another attempt", draft)
+      })
+    }
+
+    expect not completes_mail()
+    expect consistently(5s, () => statuses() == "unconfirmed")
+  })
+}
+
 // ## Races and faults
 
 test "operators who send at the same time queue each notice once" {
