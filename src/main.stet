@@ -21,6 +21,15 @@ import ./sessions
 fn add_routes(edit router: http.Router<Text>, mailer: Mailer) {
   from mailer
 
+  add_operator_routes(edit router)
+  router.background(() => mailer.run())
+  router.health("/healthz", () => true)
+}
+
+fn add_operator_routes(edit router: http.Router<Text>) {
+  // None of these can be called without signing in.
+  claim before http.Router.adds(_, route, _) { route.entry is :credential }
+
   gear.add_routes(edit router)
   members.add_routes(edit router)
   ports.add_routes(edit router)
@@ -29,8 +38,6 @@ fn add_routes(edit router: http.Router<Text>, mailer: Mailer) {
   maintenances.add_routes(edit router)
   audience.add_routes(edit router)
   delivery.add_routes(edit router)
-  router.background(() => mailer.run())
-  router.health("/healthz", () => true)
 }
 
 fn main() {
