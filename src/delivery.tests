@@ -1,7 +1,7 @@
 import keys
 import tasks
 import server/scenarios {
-  Checkpoint, becomes_true, checkpoint, consistently, kill, last_as_reply, set_peer, start, wait,
+  Checkpoint, becomes_true, checkpoint, consistently, kill, set_peer, start, wait,
 }
 import server/test_db
 import ./scene { PlanBody, each_of, operator, test_keys, with_sample_exchange }
@@ -78,6 +78,40 @@ test "a maintenance that's over or unknown can't be sent" {
     expect operator().post("/maintenances/1/send", "").status() == 409
     expect operator().post("/maintenances/9/send", "").status() == 404
     expect operator().get("/maintenances/9/notices").status() == 404
+  })
+}
+
+test "the longest and oddest text that's accepted can be mailed" {
+  with_sample_exchange(() => {
+    name = `"Ünï" <echo@example.net>, =?utf-8?q?x?= ` + "網".repeat(160)
+    body = scene.member_body(name, 64504, "dune@example.net")
+    expect operator().put("/members/4", body).status() == 200
+    _ = scene.plan(PlanBody {
+      title: "🔧".repeat(200),
+      details: "one\r\n.\r\ntwo\rthree\n.\n\t{"x".repeat(60_000)}\nthe end",
+      switch_ids: [2],
+      filter_id: scene.add_filter("dune", "asn = 64504"),
+    })
+
+    since = checkpoint()
+    expect send() == 1
+    expect becomes_true(10s, () => statuses() == "sent")
+    expect recipients(since) == "dune" and mails_to(since, "dune")[0].contains("the end")
+  })
+}
+
+test "a filter with as many terms as are allowed can be sent" {
+  with_sample_exchange(() => {
+    terms = List.filled_by(501, at => "asn = {64504 + 2 * at}")
+    too_long = scene.filter_body("long", terms.join(" or "))
+    expect operator().post("/filters", too_long).status() == 400
+    _ = scene.plan(PlanBody {
+      switch_ids: [2],
+      filter_id: scene.add_filter("long", terms[..500].join(" or ")),
+    })
+
+    expect send() == 1
+    expect becomes_true(10s, () => statuses() == "sent")
   })
 }
 
