@@ -4,6 +4,7 @@
 - **When is a route server session affected?** SPEC.md doesn't say. Here it's when its route server is on affected gear, or when the port that it runs over is. If that port is in a bundle, the whole bundle has to be affected. A session may also be recorded as running over none of the member's ports, as through a reseller. Then only its route server counts, and while that's up the member is only degraded.
 - **Is a member who keeps its ports, but loses all of its sessions, degraded?** Here it is, since SPEC.md says that losing service takes both.
 - **Is a missing notice better than a second copy?** SPEC.md says "at most one", so yes. If the relay may have taken a mail and never said so, the notice stays `unconfirmed` and is never sent again. An operator has to follow it up by hand.
+- **Should a member hear again if its impact changes?** Here it doesn't, even from degraded to losing service, since that would be a second notice. Nor is there a notice of cancellation. To tell members something new, plan another maintenance.
 
 ## Rules that must always hold
 1. A bundle is affected only when every one of its links is. With some of its links affected, its member only loses redundancy.
@@ -12,3 +13,16 @@
 4. No member gets two notices for one maintenance.
 5. No member outside the chosen filter gets a notice.
 6. Only operators can read or change anything.
+
+## Other rules
+- A filter only picks members. Each is then judged on all of its ports and sessions, including those that the filter didn't match.
+- A maintenance keeps a copy of its filter, so editing or deleting the saved one doesn't change it.
+- The filter and the rules are applied again just before each mail is completed, to the records as they then stand.
+- A maintenance can't be edited, and can only be deleted until it has notices. It may have begun already, but can't be planned or sent once it has ended.
+- A route server is plugged into one line card, and goes down with it.
+- Filters ignore the case of a city. With `=`, other text has to match exactly.
+- A filter can have up to 500 comparisons, a request's body up to 64 KiB, and a name or a title is one line of up to 200 characters.
+- These are unique: the name of a switch, a route server or a filter; a bundle's name within its member; an AS number; a slot in a switch; a port's number on its line card; and an address among a route server's sessions. A clash gets 409.
+- Members who share an email address each get their own notice there.
+- Gear, a bundle or a port can't be deleted while a line card, a route server, a port or a session depends on it (409). Deleting a member deletes its ports, bundles, sessions and notices.
+- A PUT replaces every field, so a port that's sent without `bundle_id` leaves its bundle.
