@@ -1,5 +1,6 @@
 // The tables.
 import server/db
+import server/db_rules
 import server/idempotency_sql
 import server/jobs_sql
 
@@ -120,6 +121,41 @@ pub Migrations is db.Schema {
           constraint one_notice_each unique (maintenance_id, member_id));
         create index notice_by_member on notice (member_id)
         """,
+    ),
+
+    // Only a waiting notice is mailed, so these keep one whose mail may have gone from ever waiting
+    // again. `declined_attempt` is the latest attempt whose mail certainly didn't go. An older
+    // build doesn't set it, so a notice that it has reserved stays unconfirmed unless it's sent.
+    db.step(
+      "add_declined_attempt",
+      """
+        alter table notice
+          add column declined_attempt text,
+          add constraint reserved_by_a_new_attempt check (
+            status <> 'unconfirmed'
+            or (attempt is not null and attempt is distinct from declined_attempt))
+        """,
+    ),
+    db_rules.on_update("sent_is_final", "notice", "old.status <> 'sent'"),
+    db_rules.on_update(
+      "reserved_until_declined",
+      "notice",
+      """
+        old.status <> 'unconfirmed' or (new.attempt = old.attempt
+          and (new.status in ('unconfirmed', 'sent') or new.declined_attempt = old.attempt))
+        """,
+    ),
+
+    // Nor can it make way for a new one.
+    db_rules.on_update(
+      "notice_is_never_moved",
+      "notice",
+      "new.maintenance_id = old.maintenance_id and new.member_id = old.member_id",
+    ),
+    db_rules.on_delete(
+      "notice_lasts_as_long_as_its_member",
+      "notice",
+      "not exists (select 1 from member where id = old.member_id)",
     ),
   ]
 }

@@ -216,6 +216,15 @@ test "sending again reaches only those who have joined the audience" {
   })
 }
 
+test "a member who has been mailed can be deleted, and takes only its own notice with it" {
+  with_maintenance(since => {
+    _ = send()
+    expect becomes_true(10s, () => statuses() == "sent sent")
+    expect operator().delete("/members/1").status() == 204
+    expect statuses() == "sent" and send() == 0 and recipients(since) == "acme bolt"
+  })
+}
+
 test "a refused notice can be sent again, to a corrected address" {
   with_maintenance(since => {
     set_peer("smtp", :status(550))

@@ -6,6 +6,8 @@
 //     waiting or unconfirmed ──> refused
 //     waiting ──> withdrawn
 //     waiting <── refused or withdrawn   an operator sent the maintenance's notices again
+//
+// The database has rules of its own against any other way out of `unconfirmed` or `sent`.
 import error
 import json { Json }
 import sql { Row }
@@ -94,8 +96,10 @@ pub data Outcome { attempt: Text, status: Status, problem: Text? }
 
 // An attempt knows nothing of another's mail, so this leaves alone a notice that another reserved.
 pub fn settle(edit tx: Tx, id: Int, outcome: Outcome) {
+  declined: Text? = if outcome.status is :waiting | :refused { outcome.attempt } else { none }
   tx.execute("""
-    update {Notice.rows()} set status = {outcome.status}, problem = {outcome.problem}
+    update {Notice.rows()}
+    set status = {outcome.status}, problem = {outcome.problem}, declined_attempt = {declined}
     where id = {id}
       and (status = 'waiting' or (status = 'unconfirmed' and attempt = {outcome.attempt}))
     """)

@@ -71,12 +71,16 @@ fn try_step(step: Step) -> Bool {
 
 fn status_now() -> Status { error.found(db.find<Notice>(Notice.rows(), 1)).status }
 
-// The status after these steps, each of which is a transaction. The notice starts out waiting.
+// Adds the notice, which starts out waiting, and takes each step in a transaction of its own.
+fn start_with(steps: [Step]) {
+  db.transaction(tx => add_exchange(edit tx))
+  expect try_step(:send)
+  for step in steps { _ = try_step(step) }
+}
+
 fn status_following(steps: [Step]) -> Status {
   test_db.connect(connection => with db.Pool = db.new_pool(), db.Db = connection {
-    db.transaction(tx => add_exchange(edit tx))
-    expect try_step(:send)
-    for step in steps { _ = try_step(step) }
+    start_with(steps)
     expect db.all<Notice>("select * from {Notice.rows()}").size == 1
     status_now()
   })
@@ -115,8 +119,7 @@ test "only an operator brings back a notice that's refused or withdrawn" {
 
 test "of attempts that reserve a notice at the same time, exactly one gets it" {
   test_db.connect(connection => with db.Pool = db.new_pool(), db.Db = connection {
-    db.transaction(tx => add_exchange(edit tx))
-    expect try_step(:send)
+    start_with([])
     won = simulate(only: [], () => tasks.map_index(3, at => {
       is_reserved = try_step(:reserve("{at}"))
 
@@ -127,4 +130,71 @@ test "of attempts that reserve a notice at the same time, exactly one gets it" {
 
     expect won.count(is_reserved => is_reserved) == 1 and status_now() == :sent
   })
+}
+
+// ## What the database itself refuses
+
+// Sends a write that this module never should, and returns why it was refused.
+fn refusal_following(steps: [Step], write: sql.Statement) -> Text {
+  test_db.connect(connection => with db.Pool = db.new_pool(), db.Db = connection {
+    start_with(steps)
+    db.transaction(tx => tx.must_change(write)) catch e { return e.operator_message() }
+    "it was saved"
+  })
+}
+
+test "the database keeps a sent notice as it is" {
+  expect refusal_following(
+    [:reserve("a"), :settle("a", :sent)],
+    "update {Notice.rows()} set status = {each(Status.all)}, declined_attempt = 'b'",
+  ).contains("sent_is_final")
+}
+
+test "the database only frees a reserved notice for the attempt that reserved it" {
+  // It's reserved by "a", whose answer hasn't come or was lost.
+  steps: List<Step> = [:reserve("b"), :settle("b", :waiting), :reserve("a")]
+  lost: List<Step> = each([], [Step.settle("a", :unconfirmed)])
+  status = each(Status.waiting, :refused, :withdrawn)
+  change: sql.Assign<Notice, sql.Everyone> = match each(0..4) {
+    0 => "status = {status}"
+    1 => "status = {status}, declined_attempt = 'c'"
+    2 => "status = {status}, attempt = null"
+    else => "attempt = 'c'"
+  }
+
+  expect refusal_following(steps + lost, "update {Notice.rows()} set {change}")
+    .contains("reserved_until_declined")
+}
+
+test "the database only lets a new attempt reserve a notice" {
+  attempt: Text? = each(none, some("a"))
+  expect refusal_following(
+    [:reserve("a"), :settle("a", :waiting)],
+    "update {Notice.rows()} set status = 'unconfirmed', attempt = {attempt}",
+  ).contains("reserved_by_a_new_attempt")
+}
+
+test "the database has no room for a second notice" {
+  expect refusal_following([], """
+    insert into {Notice.rows()} (maintenance_id, member_id, impact, email, status)
+    values (1, 1, 'loses_service', 'other@example.net', 'waiting')
+    """)
+    .contains("one_notice_each")
+}
+
+test "the database won't delete a notice to make room" {
+  expect refusal_following([:reserve("a")], "delete from {Notice.rows()}")
+    .contains("notice_lasts_as_long_as_its_member")
+}
+
+// `Notice.rows()` doesn't allow these columns to be set.
+type AnyColumn {}
+AnyColumn is tables.Shared { name = "notice" }
+
+test "the database won't move a notice to make room" {
+  (maintenance_id, member_id) = each((1, 2), (2, 1))
+  expect refusal_following(
+    [:reserve("a")],
+    "update {AnyColumn.rows()} set maintenance_id = {maintenance_id}, member_id = {member_id}",
+  ).contains("notice_is_never_moved")
 }
