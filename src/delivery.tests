@@ -281,11 +281,11 @@ test "a notice that's still waiting when the maintenance ends is withdrawn" {
 
 // ## In the middle of a mail
 
-// Only acme is in the audience, and the test plays the relay. `steps` begins once the server has
-// asked to send the mail's text.
-fn with_mail_under_way(steps: fn(Checkpoint)) {
+// Only the member `to` is in the audience, and the test plays the relay. `steps` begins once the
+// server has asked to send the mail's text.
+fn with_mail_under_way(to: Str = "acme", steps: fn(Checkpoint)) {
   with_sample_exchange(() => {
-    _ = scene.plan(PlanBody { switch_ids: [1], filter_id: scene.add_filter("f", `name = "acme"`) })
+    _ = scene.plan(PlanBody { switch_ids: [1], filter_id: scene.add_filter("f", "name = '{to}'") })
     kill()
     scenarios.listen_at("relay", 2525)
     start(["SMTP=127.0.0.1:2525", "SMTP_TLS=false"])
@@ -327,6 +327,52 @@ test "a mail is broken off and written again if its address changes at the last 
   })
 }
 
+// Expects the mail that's under way to be broken off, and returns the one that's sent in its place.
+fn rewritten_mail(since: Checkpoint, name: Str) -> scenarios.OutgoingCall {
+  expect not completes_mail()
+  restart_with_working_relay()
+  expect becomes_true(10m, () => statuses() == "sent")
+  expect recipients(since) == name
+  mails_to(since, name)[0]
+}
+
+test "a member who gains a working port at the last moment isn't told that it'll lose service" {
+  with_mail_under_way("bolt", since => {
+    _ = scene.add_port(2, scene.PortBody { line_card_id: 2, number: 9 })
+    expect rewritten_mail(since, "bolt").header("subject").contains("loss of redundancy")
+    expect operator().get("/maintenances/1/notices").text_at("items.0.impact") == "loses_redundancy"
+  })
+}
+
+test "a member who loses its last working port at the last moment is told so" {
+  with_mail_under_way(since => {
+    expect operator().delete("/ports/2").status() == 204
+    expect rewritten_mail(since, "acme").header("subject").contains("loss of service")
+  })
+}
+
+test "a port that's added to the affected gear at the last moment is named" {
+  with_mail_under_way(since => {
+    _ = scene.add_port(1, scene.PortBody { line_card_id: 1, number: 9 })
+    expect rewritten_mail(since, "acme").contains("ams-1 0/9")
+  })
+}
+
+test "a mail is broken off if its member moves off the gear at the last moment" {
+  with_mail_under_way("cirrus", _ => {
+    change_port(5, scene.PortBody { line_card_id: 2, number: 3 })
+    expect not completes_mail()
+    expect statuses() == "withdrawn"
+  })
+}
+
+test "a mail is broken off if its member is deleted at the last moment" {
+  with_mail_under_way(_ => {
+    expect operator().delete("/members/1").status() == 204
+    expect not completes_mail()
+  })
+}
+
 test "a mail that's deferred after its last line is tried again" {
   with_mail_under_way(since => {
     expect completes_mail() and statuses() == "unconfirmed"
@@ -335,6 +381,18 @@ test "a mail that's deferred after its last line is tried again" {
     restart_with_working_relay()
     wait(10m, jumps: 20)
     expect statuses() == "sent" and recipients(since) == "acme"
+  })
+}
+
+test "a mail that's refused after its last line can be sent again" {
+  with_mail_under_way(since => {
+    expect completes_mail()
+    _ = answer("552 5.3.4 too large")
+    expect becomes_true(5s, () => statuses() == "refused")
+    restart_with_working_relay()
+    expect send() == 1
+    expect becomes_true(1m, () => statuses() == "sent")
+    expect recipients(since) == "acme"
   })
 }
 
