@@ -88,11 +88,18 @@ pub fn Mailer.run(self) {
 
 // One attempt. It returns none if there was nothing to send, and fails if there should be another.
 fn Mailer.deliver(self, notice_id: Int) -> Outcome? {
+  claim Mailer.hand_over.calls.size <= 1
+
+  // Nothing is saved of the attempt but what the relay's answer leads to.
+  claim before notices.settle(_, id, outcome) { id == notice_id and is_answer(id, outcome) }
+  claim if succeeds and result is some(outcome) { is_answer(notice_id, outcome) }
+
+  // A job doesn't end on an answer that leaves its notice waiting.
+  claim if succeeds and result is some(outcome) { outcome.status is not :waiting }
+
   draft = try db.transaction(tx => letter_to_send(edit tx, notice_id))
   attempt = "{uuid.v4(Random.bytes(16))}"
-  verdict = mail.try_send_smtp_if(@relay, "", @mail_of(draft), confirm: () => {
-    db.transaction(tx => reserve_if_unchanged(edit tx, notice_id, attempt, draft))
-  })
+  verdict = @hand_over(notice_id, attempt, draft)
 
   outcome = Outcome { attempt, status: notices.status_after(verdict), problem: problem_of(verdict) }
   if outcome.status is :waiting {
@@ -103,7 +110,45 @@ fn Mailer.deliver(self, notice_id: Int) -> Outcome? {
   outcome
 }
 
+spec fn is_answer(notice_id: Int, outcome: Outcome) -> Bool {
+  any Mailer.hand_over(_, id, attempt, _) returned verdict {
+    id == notice_id
+      and outcome.attempt == attempt
+      and outcome.status == notices.status_after(verdict)
+  }
+}
+
+// The relay discards the mail unless `confirm` returns true.
+fn Mailer.hand_over(self, notice_id: Int, attempt: Str, draft: Letter) -> error.Verdict<Text> {
+  claim mail.try_send_smtp_if.calls.size <= 1
+  claim last mail.try_send_smtp_if returned verdict and identical(verdict, result)
+
+  // The mail is the letter that's reserved, and has no other recipient.
+  claim before mail.try_send_smtp_if(_, _, message, _, _, _) {
+    message.to is [to]
+      and to.address.as_str() == draft.to_email
+      and message.cc.is_empty()
+      and message.bcc.is_empty()
+      and message.subject == draft.subject
+      and message.text == draft.text
+  }
+
+  mail.try_send_smtp_if(@relay, "", @mail_of(draft), confirm: () => {
+    // It's only completed once the reservation has committed.
+    claim if succeeds and result {
+      last db.transaction<Bool> returned true
+        and last reserve_if_unchanged(_, notice_id, attempt, draft) returned true
+    }
+
+    db.transaction(tx => reserve_if_unchanged(edit tx, notice_id, attempt, draft))
+  })
+}
+
 fn save_outcome(_: Text, edit tx: Tx, delivery: Delivery, found: Outcome?) {
+  claim before notices.settle(_, id, outcome) {
+    id == delivery.notice_id and found == some(outcome)
+  }
+
   if found is some(outcome) { notices.settle(edit tx, delivery.notice_id, outcome) }
 }
 
@@ -127,6 +172,19 @@ fn letter_to_send(edit tx: Tx, notice_id: Int) -> Letter? {
 }
 
 fn reserve_if_unchanged(edit tx: Tx, notice_id: Int, attempt: Str, draft: Letter) -> Bool {
+  claim if succeeds {
+    result == notices.reserve(_, notice_id, attempt, draft) returned _
+  }
+
+  // It's reserved exactly when every word of the draft is still right.
+  claim before notices.reserve(_, _, _, _) {
+    last letter_to_send(_, notice_id) returned some(draft)
+  }
+
+  claim if succeeds {
+    result == last letter_to_send(_, notice_id) returned some(draft)
+  }
+
   is_current = letter_to_send(edit tx, notice_id) is some(latest) and latest == draft
   if is_current { notices.reserve(edit tx, notice_id, attempt, draft) }
   is_current

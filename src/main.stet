@@ -7,6 +7,7 @@ import settings
 import server/config
 import server/db { Db }
 import server/http
+import server/mail
 import ./access
 import ./audience
 import ./database
@@ -17,6 +18,13 @@ import ./members
 import ./ports
 import ./saved_filters
 import ./sessions
+import ./notices
+
+// All mail goes by the functions whose claims say when it may, and only they change its notice.
+claim never uses mail.try_send_smtp_if except [delivery.Mailer.hand_over]
+claim never uses delivery.Mailer.hand_over except [delivery.Mailer.deliver]
+claim never uses notices.reserve except [delivery.reserve_if_unchanged]
+claim never uses notices.settle except [delivery.Mailer.deliver, delivery.save_outcome]
 
 fn add_routes(edit router: http.Router<Text>, mailer: Mailer) {
   from mailer
