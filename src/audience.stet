@@ -1,5 +1,4 @@
 // Who a maintenance's notices are for: the members who pass its filter and are affected.
-import filters
 import json { Json }
 import sql { Row }
 import server/db { Tx }
@@ -28,24 +27,72 @@ const batch_size = 500
 // The filter only picks members. Each is then judged on all that it has, including the ports that
 // the filter didn't match.
 pub fn of(edit tx: Tx, maintenance: Maintenance, only_id: Int? = none) -> List<Affected> {
+  // Nobody is in it who wasn't picked by this maintenance's filter.
+  claim before member_query.picked(_, expression, id) {
+    expression == maintenance.filter_expression and id == only_id
+  }
+
+  claim if succeeds {
+    last member_query.picked returned chosen and every one in result { chosen.has(one.member) }
+  }
+
+  // Everyone who was picked is judged, against this maintenance's gear.
+  claim before affected_among(_, gear, _) {
+    gear.switch_ids == Set.of(maintenance.switch_ids)
+      and gear.line_card_ids == Set.of(maintenance.line_card_ids)
+  }
+
+  claim if succeeds {
+    last member_query.picked returned chosen and every member in chosen { was_judged(member) }
+  }
+
+  // It's just those who were found to be affected.
+  claim if succeeds {
+    every one: Affected { result.has(one) == was_found(one) }
+  }
+
   gear = impact.Gear {
     switch_ids: Set.of(maintenance.switch_ids),
     line_card_ids: Set.of(maintenance.line_card_ids),
   }
 
-  query = member_query.matching(filters.parse(maintenance.filter_expression), only_id)
-  chosen = tx.all<Member>(query.select<Member>())
-
+  chosen = member_query.picked(edit tx, maintenance.filter_expression, only_id)
   var affected = List<Affected>()
-  for batch in chosen.chunks(batch_size) {
-    networks = networks_of(edit tx, batch.map(member => member.id.value))
-    for member in batch {
-      network = networks.get(member.id.value) else continue
-      if impact.assess(gear, network) is some(damage) { affected.push(Affected { member, damage }) }
-    }
-  }
+  for batch in chosen.chunks(batch_size) { affected.append(affected_among(edit tx, gear, batch)) }
 
   affected
+}
+
+spec fn was_judged(member: Member) -> Bool {
+  any affected_among(_, _, batch) returned _ { batch.has(member) }
+}
+
+spec fn was_found(one: Affected) -> Bool {
+  any affected_among returned found { found.has(one) }
+}
+
+fn affected_among(edit tx: Tx, gear: impact.Gear, batch: [Member]) -> List<Affected> {
+  claim if succeeds {
+    every one in result { batch.has(one.member) }
+  }
+
+  // Each is judged on its own network.
+  claim if succeeds {
+    last networks_of(_, ids) returned networks
+      and (every member in batch { ids.has(member.id.value) })
+      and every one: Affected {
+        result.has(one)
+          == (batch.has(one.member)
+            and networks.get(one.member.id.value) is some(network)
+            and impact.assess(gear, network) == some(one.damage))
+      }
+  }
+
+  networks = networks_of(edit tx, batch.map(member => member.id.value))
+  batch.filter_map(member => {
+    damage = try impact.assess(gear, try networks.get(member.id.value))
+    Affected { member, damage }
+  })
 }
 
 data PortRow is Row { member_id: Int, port: impact.Port }
@@ -68,16 +115,48 @@ fn networks_of(edit tx: Tx, member_ids: [Int]) -> Map<Int, Network> {
     from {member_query.located_sessions()} where member_id = any({member_ids}) order by id
     """)
 
+  by_member(port_rows, bundle_rows, session_rows)
+}
+
+// Whether each member's network has all of its own rows, and none of another's.
+spec fn holds_just(
+  networks: Map<Int, Network>,
+  port_rows: [PortRow],
+  bundle_rows: [BundleRow],
+  session_rows: [SessionRow],
+) -> Bool {
+  every id: Int {
+    network = networks.get(id) else Network {}
+    network.ports == port_rows.filter(row => row.member_id == id).map(row => row.port)
+      and network.bundles == bundle_rows.filter(row => row.member_id == id).map(row => row.bundle)
+      and network.sessions
+        == session_rows.filter(row => row.member_id == id).map(row => row.session)
+  }
+}
+
+fn by_member(
+  port_rows: [PortRow],
+  bundle_rows: [BundleRow],
+  session_rows: [SessionRow],
+) -> Map<Int, Network> {
+  claim holds_just(result, port_rows, bundle_rows, session_rows)
+
   var networks = Map<Int, Network>()
-  for row in port_rows {
+  for at, row in port_rows {
+    invariant holds_just(networks, port_rows[..at], [], [])
+
     networks.get_or_insert(row.member_id, Network {}).ports.push(row.port)
   }
 
-  for row in bundle_rows {
+  for at, row in bundle_rows {
+    invariant holds_just(networks, port_rows, bundle_rows[..at], [])
+
     networks.get_or_insert(row.member_id, Network {}).bundles.push(row.bundle)
   }
 
-  for row in session_rows {
+  for at, row in session_rows {
+    invariant holds_just(networks, port_rows, bundle_rows, session_rows[..at])
+
     networks.get_or_insert(row.member_id, Network {}).sessions.push(row.session)
   }
 

@@ -155,6 +155,27 @@ fn save_outcome(_: Text, edit tx: Tx, delivery: Delivery, found: Outcome?) {
 // What a waiting notice should say now. It may have waited for hours, so this applies the filter
 // and the rules again, and withdraws the notice if its member is no longer in the audience.
 fn letter_to_send(edit tx: Tx, notice_id: Int) -> Letter? {
+  // A letter is for the notice's own member, whom this transaction has found in the audience of the
+  // notice's own maintenance.
+  claim if succeeds and result is some(draft) {
+    last notices.find_waiting(_, notice_id) returned some(notice)
+      and last maintenances.find(_, notice.maintenance_id) returned maintenance
+      and last audience.of(_, maintenance) returned found
+      and any one in found {
+        one.member.id.value == notice.member_id and letter.write(maintenance, one) == draft
+      }
+  }
+
+  // A notice is only withdrawn if it's too late, or its member isn't in the audience.
+  claim before notices.withdraw(_, id, _) {
+    id == notice_id
+      and last notices.find_waiting(_, notice_id) returned some(notice)
+      and last maintenances.find(_, notice.maintenance_id) returned maintenance
+      and ((last Clock.now returned now and now >= maintenance.ends_at)
+        or (last audience.of(_, maintenance, some(notice.member_id)) returned found
+          and every one in found { one.member.id.value != notice.member_id }))
+  }
+
   notice = try notices.find_waiting(edit tx, notice_id)
   maintenance = maintenances.find(edit tx, notice.maintenance_id)
   if maintenance.is_over(Clock.now()) {
@@ -163,7 +184,7 @@ fn letter_to_send(edit tx: Tx, notice_id: Int) -> Letter? {
   }
 
   found = audience.of(edit tx, maintenance, only_id: notice.member_id)
-  affected = found.first() else {
+  affected = found.first_where(one => one.member.id.value == notice.member_id) else {
     notices.withdraw(edit tx, notice_id, "the member is no longer in the audience")
     return none
   }

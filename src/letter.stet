@@ -17,6 +17,16 @@ table explanation(impact: Impact) -> Str {
 }
 
 pub fn write(maintenance: Maintenance, affected: Affected) -> Letter {
+  claim result.to_email == affected.member.email and result.impact == affected.damage.impact
+
+  // The subject never alarms a member who keeps service, or reassures one who doesn't.
+  claim result.subject
+    == if affected.damage.impact is :loses_service {
+      "Maintenance, loss of service: {maintenance.title}"
+    } else {
+      "Maintenance, loss of redundancy: {maintenance.title}"
+    }
+
   (member, damage) = (affected.member, affected.damage)
   paragraphs: List<Text> = [
     "To {member.name} (AS{member.asn}),",

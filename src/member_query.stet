@@ -1,6 +1,7 @@
 // The fields and relations that an audience filter may use, and the SQL that it becomes.
 import filters { Filter, Value }
 import sql { Row }
+import server/db { Tx }
 import server/db_query { column, relation }
 import server/tables { Shared }
 import ./gear { LineCard, RouteServer, Switch }
@@ -12,6 +13,18 @@ import ./sessions { Session }
 // With `only_id`, no other member is considered.
 pub fn matching(filter: Filter, only_id: Int? = none) -> db_query.Query {
   db_query.build("members", filter, [], name => table_for(name, only_id))
+}
+
+// Runs a filter's text.
+pub fn picked(edit tx: Tx, expression: Str, only_id: Int?) -> List<Member> {
+  claim if succeeds {
+    last filters.parse(expression) returned filter
+      and last matching(filter, only_id) returned query
+      and last db_query.Query.select<Member>(query) returned statement
+      and last Tx.all<Member>(_, statement) returned result
+  }
+
+  tx.all<Member>(matching(filters.parse(expression), only_id).select<Member>())
 }
 
 pub data LocatedPort is Row {
