@@ -157,5 +157,8 @@ pub Migrations is db.Schema {
       "notice",
       "not exists (select 1 from member where id = old.member_id)",
     ),
+
+    // The filter that's applied at each mail is then the one that the operator chose.
+    db_rules.on_update("maintenance_is_final", "maintenance", "false"),
   ]
 }

@@ -37,16 +37,33 @@ Deliveries is jobs_sql.Queue<Text> {
 data Delivery { notice_id: Int }
 Delivery is Json { is_saved = true }
 
+fn add_job(edit tx: Tx, maintenance_id: Int, notice_id: Int) {
+  Deliveries {}.add(edit tx, "{maintenance_id}", Delivery { notice_id })
+}
+
 data Queued is Json { queued: Int }
 
 // It can be repeated, to reach the members who have joined the audience or couldn't be mailed.
 fn send_notices(_: Operator, edit tx: Tx, id: Int) -> Accepted<Queued> {
+  // Notices are added for the whole audience and nobody else, and each gets a job.
+  claim if succeeds {
+    last maintenances.find(_, id) returned maintenance
+      and last audience.of(_, maintenance, none) returned affected
+      and last notices.add_missing(_, id, affected) returned notice_ids
+      and every notice_id in notice_ids { add_job(_, id, notice_id) called }
+  }
+
   maintenance = maintenances.find(edit tx, id)
   if maintenance.is_over(Clock.now()) { fail error.conflict("the maintenance is over") }
 
   affected = audience.of(edit tx, maintenance)
   notice_ids = notices.add_missing(edit tx, id, affected)
-  for notice_id in notice_ids { Deliveries {}.add(edit tx, "{id}", Delivery { notice_id }) }
+  for at, notice_id in notice_ids {
+    invariant every done in notice_ids[..at] { add_job(_, id, done) called }
+
+    add_job(edit tx, id, notice_id)
+  }
+
   Accepted(Queued { queued: notice_ids.size })
 }
 

@@ -198,3 +198,10 @@ test "the database won't move a notice to make room" {
     "update {AnyColumn.rows()} set maintenance_id = {maintenance_id}, member_id = {member_id}",
   ).contains("notice_is_never_moved")
 }
+
+test "the database won't widen the filter that a notice was added under" {
+  expect refusal_following(
+    [],
+    "update {maintenances.Maintenance.rows()} set filter_expression = 'asn > 0' where id = 1",
+  ).contains("maintenance_is_final")
+}
