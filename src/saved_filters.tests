@@ -13,6 +13,11 @@ test "a filter lists each matching member once" {
       ("true", "acme bolt cirrus dune echo"),
       ("false", ""),
       (`ports.city = "ZÜRICH"`, "cirrus"),
+      (`ports.city in ("Oslo", "ZÜRICH")`, "cirrus"),
+      (`ports.city like "ZÜ_%"`, "cirrus"),
+      (`ports.city contains "ÜR"`, "cirrus"),
+      (`ports.city != "AMSTERDAM"`, "cirrus"),
+      (`name = "ACME" or ports.switch = "AMS-1"`, ""),
       (`ports.any(switch = "ams-1" and slot = 1 and number = 2)`, "bolt"),
       ("not ports.any()", "echo"),
       (`bundles.ports.switch = "ams-2"`, "acme"),

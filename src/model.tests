@@ -1,0 +1,146 @@
+// Small generated exchanges, and a plain model of them that's written from the spec. It shares no
+// code with the server.
+import ./scene { PortBody, SessionBody }
+
+// Line cards 1 and 2 are in switch 1, which is in Oslo, and 3 and 4 are in switch 2, in Rome. Each
+// has a route server.
+pub type Card = Int where 1 <= it <= 4
+pub type Slot = Int where 0 <= it <= 2
+
+// Every member has both bundles, which may have no links.
+pub type Lag = red | blue
+
+pub data DrawnPort { card: Card, is_large: Bool, bundle: Lag? }
+
+// `over` is an index of the member's ports. If there's no port there, the session has none.
+pub data DrawnSession { server: Card, over: Slot }
+pub data DrawnMember { ports: [DrawnPort?; 3], sessions: [DrawnSession?; 2] }
+
+// These are as they were recorded, with the ids that the server gave them.
+pub data Member {
+  id: Int,
+  name: Text,
+  asn: Int,
+  ports: List<Port>,
+  bundles: List<Bundle>,
+  sessions: List<Session>,
+}
+
+pub data Port { id: Int, card: Card, number: Int, speed_mbps: Int, bundle_id: Int? }
+pub data Bundle { id: Int, name: Text }
+pub data Session { id: Int, server: Card, address: Text, over: Port? }
+
+fn city_of(card: Card) -> Str {
+  if card <= 2 { "Oslo" } else { "Rome" }
+}
+
+fn switch_of(card: Card) -> Str {
+  if card <= 2 { "osl-1" } else { "rom-1" }
+}
+
+fn slot_of(card: Card) -> Int { (card - 1) % 2 }
+
+// Adds it all to the server that's running.
+pub fn record(drawn: [DrawnMember]) -> List<Member> {
+  for first in [Card(1), 3] {
+    switch_id = scene.add_switch(switch_of(first), city_of(first))
+    for slot in 0..2 { _ = scene.add_line_card(switch_id, slot) }
+  }
+
+  // In this order, a route server's id is never its line card's.
+  for card in reverse 1..5 { _ = scene.add_route_server("rs{card}", card) }
+
+  var members = List<Member>()
+  for at, member in drawn { members.push(record_member(member, at)) }
+  members
+}
+
+fn record_member(drawn: DrawnMember, at: Int) -> Member {
+  (name, asn) = ("m{at}", 64500 + at)
+  id = scene.add_member(name, asn)
+  bundles = Lag.all.map(lag => Bundle { id: scene.add_bundle(id, lag.name), name: lag.name })
+
+  var ports: [Port?; 3] = [none; 3]
+  for index, found in drawn.ports {
+    port = found else continue
+    number = 100 + at * 3 + index
+    speed_mbps = if port.is_large { 100_000 } else { 99_999 }
+    bundle_id = port.bundle.map(lag => bundles[Int(lag)].id)
+    body = PortBody { line_card_id: port.card, number, speed_mbps, bundle_id }
+    ports[index] = Port {
+      id: scene.add_port(id, body),
+      card: port.card,
+      number,
+      speed_mbps,
+      bundle_id,
+    }
+  }
+
+  var sessions = List<Session>()
+  for index, found in drawn.sessions {
+    session = found else continue
+    (address, over) = ("10.0.{at}.{index}", ports[session.over])
+    body = SessionBody { route_server_id: 5 - session.server, address, port_id: over?.id }
+    sessions.push(Session {
+      id: scene.add_session(id, body),
+      server: session.server,
+      address,
+      over,
+    })
+  }
+
+  Member { id, name, asn, ports: ports.filter_map(port => port), bundles, sessions }
+}
+
+fn Member.links_of(self, bundle_id: Int) -> List<Port> {
+  @ports.filter(port => port.bundle_id == some(bundle_id))
+}
+
+// ## Filters
+
+// Filters that the member passes, which between them use every field and relation. Any other member
+// passes one of these just when it's among its own facts too.
+pub fn Member.facts(self) -> List<Text> {
+  var facts: List<Text> = [
+    "id = {@id}",
+    "name = '{@name}'",
+    "asn = {@asn}",
+    "email = '{@name}@example.net'",
+  ]
+  for port in @ports { facts += port.facts().map(fact => "ports.any({fact})") }
+
+  for bundle in @bundles {
+    facts += ["bundles.any(id = {bundle.id})", "bundles.any(name = '{bundle.name}')"]
+    for link in @links_of(bundle.id) {
+      facts += link.facts().map(fact => "bundles.any(name = '{bundle.name}' and ports.any({fact}))")
+    }
+  }
+
+  for session in @sessions {
+    facts += [
+      "sessions.any(id = {session.id})",
+      "sessions.any(route_server = 'rs{session.server}')",
+    ]
+  }
+
+  facts
+}
+
+fn Port.facts(self) -> List<Text> {
+  [
+    "true",
+    "id = {@id}",
+    "number = {@number}",
+    "slot = {slot_of(@card)}",
+    "switch = '{switch_of(@card)}'",
+    "city = '{city_of(@card)}'",
+    "speed_mbps = {@speed_mbps}",
+    "speed_mbps = {@speed_mbps} and city = '{city_of(@card)}'",
+    if @bundle_id is some(id) { "bundle_id = {id}" } else { "bundle_id = null" },
+  ]
+}
+
+// Each of the facts that any of them has, once.
+pub fn all_facts(members: [Member]) -> List<Text> {
+  Set.of(members.flat_map(member => member.facts())).keys()
+}
