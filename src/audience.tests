@@ -1,8 +1,8 @@
 import keys
 import server/scenarios { Reply }
-import ./scene {
-  PlanBody, PortBody, SessionBody, each_of, operator, test_keys, with_sample_exchange, with_server,
-}
+import server/test_db
+import ./model { DrawnMember }
+import ./scene { PlanBody, each_of, operator, test_keys, with_sample_exchange, with_server }
 
 with scenarios
 with Keys, keys.KeyChecks = test_keys()
@@ -59,88 +59,105 @@ test "the filter picks members, who are then judged on all of their ports" {
   })
 }
 
-// ## A plain model, written from the spec
+// ## Against the plain model
 
-// Line cards 1 and 2 are in switch 1, which is in Oslo, and 3 and 4 are in switch 2, in Rome. Route
-// server n is on line card n.
-type Card = Int where 1 <= it <= 4
-type Slot = Int where 0 <= it <= 2
+// `fact` chooses among the facts about any of the members.
+type DrawnFilter = everyone | large_in_oslo | fact(u8) | not_fact(u8)
+data DrawnPlan { gear: model.Gear, filter: DrawnFilter }
 
-data DrawnPort { card: Card, is_large: Bool, is_bundled: Bool }
-
-// `over` is an index of the member's ports. If there's no port there, the session has none.
-data DrawnSession { server: Card, over: Slot }
-data DrawnMember { ports: [DrawnPort?; 3], sessions: [DrawnSession?; 2] }
-data DrawnGear { switches: [Bool; 2], cards: [Bool; 4] }
-
-fn DrawnGear.has(self, card: Card) -> Bool { @cards[card - 1] or @switches[(card - 1) / 2] }
-
-fn modeled_impact(member: DrawnMember, gear: DrawnGear) -> Impact? {
-  own = member.ports.filter_map(port => port)
-  if not own.any(port => port.is_large and port.card <= 2) { return none }
-
-  is_bundle_down = own.all(port => not port.is_bundled or gear.has(port.card))
-  var are_down = own.map(port => gear.has(port.card))
-  for session in member.sessions.filter_map(session => session) {
-    is_path_down = match member.ports[session.over] {
-      some(port) => if port.is_bundled { is_bundle_down } else { gear.has(port.card) }
-      none => false
+// Plans the maintenance. Returns its id, and what the model says of each member that it picks.
+fn plan_for(drawn: DrawnPlan, recorded: [model.Member], title: Str) -> (Int, List<model.Loss>) {
+  facts = model.all_facts(recorded)
+  (expression, chosen) = match drawn.filter {
+    :everyone => (Text("true"), copy recorded)
+    :large_in_oslo => (
+      `ports.any(speed_mbps >= 100000 and city = "Oslo")`,
+      recorded.filter(
+        member => member.ports.any(port => port.speed_mbps >= 100_000 and port.card <= 2)
+      ),
+    )
+    :fact(n) | :not_fact(n) => {
+      (fact, is_wanted) = (facts[n % facts.size], drawn.filter is :fact(_))
+      (
+        if is_wanted { fact } else { "not {fact}" },
+        recorded.filter(member => member.facts().has(fact) == is_wanted),
+      )
     }
-
-    are_down.push(is_path_down or gear.has(session.server))
   }
 
-  if not are_down.has(true) { return none }
-  if are_down.has(false) { :loses_redundancy } else { :loses_service }
+  id = scene.plan(PlanBody {
+    title,
+    switch_ids: [1, 2].filter(id => drawn.gear.switches[id - 1]),
+    line_card_ids: [1, 2, 3, 4].filter(id => drawn.gear.cards[id - 1]),
+    filter_id: scene.add_filter(title, expression),
+  })
+
+  (id, chosen.filter_map(member => member.loss(drawn.gear)))
 }
 
-fn record(member: DrawnMember, at: Int) {
-  id = scene.add_member("m{at}", at + 1)
-  bundle_id = scene.add_bundle(id, "lag")
-  var port_ids: [Int?; 3] = [none; 3]
-  for index, drawn in member.ports {
-    port = drawn else continue
-    port_ids[index] = scene.add_port(id, PortBody {
-      line_card_id: port.card,
-      number: at * 3 + index,
-      speed_mbps: if port.is_large { 100_000 } else { 99_999 },
-      bundle_id: if port.is_bundled { bundle_id } else { none },
-    })
-  }
-
-  for index, drawn in member.sessions {
-    session = drawn else continue
-    _ = scene.add_session(id, SessionBody {
-      route_server_id: session.server,
-      address: "10.0.{at}.{index}",
-      port_id: port_ids[session.over],
-    })
+fn check_listing(id: Int, losses: [model.Loss]) {
+  listing = operator().get("/maintenances/{id}/audience")
+  for kind in ["loses_service", "loses_redundancy"] {
+    expected = losses.filter(loss => loss.is_total == (kind == "loses_service"))
+    expect each_of(listing, kind, "member.name") == expected.map(loss => loss.name).join(" ")
+    for at, loss in expected {
+      for (field, names) in [
+        ("ports", loss.ports),
+        ("bundles", loss.bundles),
+        ("partly_affected_bundles", loss.partly_affected_bundles),
+        ("sessions", loss.sessions),
+      ] {
+        expect listing.json_at("{kind}.{at}.{field}") == json.encode(names)
+      }
+    }
   }
 }
 
-test "the audience agrees with a plain model" (drawn: [DrawnMember; 5], plans: [DrawnGear; 4]) {
+test "the audience agrees with a plain model" (drawn: [DrawnMember; 5], plans: [DrawnPlan; 4]) {
   set_time_limit(120s)
   with_server(() => {
-    for city in ["Oslo", "Rome"] {
-      switch_id = scene.add_switch(city, city)
-      for slot in 0..2 {
-        _ = scene.add_route_server("{city} {slot}", scene.add_line_card(switch_id, slot))
+    recorded = model.record(drawn)
+    for at, plan in plans.filter(plan => plan.gear.names_any()) {
+      for index, filter in [plan.filter, :large_in_oslo] {
+        (id, losses) = plan_for(DrawnPlan { ..plan, filter }, recorded, "work {at}.{index}")
+        check_listing(id, losses)
       }
     }
+  })
+}
 
-    for at, member in drawn { record(member, at) }
-    _ = scene.add_filter("large", `ports.any(speed_mbps >= 100000 and city = "Oslo")`)
+test "each member gets just the mails that a plain model says" (
+  drawn: [DrawnMember; 4],
+  plans: [DrawnPlan; 2],
+) {
+  set_time_limit(120s)
+  with_server(() => {
+    recorded = model.record(drawn)
+    since = scenarios.checkpoint()
+    var expected = List<(Text, model.Loss)>()
+    for at, plan in plans.filter(plan => plan.gear.names_any()) {
+      (id, losses) = plan_for(plan, recorded, "work {at}")
+      expect operator().post("/maintenances/{id}/send", "").int_at("queued") == losses.size
+      expect operator().post("/maintenances/{id}/send", "").int_at("queued") == 0
+      expected += losses.map(loss => ("work {at}", loss))
+    }
 
-    for gear in plans.filter(gear => gear.switches.has(true) or gear.cards.has(true)) {
-      listing = audience_for(PlanBody {
-        switch_ids: [1, 2].filter(id => gear.switches[id - 1]),
-        line_card_ids: [1, 2, 3, 4].filter(id => gear.cards[id - 1]),
-      })
+    expect scenarios.becomes_true(1m, () => test_db.rows("select id from st_jobs").is_empty())
+    expect since.outgoing_calls("MAIL").size == expected.size
+    for (title, loss) in expected {
+      subject =
+        "Maintenance, loss of {if loss.is_total { "service" } else { "redundancy" }}: {title}"
+      mails = since.outgoing_calls("MAIL {loss.name}@example.net")
+        .filter(mail => mail.header("subject") == subject)
+      expect mails.size == 1
 
-      for kind in Impact.all {
-        expected = [0, 1, 2, 3, 4].filter(at => modeled_impact(drawn[at], gear) == some(kind))
-        expect each_of(listing, kind.name, "member.name") == expected.map(at => "m{at}").join(" ")
-      }
+      // It names its member's affected parts, and nothing of another member's.
+      listed = mails[0].body.lines().filter_map(line => line.strip_prefix("- ")).join(", ")
+      expect listed
+        == (loss.ports + loss.bundles + loss.partly_affected_bundles + loss.sessions).join(", ")
+      expect recorded.all(
+        member => mails[0].contains("AS{member.asn}") == (member.name == loss.name)
+      )
     }
   })
 }

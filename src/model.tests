@@ -144,3 +144,51 @@ fn Port.facts(self) -> List<Text> {
 pub fn all_facts(members: [Member]) -> List<Text> {
   Set.of(members.flat_map(member => member.facts())).keys()
 }
+
+// ## Maintenances
+
+// Which of the switches and the line cards are named.
+pub data Gear { switches: [Bool; 2], cards: [Bool; 4] }
+
+pub fn Gear.names_any(self) -> Bool { @switches.has(true) or @cards.has(true) }
+fn Gear.has(self, card: Card) -> Bool { @cards[card - 1] or @switches[(card - 1) / 2] }
+
+// A member's name, and the names of its parts that are affected.
+pub data Loss {
+  name: Text,
+  is_total: Bool,
+  ports: List<Text>,
+  bundles: List<Text>,
+  partly_affected_bundles: List<Text>,
+  sessions: List<Text>,
+}
+
+pub fn Member.loss(self, gear: Gear) -> Loss? {
+  var bundles = List<Text>(), partly_affected_bundles = List<Text>()
+  for bundle in @bundles {
+    are_down = @links_of(bundle.id).map(link => gear.has(link.card))
+    if not are_down.has(true) { continue }
+    if are_down.has(false) {
+      partly_affected_bundles.push(bundle.name)
+    } else {
+      bundles.push(bundle.name)
+    }
+  }
+
+  ports = @ports.filter(port => gear.has(port.card))
+  sessions = @sessions.filter(session => {
+    port = session.over else return gear.has(session.server)
+    path = if port.bundle_id is some(id) { @links_of(id) } else { [port] }
+    gear.has(session.server) or path.all(link => gear.has(link.card))
+  })
+
+  if ports.is_empty() and sessions.is_empty() { return none }
+  Loss {
+    name: @name,
+    is_total: ports == @ports and sessions == @sessions,
+    ports: ports.map(port => "{switch_of(port.card)} {slot_of(port.card)}/{port.number}"),
+    bundles,
+    partly_affected_bundles,
+    sessions: sessions.map(session => "{session.address} to rs{session.server}"),
+  }
+}
