@@ -31,6 +31,9 @@ claim never uses notices.settle except [delivery.Mailer.deliver, delivery.save_o
 fn add_routes(edit router: http.Router<Text>, mailer: Mailer) {
   from mailer
 
+  // The only other route is the health check.
+  claim never uses http.Router.adds except [add_operator_routes, http.Router.health]
+
   add_operator_routes(edit router)
   router.background(() => mailer.run())
   router.health("/healthz", () => true)
