@@ -9,3 +9,6 @@ limits src/main.stet
   only src/delivery may use server/mail
   nobody may use server/mail except mail.relay, mail.relay_plain, mail.Relay.with_login_from_env, mail.try_send_smtp_if
   nobody may use db.unchecked
+
+  // What a transaction has read, such as who passes a filter, has to hold when it commits.
+  nobody may use db.all_read_committed, db.read_committed

@@ -69,6 +69,8 @@ test "a second maintenance has notices of its own" {
         .status()
       == 202
     expect becomes_true(10s, () => recipients(since) == "acme acme bolt dune")
+    expect each_of(operator().get("/maintenances/1/notices"), "items", "member_id") == "1 2"
+    expect each_of(operator().get("/maintenances/2/notices"), "items", "member_id") == "1 4"
   })
 }
 
@@ -130,6 +132,27 @@ test "notices wait for a relay that's down, even across a restart" {
     start([])
     expect becomes_true(5m, () => statuses() == "sent sent")
     expect recipients(since) == "acme bolt"
+  })
+}
+
+test "notices outlast a relay that's down for days" {
+  with_sample_exchange(() => {
+    _ = scene.plan(PlanBody {
+      starts_at: "2027-04-01T02:00:00Z",
+      ends_at: "2027-04-01T04:00:00Z",
+      switch_ids: [2],
+      filter_id: scene.add_filter("all", "true"),
+    })
+
+    expect send_while_relay_is_down() == 2
+    for _ in 0..14 {
+      scenarios.move_clock(12h)
+      wait(2m, jumps: 4)
+    }
+
+    set_peer("smtp", :ok)
+    wait(30m, jumps: 30)
+    expect statuses() == "sent sent"
   })
 }
 
@@ -269,6 +292,19 @@ test "a member who leaves the filter while its notice waits isn't mailed until i
   })
 }
 
+test "withdrawing one notice leaves the others to be mailed" {
+  with_maintenance(since => {
+    expect send_while_relay_is_down() == 2
+    expect operator().delete("/sessions/1").status() == 204
+    expect operator().delete("/ports/1").status() == 204
+    expect becomes_true(5m, () => statuses() == "withdrawn waiting")
+
+    set_peer("smtp", :ok)
+    expect becomes_true(5m, () => statuses() == "withdrawn sent")
+    expect recipients(since) == "bolt"
+  })
+}
+
 test "a notice that's still waiting when the maintenance ends is withdrawn" {
   with_maintenance(since => {
     expect send_while_relay_is_down() == 2
@@ -324,6 +360,7 @@ test "a mail is broken off and written again if its address changes at the last 
     restart_with_working_relay()
     expect becomes_true(10m, () => statuses() == "sent")
     expect recipients(since) == "" and mails_to(since, "noc").size == 1
+    expect operator().get("/maintenances/1/notices").text_at("items.0.email") == "noc@example.net"
   })
 }
 

@@ -1,0 +1,55 @@
+// Tests that span the modules' routes.
+import json
+import keys
+import server/scenarios
+import ./scene { PlanBody, PortBody, SessionBody, operator, test_keys, with_server }
+
+with scenarios
+with Keys, keys.KeyChecks = test_keys()
+
+// There are three rows of each kind, and nothing depends on the second of any.
+fn add_three_of_each() {
+  for n in 1..4 {
+    _ = scene.add_switch("switch {n}", "Oslo")
+    _ = scene.add_route_server("rs{n}", min(scene.add_line_card(1, n), 1))
+    _ = scene.add_member("m{n}", n)
+    _ = scene.add_bundle(1, "lag {n}")
+    _ = scene.add_port(1, PortBody { line_card_id: 1, number: n })
+    _ = scene.add_session(1, SessionBody { route_server_id: 1, address: "192.0.2.{n}", port_id: 1 })
+    _ = scene.plan(PlanBody { switch_ids: [1], filter_id: scene.add_filter("f{n}", "asn = {n}") })
+  }
+}
+
+fn rows_of(list: Str) -> List<Text> {
+  reply = operator().get(list)
+  List.filled_by(reply.int_at("items.size"), at => reply.json_at("items.{at}"))
+}
+
+// A wrong record would put a member in the wrong audience, however well the rules are applied to
+// it.
+test "a PUT or a DELETE changes its own row, and not its neighbors" {
+  with_server(() => {
+    add_three_of_each()
+    for (list, row, body) in [
+      ("/switches", "/switches/2", some(`{"name":"new","city":"Rome"}`)),
+      ("/line-cards", "/line-cards/2", none),
+      ("/route-servers", "/route-servers/2", some(`{"name":"new","line_card_id":3}`)),
+      ("/members", "/members/2", some(`{"name":"new","asn":9,"email":"new@example.net"}`)),
+      ("/members/1/bundles", "/bundles/2", none),
+      ("/members/1/ports", "/ports/2", some(json.encode(PortBody { line_card_id: 3, number: 9 }))),
+      ("/members/1/sessions", "/sessions/2", none),
+      ("/filters", "/filters/2", some(`{"name":"new","expression":"true"}`)),
+      ("/maintenances", "/maintenances/2", none),
+    ] {
+      [first, second, third] = rows_of(list) else panic("three were added")
+      if body is some(changed) {
+        reply = operator().put(row, changed)
+        expect reply.status() == 200 and reply.body != second
+        expect rows_of(list) == [first, reply.body, third]
+      }
+
+      expect operator().delete(row).status() == 204
+      expect rows_of(list) == [first, third]
+    }
+  })
+}
