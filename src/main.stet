@@ -15,10 +15,10 @@ import ./delivery { Mailer }
 import ./gear
 import ./maintenances
 import ./members
+import ./notices
 import ./ports
 import ./saved_filters
 import ./sessions
-import ./notices
 
 // All mail goes by the functions whose claims say when it may, and only they change its notice.
 claim never uses mail.try_send_smtp_if except [delivery.Mailer.hand_over]

@@ -1,7 +1,10 @@
-// Tests that span the modules' routes.
+// Tests that span several modules.
 import json
 import keys
+import sql
+import server/db { Schema }
 import server/scenarios
+import server/test_db
 import ./scene { PlanBody, PortBody, SessionBody, operator, test_keys, with_server }
 
 with scenarios
@@ -52,4 +55,29 @@ test "a PUT or a DELETE changes its own row, and not its neighbors" {
       expect rows_of(list) == [first, third]
     }
   })
+}
+
+const notice_of_each_status: Sql = """
+  insert into member select n, 'm' || n, n, n || '@example.net' from generate_series(1, 5) n;
+  insert into maintenance values (1, 'Upgrade', '', now(), now() + '1 day', array[1], array[1], 'all', 'true');
+  insert into notice (maintenance_id, member_id, impact, email, status, attempt) values
+    (1, 1, 'loses_service', '1@example.net', 'waiting', 'a'),
+    (1, 2, 'loses_service', '2@example.net', 'unconfirmed', 'b'),
+    (1, 3, 'loses_service', '3@example.net', 'sent', 'c'),
+    (1, 4, 'loses_service', '4@example.net', 'refused', null),
+    (1, 5, 'loses_service', '5@example.net', 'withdrawn', null)
+  """
+
+test "notices from before the database had its rules are kept as they were" {
+  test_db.run(
+    main,
+    database.Migrations.steps[..11],
+    settings: ["SMTP={scenarios.mail_relay_address("smtp")}", "MAIL_FROM=noc@ix.example"],
+    inserts: [notice_of_each_status],
+    () => {
+      expect scene.each_of(operator().get("/maintenances/1/notices"), "items", "status")
+        == "waiting unconfirmed sent refused withdrawn"
+      expect test_db.rows("select id from notice where declined_attempt is null").size == 5
+    },
+  )
 }
