@@ -10,7 +10,7 @@
 1. A bundle is affected only when every one of its links is. With some of its links affected, its member only loses redundancy.
 2. Nobody is told that they'll lose service while one of their ports or sessions stays up.
 3. No member in the filter is left out when one of its ports or sessions is affected, and no member is warned when none is.
-4. No member gets two notices for one maintenance.
+4. No member gets two notices for one maintenance. So a notice whose mail may have gone never waits again.
 5. No member outside the chosen filter gets a notice.
 6. Only operators can read or change anything.
 
@@ -24,5 +24,5 @@
 - A filter can have up to 500 comparisons, a request's body up to 64 KiB, and a name or a title is one line of up to 200 characters.
 - These are unique: the name of a switch, a route server or a filter; a bundle's name within its member; an AS number; a slot in a switch; a port's number on its line card; and an address among a route server's sessions. A clash gets 409.
 - Members who share an email address each get their own notice there.
-- Gear, a bundle or a port can't be deleted while a line card, a route server, a port or a session depends on it (409). Deleting a member deletes its ports, bundles, sessions and notices.
+- Gear, a bundle or a port can't be deleted while a line card, a route server, a port or a session depends on it (409). Deleting a member deletes its ports, bundles, sessions and notices. If it's added again it's a new member, which a repeated send will mail.
 - A PUT replaces every field, so a port that's sent without `bundle_id` leaves its bundle.
