@@ -74,6 +74,23 @@ test "a second maintenance has notices of its own" {
   })
 }
 
+test "a filter for cities that start with 'San ' doesn't mail a member in Santiago" {
+  with_sample_exchange(() => {
+    expect operator().put("/switches/2", `{"name":"sjc-1","city":"San Jose"}`).status() == 200
+    expect operator().put("/switches/3", `{"name":"scl-1","city":"Santiago"}`).status() == 200
+    _ = scene.plan(PlanBody {
+      switch_ids: [2, 3],
+      filter_id: scene.add_filter("San", `ports.city starts_with "San "`),
+    })
+
+    since = checkpoint()
+    _ = send()
+    expect becomes_true(10s, () => not statuses().contains("waiting"))
+    expect consistently(2s, () => not recipients(since).contains("cirrus"))
+    expect recipients(since) == "acme dune"
+  })
+}
+
 test "a maintenance that's over or unknown can't be sent" {
   with_maintenance(_ => {
     scenarios.move_clock(24h)
