@@ -1,4 +1,5 @@
 import keys
+import unicode
 import server/scenarios
 import server/test_db
 import ./model { DrawnMember, DrawnPort }
@@ -62,4 +63,52 @@ test "a bundle's ports are its own links, and not its member's other ports" {
   }
 
   check_every_fact([DrawnMember { ports: [none; 3], sessions: [none; 2] }, mixed, swapped])
+}
+
+// ## Cities
+
+// Every text of up to `max_size` of these characters.
+fn texts_of(characters: [Str], max_size: Int) -> List<Text> {
+  if max_size == 0 { return [""] }
+  shorter = texts_of(characters, max_size - 1)
+  [Text("")] + characters.flat_map(first => shorter.map(rest => "{first}{rest}"))
+}
+
+// Conditions on a port, each with whether it's true of one in this city. Case never counts, and nor
+// do the spaces around a whole name. Those in a part of a name do.
+fn city_conditions(city: Str, text: Str) -> List<(Text, Bool)> {
+  (name, part) = (unicode.lower(city.trim()), unicode.lower(text))
+  [
+    ("city = '{text}'", name == part.trim()),
+    ("city != '{text}'", name != part.trim()),
+    ("false or (true and '{text}' = city)", name == part.trim()),
+    ("city in ('Oslo', '{text}')", name == part.trim()),
+    ("city contains '{text}'", name.contains(part)),
+    ("city starts_with '{text}'", name.starts_with(part)),
+    ("city like '{text}'", name == part),
+    ("city like '%{text}'", name.ends_with(part)),
+  ]
+}
+
+test "each comparison of a city picks the members that a plain model does" {
+  with_server(() => {
+    cities = texts_of(["a", "Ü", " "], 3).filter(city => not city.is_blank())
+    for at, city in cities {
+      line_card_id = scene.add_line_card(scene.add_switch("s{at}", city), 0)
+      _ = scene.add_port(scene.add_member("m{at}", at + 1), scene.PortBody {
+        line_card_id,
+        number: 1,
+      })
+    }
+
+    with db.Pool = db.new_pool(), db.Db = test_db.of_scene() {
+      for text in texts_of(["A", "ü", " "], 3) {
+        for at, (condition, _) in city_conditions("", text) {
+          found = db.snapshot(tx => picked(edit tx, "ports.any({condition})", none))
+          expect (condition, found.map(member => copy cities[member.asn - 1]))
+            == (condition, cities.filter(city => city_conditions(city, text)[at].1))
+        }
+      }
+    }
+  })
 }
