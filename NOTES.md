@@ -20,7 +20,7 @@
 - The filter and the rules are applied again just before each mail is completed, to the records as they then stand.
 - A maintenance can't be edited, and can only be deleted until it has notices. It may have begun already, but can't be planned or sent once it has ended.
 - A route server is plugged into one line card, and goes down with it.
-- Filters ignore the case of a city. With `=`, other text has to match exactly.
+- Filters ignore the case of a city, but not its accents, so neither "Zurich" nor "istanbul" finds Zürich or İstanbul. A ß counts as ss. Spaces around a whole city are ignored, but those in a part of one count, as in `starts_with "San "`. With `=`, other text has to match exactly.
 - A filter can have up to 500 comparisons, a request's body up to 64 KiB, and a name or a title is one line of up to 200 characters.
 - These are unique: the name of a switch, a route server or a filter; a bundle's name within its member; an AS number; a slot in a switch; a port's number on its line card; and an address among a route server's sessions. A clash gets 409.
 - Members who share an email address each get their own notice there.

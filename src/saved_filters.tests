@@ -51,6 +51,7 @@ test "a filter that can't be run isn't saved" {
       "asn = $me",
       "name = \"\0\"",
       deep,
+      "{"not ".repeat(15_000)}true",
     ] {
       expect operator().post("/filters", filter_body("bad", expression)).status() == 400
       expect operator().put("/filters/{id}", filter_body("bad", expression)).status() == 400
