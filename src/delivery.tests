@@ -438,6 +438,21 @@ test "a mail that's deferred after its last line is tried again" {
   })
 }
 
+test "a mail that's deferred after its last line, while the database is away, is tried again" {
+  with_mail_under_way(since => {
+    expect completes_mail()
+    set_peer("sql", :down)
+    _ = answer("451 try later")
+    wait(1s)
+    set_peer("sql", :ok)
+
+    wait(10s)
+    restart_with_working_relay()
+    wait(10m, jumps: 20)
+    expect statuses() == "sent" and recipients(since) == "acme"
+  })
+}
+
 test "a mail that's refused after its last line can be sent again" {
   with_mail_under_way(since => {
     expect completes_mail()
