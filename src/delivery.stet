@@ -111,6 +111,11 @@ fn Mailer.deliver(self, notice_id: Int) -> Outcome? {
   claim before notices.settle(_, id, outcome) { id == notice_id and is_answer(id, outcome) }
   claim if succeeds and result is some(outcome) { is_answer(notice_id, outcome) }
 
+  // The relay's answer is never dropped. It's saved here, or returned for the queue to save.
+  claim if Mailer.hand_over.calls.size > 0 {
+    if succeeds { result is not none } else { last db.transaction<()> returned _ }
+  }
+
   // A job doesn't end on an answer that leaves its notice waiting.
   claim if succeeds and result is some(outcome) { outcome.status is not :waiting }
 

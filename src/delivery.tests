@@ -453,6 +453,23 @@ test "a mail that's deferred after its last line, while the database is away, is
   })
 }
 
+test "each answer of the relay's is acted on, even if the database is away when it comes" {
+  (reply, status, mails) =
+    each(("250 ok", "sent", 0), ("451 later", "sent", 1), ("552 5.3.4 too large", "refused", 0))
+  with_mail_under_way(since => {
+    expect completes_mail()
+    set_peer("sql", :down)
+    _ = answer(reply)
+    wait(each(1s, 10s, 1m))
+    set_peer("sql", :ok)
+
+    wait(30s)
+    restart_with_working_relay()
+    wait(10m, jumps: 20)
+    expect (statuses(), mails_to(since, "acme").size) == (status, mails)
+  })
+}
+
 test "a mail that's refused after its last line can be sent again" {
   with_mail_under_way(since => {
     expect completes_mail()
