@@ -7,6 +7,7 @@ import error
 import json { Json }
 import settings
 import smtp
+import tasks
 import uuid
 import server/db { Page, Tx }
 import server/http { Accepted }
@@ -103,7 +104,8 @@ pub fn Mailer.run(self) {
   )
 }
 
-// One attempt. It returns none if there was nothing to send, and fails if there should be another.
+// One attempt. It returns none if there was nothing to send, and fails if there should be another,
+// which lets the queue go easy on the relay.
 fn Mailer.deliver(self, notice_id: Int) -> Outcome? {
   claim Mailer.hand_over.calls.size <= 1
 
@@ -116,16 +118,21 @@ fn Mailer.deliver(self, notice_id: Int) -> Outcome? {
     if succeeds { result is not none } else { last db.transaction<()> returned _ }
   }
 
-  // A job doesn't end on an answer that leaves its notice waiting.
-  claim if succeeds and result is some(outcome) { outcome.status is not :waiting }
-
   draft = try db.transaction(tx => letter_to_send(edit tx, notice_id))
   attempt = "{uuid.v4(Random.bytes(16))}"
   verdict = @hand_over(notice_id, attempt, draft)
 
   outcome = Outcome { attempt, status: notices.status_after(verdict), problem: problem_of(verdict) }
   if outcome.status is :waiting {
-    db.transaction(tx => notices.settle(edit tx, notice_id, outcome))
+    // The notice may be reserved, and no later attempt could free it. So if the database is away,
+    // leave this to the queue, which waits for it. That has to be before the job's lease runs out.
+    tasks.limit_waits(
+      2s,
+      () => db.transaction(tx => notices.settle(edit tx, notice_id, outcome)),
+    ) catch _ {
+      return outcome
+    }
+
     jobs.require_sent(verdict)
   }
 
@@ -166,12 +173,27 @@ fn Mailer.hand_over(self, notice_id: Int, attempt: Str, draft: Letter) -> error.
   })
 }
 
-fn save_outcome(_: Text, edit tx: Tx, delivery: Delivery, found: Outcome?) {
+// This runs in the transaction that ends the job.
+fn save_outcome(owner: Text, edit tx: Tx, delivery: Delivery, found: Outcome?) {
   claim before notices.settle(_, id, outcome) {
     id == delivery.notice_id and found == some(outcome)
   }
 
-  if found is some(outcome) { notices.settle(edit tx, delivery.notice_id, outcome) }
+  claim if succeeds and found is some(outcome) {
+    notices.settle(_, delivery.notice_id, outcome) returned _
+  }
+
+  // A notice that's left waiting gets another job.
+  claim if succeeds and found is some(outcome) and outcome.status is :waiting {
+    add_job(_, _, delivery.notice_id) called
+  }
+
+  outcome = found else return
+  notices.settle(edit tx, delivery.notice_id, outcome)
+  if outcome.status is :waiting {
+    maintenance_id = owner.to_int() else panic("a job's owner is a maintenance's id")
+    add_job(edit tx, maintenance_id, delivery.notice_id)
+  }
 }
 
 // What a waiting notice should say now. It may have waited for hours, so this applies the filter
