@@ -279,6 +279,17 @@ test "a refused notice can be sent again, to a corrected address" {
   })
 }
 
+test "a refused notice shows the address that was refused, and not the one it was queued with" {
+  with_maintenance(_ => {
+    expect send_while_relay_is_down() == 2
+    change_email(1, "acme", "typo@example.net")
+
+    set_peer("smtp", :status(550))
+    expect becomes_true(5m, () => statuses() == "refused refused")
+    expect operator().get("/maintenances/1/notices").text_at("items.0.email") == "typo@example.net"
+  })
+}
+
 test "a notice that has waited says what's true when it's mailed" {
   with_maintenance(since => {
     expect send_while_relay_is_down() == 2
