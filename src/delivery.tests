@@ -290,6 +290,20 @@ test "a refused notice shows the address that was refused, and not the one it wa
   })
 }
 
+test "whatever the relay does, a notice shows the address and impact of the mail last tried" {
+  with_maintenance(_ => {
+    expect send_while_relay_is_down() == 2
+    change_email(2, "bolt", "noc@example.net")
+    change_port(4, scene.PortBody { line_card_id: 2, number: 2 })
+
+    set_peer("smtp", each(:ok, :down, :drop, :status(451), :status(550)))
+    wait(2m, jumps: 12)
+    listed = operator().get("/maintenances/1/notices")
+    expect each_of(listed, "items", "email") == "acme@example.net noc@example.net"
+    expect each_of(listed, "items", "impact") == "loses_redundancy loses_redundancy"
+  })
+}
+
 test "a notice that has waited says what's true when it's mailed" {
   with_maintenance(since => {
     expect send_while_relay_is_down() == 2
