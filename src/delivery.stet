@@ -122,7 +122,13 @@ fn Mailer.deliver(self, notice_id: Int) -> Outcome? {
   attempt = "{uuid.v4(Random.bytes(16))}"
   verdict = @hand_over(notice_id, attempt, draft)
 
-  outcome = Outcome { attempt, status: notices.status_after(verdict), problem: problem_of(verdict) }
+  outcome = Outcome {
+    attempt,
+    letter: draft,
+    status: notices.status_after(verdict),
+    problem: problem_of(verdict),
+  }
+
   if outcome.status is :waiting {
     // The notice may be reserved, and no later attempt could free it. So if the database is away,
     // leave this to the queue, which waits for it. That has to be before the job's lease runs out.
@@ -140,9 +146,10 @@ fn Mailer.deliver(self, notice_id: Int) -> Outcome? {
 }
 
 spec fn is_answer(notice_id: Int, outcome: Outcome) -> Bool {
-  any Mailer.hand_over(_, id, attempt, _) returned verdict {
+  any Mailer.hand_over(_, id, attempt, draft) returned verdict {
     id == notice_id
       and outcome.attempt == attempt
+      and outcome.letter == draft
       and outcome.status == notices.status_after(verdict)
   }
 }

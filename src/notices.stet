@@ -24,8 +24,8 @@ pub type Status = waiting | unconfirmed | sent | refused | withdrawn
 pub Status is Json
 pub Status is Row
 
-// `impact` and `email` are those of the mail, once there has been one. `problem` says why the
-// latest try didn't end with the mail being sent.
+// `impact` and `email` are those of the latest mail that was tried, once there has been one.
+// `problem` says why that try didn't end with the mail being sent.
 pub data Notice is Json, Row {
   id: Int,
   maintenance_id: Int,
@@ -91,15 +91,16 @@ pub fn reserve(edit tx: Tx, id: Int, attempt: Str, mailed: Letter) {
     """)
 }
 
-// How an attempt ended.
-pub data Outcome { attempt: Text, status: Status, problem: Text? }
+// How an attempt to send a letter ended.
+pub data Outcome { attempt: Text, letter: Letter, status: Status, problem: Text? }
 
 // An attempt knows nothing of another's mail, so this leaves alone a notice that another reserved.
 pub fn settle(edit tx: Tx, id: Int, outcome: Outcome) {
   declined: Text? = if outcome.status is :waiting | :refused { outcome.attempt } else { none }
   tx.execute("""
     update {Notice.rows()}
-    set status = {outcome.status}, problem = {outcome.problem}, declined_attempt = {declined}
+    set status = {outcome.status}, problem = {outcome.problem}, declined_attempt = {declined},
+      impact = {outcome.letter.impact}, email = {outcome.letter.to_email}
     where id = {id}
       and (status = 'waiting' or (status = 'unconfirmed' and attempt = {outcome.attempt}))
     """)

@@ -56,7 +56,8 @@ fn take_step(edit tx: Tx, step: Step) {
     }
     :withdraw => withdraw(edit tx, 1, "no longer wanted")
     :reserve(attempt) => reserve(edit tx, 1, attempt, to_acme)
-    :settle(attempt, status) => settle(edit tx, 1, Outcome { attempt, status, problem: none })
+    :settle(attempt, status) =>
+      settle(edit tx, 1, Outcome { attempt, letter: to_acme, status, problem: none })
   }
 }
 
