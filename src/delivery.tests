@@ -479,6 +479,7 @@ test "a mail that's deferred after its last line, while the database is away, is
 }
 
 test "each answer of the relay's is acted on, even if the database is away when it comes" {
+  set_time_limit(120s)
   (reply, status, mails) =
     each(("250 ok", "sent", 0), ("451 later", "sent", 1), ("552 5.3.4 too large", "refused", 0))
   with_mail_under_way(since => {
