@@ -39,6 +39,8 @@ data Delivery { notice_id: Int }
 Delivery is Json { is_saved = true }
 
 fn add_job(edit tx: Tx, maintenance_id: Int, notice_id: Int) {
+  claim if succeeds { jobs_sql.Queue.add called }
+
   Deliveries {}.add(edit tx, "{maintenance_id}", Delivery { notice_id })
 }
 

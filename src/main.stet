@@ -28,11 +28,11 @@ claim never uses notices.withdraw except [delivery.letter_to_send]
 claim never uses notices.add_missing except [delivery.send_notices]
 claim never uses notices.settle except [delivery.Mailer.deliver, delivery.save_outcome]
 
+// The only route that's added anywhere else is the health check.
+claim never uses http.Router.adds except [add_operator_routes, http.Router.health]
+
 fn add_routes(edit router: http.Router<Text>, mailer: Mailer) {
   from mailer
-
-  // The only other route is the health check.
-  claim never uses http.Router.adds except [add_operator_routes, http.Router.health]
 
   add_operator_routes(edit router)
   router.background(() => mailer.run())
