@@ -5,6 +5,10 @@
 - **Is a member who keeps its ports, but loses all of its sessions, degraded?** Here it is, since SPEC.md says that losing service takes both.
 - **Is a missing notice better than a second copy?** SPEC.md says "at most one", so yes. If the relay may have taken a mail and never said so, the notice stays `unconfirmed` and is never sent again. An operator has to follow it up by hand.
 - **Should a member hear again if its impact changes?** Here it doesn't, even from degraded to losing service, since that would be a second notice. Nor is there a notice of cancellation. To tell members something new, plan another maintenance.
+- **Should maintenances that overlap be judged together?** Here each is judged alone. If two at the same hour each take one switch of a member's bundle, the member is told twice that it'll only lose redundancy, and then loses service.
+- **Should gear that a coming maintenance names be kept from deletion?** Here it can be deleted once it's empty. If it's added again, as when a line card is swapped, it has a new id, so that maintenance warns nobody on it.
+- **Should an operator be able to call off a send?** Here they can't. Notices that are waiting go out until the maintenance ends, even if the work is off.
+- **Is a member that's deleted and added again the same member?** Here it's a new one, even with the same AS number, so a repeated send mails it a second notice.
 
 ## Rules that must always hold
 1. A bundle is affected only when every one of its links is. With some of its links affected, its member only loses redundancy.
@@ -13,16 +17,18 @@
 4. No member gets two notices for one maintenance. So a notice whose mail may have gone never waits again.
 5. No member outside the chosen filter gets a notice.
 6. Only operators can read or change anything.
+7. A notice that the relay defers is tried again, even if the database is away when it answers.
 
 ## Other rules
 - A filter only picks members. Each is then judged on all of its ports and sessions, including those that the filter didn't match.
 - A maintenance keeps a copy of its filter, so editing or deleting the saved one doesn't change it.
 - The filter and the rules are applied again just before each mail is completed, to the records as they then stand.
 - A maintenance can't be edited, and can only be deleted until it has notices. It may have begun already, but can't be planned or sent once it has ended.
+- A refusal that may be the relay's own policy or limit, such as `554 5.7.1`, leaves a notice `waiting`, and it's tried about every five minutes. Only one that blames the address or the message makes it `refused`.
 - A route server is plugged into one line card, and goes down with it.
 - Filters ignore the case of a city, but not its accents, so neither "Zurich" nor "istanbul" finds Zürich or İstanbul. A ß counts as ss. Spaces around a whole city are ignored, but those in a part of one count, as in `starts_with "San "`. With `=`, other text has to match exactly.
 - A filter can have up to 500 comparisons, a request's body up to 64 KiB, and a name or a title is one line of up to 200 characters.
 - These are unique: the name of a switch, a route server or a filter; a bundle's name within its member; an AS number; a slot in a switch; a port's number on its line card; and an address among a route server's sessions. A clash gets 409.
 - Members who share an email address each get their own notice there.
-- Gear, a bundle or a port can't be deleted while a line card, a route server, a port or a session depends on it (409). Deleting a member deletes its ports, bundles, sessions and notices. If it's added again it's a new member, which a repeated send will mail.
+- Gear, a bundle or a port can't be deleted while a line card, a route server, a port or a session depends on it (409). Deleting a member deletes its ports, bundles, sessions and notices.
 - A PUT replaces every field, so a port that's sent without `bundle_id` leaves its bundle.
