@@ -1,6 +1,8 @@
 import keys
-import server/scenarios { anonymous }
-import ./scene { operator, test_keys, with_server }
+import server/scenarios { anonymous, becomes_true, checkpoint, consistently }
+import ./scene {
+  PlanBody, PortBody, in_2035, is_held_by, operator, test_keys, with_acme, with_server,
+}
 
 with scenarios
 with Keys, keys.KeyChecks = test_keys()
@@ -64,5 +66,44 @@ test "gear is only deleted once nothing is plugged into it" {
       expect operator().delete(path).status() == 204
       expect operator().delete(path).status() == 404
     }
+  })
+}
+
+// ## Gear that a maintenance names
+
+test "a line card that maintenances name can't be deleted, so a port put back on it is warned" {
+  with_acme(() => {
+    for _ in 0..2 { _ = scene.plan(PlanBody { ..in_2035, line_card_ids: [1] }) }
+    expect operator().delete("/ports/1").status() == 204
+    expect is_held_by(operator().delete("/line-cards/1"), 1)
+
+    _ = scene.add_port(1, PortBody { line_card_id: 1, number: 1 })
+    since = checkpoint()
+    expect operator().post("/maintenances/1/send", "").int_at("queued") == 1
+    expect becomes_true(10s, () => since.outgoing_calls("MAIL").size == 1)
+    expect consistently(2s, () => since.outgoing_calls("MAIL").size == 1)
+    to_acme = since.outgoing_calls("MAIL acme@example.net")[0]
+    expect to_acme.header("subject").contains("loss of service")
+  })
+}
+
+test "a switch that a maintenance names can only be deleted once the maintenance is" {
+  with_acme(() => {
+    _ = scene.plan(PlanBody { ..in_2035, switch_ids: [scene.add_switch("ams-2", "Amsterdam")] })
+    expect is_held_by(operator().delete("/switches/2"), 1)
+    expect operator().delete("/maintenances/1").status() == 204
+    expect operator().delete("/switches/2").status() == 204
+  })
+}
+
+test "a line card can be swapped if only its switch is named, and its members are still warned" {
+  with_acme(() => {
+    _ = scene.plan(PlanBody { ..in_2035, switch_ids: [1] })
+    expect operator().delete("/ports/1").status() == 204
+    expect operator().delete("/line-cards/1").status() == 204
+
+    _ = scene.add_port(1, PortBody { line_card_id: scene.add_line_card(1, 0), number: 1 })
+    listing = operator().get("/maintenances/1/audience")
+    expect scene.each_of(listing, "loses_service", "member.name") == "acme"
   })
 }

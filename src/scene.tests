@@ -138,3 +138,24 @@ pub data PlanBody is json.Json {
 }
 
 pub fn plan(body: PlanBody) -> Int { create("/maintenances", json.encode(body)) }
+
+// Switch 1 is ams-1, and its one line card has the only port of member 1, acme. Filter 1 picks
+// everyone.
+pub fn with_acme(scene: fn()) {
+  with_server(() => {
+    _ = add_port(add_member("acme", 64501), PortBody {
+      line_card_id: add_line_card(add_switch("ams-1", "Amsterdam"), 0),
+      number: 1,
+    })
+
+    _ = add_filter("all", "true")
+    scene()
+  })
+}
+
+pub const in_2035 = PlanBody { starts_at: "2035-03-02T02:00:00Z", ends_at: "2035-03-02T04:00:00Z" }
+
+// Whether a DELETE was refused because this maintenance is in the way.
+pub fn is_held_by(reply: scenarios.Reply, maintenance_id: Int) -> Bool {
+  reply.status() == 409 and reply.text_at("error").starts_with("maintenance {maintenance_id} ")
+}
