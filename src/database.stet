@@ -160,5 +160,17 @@ pub Migrations is db.Schema {
 
     // The filter that's applied at each mail is then the one that the operator chose.
     db_rules.on_update("maintenance_is_final", "maintenance", "false"),
+
+    // Gear that's recorded again has a new id, so a maintenance would warn nobody on it.
+    db_rules.on_delete(
+      "named_switch_is_kept",
+      "switch",
+      "not exists (select 1 from maintenance where old.id = any(switch_ids) and ends_at > now())",
+    ),
+    db_rules.on_delete(
+      "named_line_card_is_kept",
+      "line_card",
+      "not exists (select 1 from maintenance where old.id = any(line_card_ids) and ends_at > now())",
+    ),
   ]
 }

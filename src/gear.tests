@@ -1,5 +1,11 @@
+import json
 import keys
+import tasks
+import server/db { Schema }
 import server/scenarios { anonymous, becomes_true, checkpoint, consistently }
+import server/test_db
+import ./database
+import ./main
 import ./scene {
   PlanBody, PortBody, in_2035, is_held_by, operator, test_keys, with_acme, with_server,
 }
@@ -106,4 +112,135 @@ test "a line card can be swapped if only its switch is named, and its members ar
     listing = operator().get("/maintenances/1/audience")
     expect scene.each_of(listing, "loses_service", "member.name") == "acme"
   })
+}
+
+// Nothing is plugged into switches 1 and 2, or into line cards 1 and 2, which are in switch 3.
+fn with_spare_gear(steps: fn()) {
+  with_server(() => {
+    for n in 1..4 { _ = scene.add_switch("switch {n}", "Oslo") }
+    for slot in 0..2 { _ = scene.add_line_card(3, slot) }
+    _ = scene.add_filter("all", "true")
+    steps()
+  })
+}
+
+const spares: List<Text> = ["/switches/1", "/switches/2", "/line-cards/1", "/line-cards/2"]
+
+// A maintenance of switch 3 and those spares, which ends half an hour after hour `last_hour`
+// begins.
+fn plan_naming(paths: [Text], last_hour: Int = 0) -> PlanBody {
+  PlanBody {
+    starts_at: "2027-03-01T{(8 + last_hour).zero_pad(2)}:30:00Z",
+    ends_at: "2027-03-01T{(9 + last_hour).zero_pad(2)}:30:00Z",
+    switch_ids: [1, 2].filter(id => paths.has("/switches/{id}")) + [3],
+    line_card_ids: [1, 2].filter(id => paths.has("/line-cards/{id}")),
+  }
+}
+
+fn spares_on_record() -> List<Text> {
+  var paths = List<Text>()
+  for list in ["/switches", "/line-cards"] {
+    for id in scene.each_of(operator().get(list), "items", "id").words() {
+      paths.push("{list}/{id}")
+    }
+  }
+
+  paths.filter(path => spares.has(path))
+}
+
+type Few = Int where 0 <= it <= 3
+data DrawnPlan { names: [Bool; 4], last_hour: Few }
+type Step = delete_spare(Few) | delete_maintenance(Few) | send(Few) | hour_passes
+
+test "gear stays on record for just as long as a maintenance that names it hasn't ended" (
+  plans: [DrawnPlan; 4],
+  steps: [Step; 8],
+) {
+  set_time_limit(120s)
+  with_spare_gear(() => {
+    for plan in plans {
+      named = [0, 1, 2, 3].filter(at => plan.names[at]).map(at => copy spares[at])
+      _ = scene.plan(plan_naming(named, plan.last_hour))
+    }
+
+    var hour = 0, is_planned = [true; 4], left = copy spares
+    for step in steps.map(step => step) + [Few(0), 1, 2, 3].map(at => Step.delete_spare(at)) {
+      match step {
+        :delete_spare(spare) => {
+          (path, reply) = (spares[spare], operator().delete(spares[spare]))
+          in_the_way = [0, 1, 2, 3].first_where(
+            at => is_planned[at] and plans[at].names[spare] and hour <= plans[at].last_hour
+          )
+          if in_the_way is some(at) {
+            expect is_held_by(reply, at + 1)
+          } else {
+            expect reply.status() == if left.has(path) { 204 } else { 404 }
+            left.retain(other => other != path)
+          }
+
+          expect spares_on_record() == left
+        }
+        :delete_maintenance(at) => {
+          _ = operator().delete("/maintenances/{at + 1}")
+          is_planned[at] = false
+        }
+        :send(at) => _ = operator().post("/maintenances/{at + 1}/send", "")
+        :hour_passes => {
+          scenarios.move_clock(1h)
+          hour += 1
+        }
+      }
+    }
+  })
+}
+
+test "of a plan that names gear and a deletion of it at the same time, exactly one is saved" {
+  path = each(spares[0], spares[2])
+  with_spare_gear(() => {
+    body = json.encode(plan_naming([path]))
+    replies = simulate(only: [], () => tasks.map_index(2, at => {
+      if at == 0 { operator().post("/maintenances", body) } else { operator().delete(path) }
+    }))
+
+    is_planned = replies[0].status() == 201
+    expect if is_planned {
+      is_held_by(replies[1], replies[0].int_at("id"))
+    } else {
+      replies[0].status() == 400 and replies[1].status() == 204
+    }
+
+    expect spares_on_record().has(path) == is_planned
+  })
+}
+
+test "the database keeps the gear that a maintenance names, whoever deletes it" {
+  with_spare_gear(() => {
+    _ = scene.plan(plan_naming(spares))
+    expect scene.refusal_of("delete from {Switch.rows()} where id = 1")
+      .contains("named_switch_is_kept")
+    expect scene.refusal_of("delete from {LineCard.rows()} where id = 1")
+      .contains("named_line_card_is_kept")
+    expect spares_on_record() == spares
+  })
+}
+
+const names_deleted_gear: Sql = """
+  insert into maintenance values
+    (1, 'Upgrade', '', now(), now() + '1 day', array[7], array[8], 'all', 'true')
+  """
+
+test "a maintenance from before the rule may name deleted gear, and stays as it is" {
+  test_db.run(
+    main.main,
+    database.Migrations.steps[..17],
+    settings: ["SMTP={scenarios.mail_relay_address("smtp")}", "MAIL_FROM=noc@ix.example"],
+    inserts: [names_deleted_gear],
+    () => {
+      expect operator().delete("/switches/7").status() == 404
+      expect operator().delete("/line-cards/8").status() == 404
+      shown = operator().get("/maintenances/1")
+      expect shown.json_at("switch_ids") == "[7]" and shown.json_at("line_card_ids") == "[8]"
+      expect operator().post("/maintenances/1/send", "").int_at("queued") == 0
+    },
+  )
 }

@@ -2,6 +2,7 @@
 // clock. The clock starts on 2027-03-01, just after 09:00 UTC.
 import json
 import keys { FakeKeys }
+import sql
 import server/db { Schema }
 import server/scenarios { TestClient, as_user }
 import server/test_db
@@ -158,4 +159,13 @@ pub const in_2035 = PlanBody { starts_at: "2035-03-02T02:00:00Z", ends_at: "2035
 // Whether a DELETE was refused because this maintenance is in the way.
 pub fn is_held_by(reply: scenarios.Reply, maintenance_id: Int) -> Bool {
   reply.status() == 409 and reply.text_at("error").starts_with("maintenance {maintenance_id} ")
+}
+
+// Sends a write straight to the scene's database, and returns why it was refused.
+pub fn refusal_of(write: sql.Statement) -> Text {
+  with db.Pool = db.new_pool(), db.Db = test_db.of_scene() {
+    db.transaction(tx => tx.must_change(write)) catch e { return e.operator_message() }
+  }
+
+  "it was saved"
 }
