@@ -6,7 +6,6 @@
 - **Is a missing notice better than a second copy?** SPEC.md says "at most one", so yes. If the relay may have taken a mail and never said so, the notice stays `unconfirmed` and is never sent again. An operator has to follow it up by hand.
 - **Should a member hear again if its impact changes?** Here it doesn't, even from degraded to losing service, since that would be a second notice. Nor is there a notice of cancellation. To tell members something new, plan another maintenance.
 - **Should maintenances that overlap be judged together?** Here each is judged alone. If two at the same hour each take one switch of a member's bundle, the member is told twice that it'll only lose redundancy, and then loses service.
-- **Should gear that a coming maintenance names be kept from deletion?** Here it can be deleted once it's empty. If it's added again, as when a line card is swapped, it has a new id, so that maintenance warns nobody on it.
 - **Should an operator be able to call off a send?** Here they can't. Notices that are waiting go out until the maintenance ends, even if the work is off.
 - **Is a member that's deleted and added again the same member?** Here it's a new one, even with the same AS number, so a repeated send mails it a second notice.
 
@@ -18,6 +17,7 @@
 5. No member outside the chosen filter gets a notice.
 6. Only operators can read or change anything.
 7. A notice that the relay defers is tried again, even if the database is away when it answers.
+8. Gear that a maintenance names stays on record until that maintenance has ended or been deleted.
 
 ## Other rules
 - A filter only picks members. Each is then judged on all of its ports and sessions, including those that the filter didn't match.

@@ -11,6 +11,7 @@ import server/tables
 import server/verbs { Verbs }
 import ./access { Operator }
 import ./fields { Name, Paging }
+import ./maintenances
 
 pub fn add_routes(edit router: http.Router<Text>) {
   router.read("GET /switches", list_switches)
@@ -63,6 +64,8 @@ fn replace_switch(_: Operator, edit tx: Tx, id: Int, input: SwitchInput) -> Swit
 }
 
 fn delete_switch(_: Operator, edit tx: Tx, id: Int) {
+  _ = error.found(tx.find<Switch>(Switch.rows(), id))
+  maintenances.check_none_depends(edit tx, "{id} = any(switch_ids)")
   tx.must_change("delete from {Switch.rows()} where id = {id}")
 }
 
@@ -92,6 +95,8 @@ fn add_line_card(_: Operator, edit tx: Tx, input: LineCardInput) -> Created<Line
 }
 
 fn delete_line_card(_: Operator, edit tx: Tx, id: Int) {
+  _ = error.found(tx.find<LineCard>(LineCard.rows(), id))
+  maintenances.check_none_depends(edit tx, "{id} = any(line_card_ids)")
   tx.must_change("delete from {LineCard.rows()} where id = {id}")
 }
 
