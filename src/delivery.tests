@@ -4,7 +4,9 @@ import server/scenarios {
   Checkpoint, becomes_true, checkpoint, consistently, kill, set_peer, start, wait,
 }
 import server/test_db
-import ./scene { PlanBody, each_of, operator, test_keys, with_sample_exchange }
+import ./scene {
+  PlanBody, each_of, in_2035, is_held_by, operator, test_keys, with_acme, with_sample_exchange,
+}
 
 with scenarios
 with Keys, keys.KeyChecks = test_keys()
@@ -354,6 +356,65 @@ test "a notice that's still waiting when the maintenance ends is withdrawn" {
     set_peer("smtp", :ok)
     expect becomes_true(5m, () => statuses() == "withdrawn withdrawn")
     expect recipients(since) == ""
+  })
+}
+
+// ## When a member is deleted
+
+fn record_acme_again(email: Str) {
+  member_id = scene.create("/members", scene.member_body("acme", 64501, email))
+  _ = scene.add_port(member_id, scene.PortBody { line_card_id: 1, number: 1 })
+}
+
+test "a member who may have its notice can't be deleted, so it isn't mailed again" {
+  (relay, status) = each((scenarios.PeerResponse.ok, "sent"), (:drop, "unconfirmed"))
+  with_acme(() => {
+    _ = scene.plan(PlanBody { ..in_2035, switch_ids: [1] })
+    since = checkpoint()
+    set_peer("smtp", relay)
+    expect send() == 1
+    expect becomes_true(10s, () => statuses() == status and recipients(since) == "acme")
+
+    expect is_held_by(operator().delete("/members/1"), 1)
+    expect operator().get("/members/1/ports").int_at("items.size") == 1
+    expect statuses() == status
+    expect operator().post("/maintenances/1/send", "").body == `{"queued":0}`
+    expect consistently(2s, () => recipients(since) == "acme")
+  })
+}
+
+test "a member whose notice was refused can be deleted, and gets one mail once it's back" {
+  with_acme(() => {
+    _ = scene.plan(PlanBody { ..in_2035, switch_ids: [1] })
+    since = checkpoint()
+    set_peer("smtp", :status(550))
+    expect send() == 1
+    expect becomes_true(10s, () => statuses() == "refused")
+    expect operator().delete("/members/1").status() == 204
+
+    set_peer("smtp", :ok)
+    record_acme_again("noc@example.net")
+    expect send() == 1
+    expect becomes_true(1m, () => statuses() == "sent")
+    expect since.outgoing_calls("MAIL").size == 1 and mails_to(since, "noc").size == 1
+  })
+}
+
+test "once a maintenance has ended, its members and its gear can be deleted" {
+  with_acme(() => {
+    _ = scene.plan(PlanBody {
+      starts_at: "2027-03-01T08:00:00Z",
+      ends_at: "{Clock.now() + 5s}",
+      line_card_ids: [1],
+    })
+
+    expect send() == 1
+    expect becomes_true(3s, () => statuses() == "sent")
+    expect is_held_by(operator().delete("/members/1"), 1)
+
+    wait(5s)
+    expect operator().delete("/members/1").status() == 204
+    expect operator().delete("/line-cards/1").status() == 204
   })
 }
 
