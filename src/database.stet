@@ -172,5 +172,15 @@ pub Migrations is db.Schema {
       "line_card",
       "not exists (select 1 from maintenance where old.id = any(line_card_ids) and ends_at > now())",
     ),
+
+    // Nor would it know that a member who's recorded again has been mailed.
+    db_rules.on_delete(
+      "mailed_notice_is_kept",
+      "notice",
+      """
+        old.status not in ('sent', 'unconfirmed')
+          or not exists (select 1 from maintenance where id = old.maintenance_id and ends_at > now())
+        """,
+    ),
   ]
 }

@@ -258,12 +258,13 @@ test "sending again reaches only those who have joined the audience" {
   })
 }
 
-test "a member who has been mailed can be deleted, and takes only its own notice with it" {
+test "a member who's deleted after the maintenance takes only its own notice with it" {
   with_maintenance(since => {
     _ = send()
     expect becomes_true(10s, () => statuses() == "sent sent")
+    scenarios.move_clock(24h)
     expect operator().delete("/members/1").status() == 204
-    expect statuses() == "sent" and send() == 0 and recipients(since) == "acme bolt"
+    expect statuses() == "sent" and recipients(since) == "acme bolt"
   })
 }
 
@@ -418,6 +419,107 @@ test "once a maintenance has ended, its members and its gear can be deleted" {
   })
 }
 
+// Deletes acme and records it again, unless a maintenance holds it.
+fn try_to_replace_acme() {
+  reply = operator().delete("/members/{operator().get("/members").int_at("items.0.id")}")
+  if reply.status() == 204 {
+    record_acme_again("acme@example.net")
+  } else {
+    expect reply.status() == 409
+  }
+}
+
+fn acme_mails_about(since: Checkpoint, title: Str) -> Int {
+  mails_to(since, "acme").count(mail => mail.header("subject").ends_with(title))
+}
+
+type Mood = accepts | never_answers | defers | refuses | is_down
+data Round { mood: Mood, sends: [Bool; 2], is_replaced: Bool, hour_passes: Bool }
+
+test "however often a member is recorded again, it gets no second notice" (rounds: [Round; 4]) {
+  set_time_limit(120s)
+  with_acme(() => {
+    _ = scene.plan(PlanBody {
+      title: "short",
+      starts_at: "2027-03-01T09:00:00Z",
+      ends_at: "2027-03-01T10:30:00Z",
+      switch_ids: [1],
+    })
+
+    _ = scene.plan(PlanBody { ..in_2035, title: "long", switch_ids: [1] })
+
+    since = checkpoint()
+    for round in rounds {
+      set_peer(
+        "smtp",
+        response: match round.mood {
+          :accepts => :ok
+          :never_answers => :drop
+          :defers => :status(451)
+          :refuses => :status(550)
+          :is_down => :down
+        },
+        optional: true,
+      )
+
+      for at, is_sent in round.sends {
+        if is_sent { _ = operator().post("/maintenances/{at + 1}/send", "") }
+      }
+
+      wait(1s)
+      if round.hour_passes { scenarios.move_clock(1h) }
+      if round.is_replaced { try_to_replace_acme() }
+    }
+
+    set_peer("smtp", :ok)
+    for id in 1..3 { _ = operator().post("/maintenances/{id}/send", "") }
+    scenarios.move_clock(10m)
+    expect becomes_true(10m, () => test_db.rows("select id from st_jobs").is_empty())
+    expect acme_mails_about(since, "short") <= 1 and acme_mails_about(since, "long") == 1
+  })
+}
+
+test "a member who's recorded again while its notice goes out gets one mail" {
+  set_time_limit(120s)
+  with_acme(() => {
+    _ = scene.plan(PlanBody { ..in_2035, switch_ids: [1] })
+    since = checkpoint()
+    simulate(only: [], () => {
+      _ = tasks.map_index(2, at => {
+        _ = send()
+        if at == 0 { try_to_replace_acme() }
+      })
+    })
+
+    _ = send()
+    expect becomes_true(10m, () => test_db.rows("select id from st_jobs").is_empty())
+    expect statuses() == "sent" and recipients(since) == "acme"
+  })
+}
+
+test "a copy whose clock is behind doesn't mail a member who was recorded again after the end" {
+  with_acme(() => {
+    _ = scene.plan(PlanBody { switch_ids: [1] })
+    since = checkpoint()
+    _ = send()
+    expect becomes_true(10s, () => statuses() == "sent")
+    scenarios.move_clock(24h)
+    expect operator().delete("/members/1").status() == 204
+    record_acme_again("acme@example.net")
+
+    // The database's clock is the first machine's.
+    behind = scenarios.host("behind")
+    behind.move_clock(-24h)
+    relay = scenarios.mail_relay_address("smtp")
+    url = test_db.url.replace("127.0.0.1", scenarios.main_host().address())
+    behind.start_service(
+      "HOST=0.0.0.0 PORT=8090 DATABASE_URL={url} SMTP={relay} MAIL_FROM=noc@ix.example"
+    )
+    expect operator().with_host("behind").post("/maintenances/1/send", "").status() == 409
+    expect consistently(2s, () => recipients(since) == "acme")
+  })
+}
+
 // ## In the middle of a mail
 
 // Only the member `to` is in the audience, and the test plays the relay. `steps` begins once the
@@ -510,6 +612,15 @@ test "a mail is broken off if its member is deleted at the last moment" {
   with_mail_under_way(_ => {
     expect operator().delete("/members/1").status() == 204
     expect not completes_mail()
+  })
+}
+
+test "a member can't be deleted while the relay is yet to answer for its mail" {
+  with_mail_under_way(_ => {
+    expect completes_mail()
+    expect is_held_by(operator().delete("/members/1"), 1)
+    _ = answer("250 ok")
+    expect becomes_true(5s, () => statuses() == "sent")
   })
 }
 

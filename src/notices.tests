@@ -188,6 +188,11 @@ test "the database won't delete a notice to make room" {
     .contains("notice_lasts_as_long_as_its_member")
 }
 
+test "the database won't delete a member to make room" {
+  steps: List<Step> = [:reserve("a"), :settle("a", each(Status.sent, :unconfirmed))]
+  expect refusal_following(steps, "delete from {Member.rows()}").contains("mailed_notice_is_kept")
+}
+
 // `Notice.rows()` doesn't allow these columns to be set.
 type AnyColumn {}
 AnyColumn is tables.Shared { name = "notice" }
