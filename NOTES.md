@@ -7,7 +7,6 @@
 - **Should a member hear again if its impact changes?** Here it doesn't, even from degraded to losing service, since that would be a second notice. Nor is there a notice of cancellation. To tell members something new, plan another maintenance.
 - **Should maintenances that overlap be judged together?** Here each is judged alone. If two at the same hour each take one switch of a member's bundle, the member is told twice that it'll only lose redundancy, and then loses service.
 - **Should an operator be able to call off a send?** Here they can't. Notices that are waiting go out until the maintenance ends, even if the work is off.
-- **Is a member that's deleted and added again the same member?** Here it's a new one, even with the same AS number, so a repeated send mails it a second notice.
 
 ## Rules that must always hold
 1. A bundle is affected only when every one of its links is. With some of its links affected, its member only loses redundancy.
@@ -18,12 +17,14 @@
 6. Only operators can read or change anything.
 7. A notice that the relay defers is tried again, even if the database is away when it answers.
 8. Gear that a maintenance names stays on record until that maintenance has ended or been deleted.
+9. Deleting a member and recording it again never brings it a second notice for one maintenance.
 
 ## Other rules
 - A filter only picks members. Each is then judged on all of its ports and sessions, including those that the filter didn't match.
 - A maintenance keeps a copy of its filter, so editing or deleting the saved one doesn't change it.
 - The filter and the rules are applied again just before each mail is completed, to the records as they then stand.
 - A maintenance can't be edited, and can only be deleted until it has notices. It may have begun already, but can't be planned or sent once it has ended.
+- For a deletion, a maintenance ends by the database's clock. For a send, it ends by that or the server's, whichever is ahead.
 - A refusal that may be the relay's own policy or limit, such as `554 5.7.1`, leaves a notice `waiting`, and it's tried about every five minutes. Only one that blames the address or the message makes it `refused`.
 - A route server is plugged into one line card, and goes down with it.
 - Filters ignore the case of a city, but not its accents, so neither "Zurich" nor "istanbul" finds Zürich or İstanbul. A ß counts as ss. Spaces around a whole city are ignored, but those in a part of one count, as in `starts_with "San "`. With `=`, other text has to match exactly.

@@ -19,7 +19,7 @@ import ./access { Operator }
 import ./audience
 import ./fields { Paging }
 import ./letter { Letter }
-import ./maintenances
+import ./maintenances { Maintenance }
 import ./notices { Notice, Outcome, Status }
 
 pub fn add_routes(edit router: http.Router<Text>) {
@@ -57,7 +57,12 @@ fn send_notices(_: Operator, edit tx: Tx, id: Int) -> Accepted<Queued> {
   }
 
   maintenance = maintenances.find(edit tx, id)
-  if maintenance.is_over(Clock.now()) { fail error.conflict("the maintenance is over") }
+
+  // Mailed members can be deleted once it's over by the database's clock, even if ours is behind.
+  is_unfinished = tx.find<Maintenance>(maintenances.unfinished(), id) is not none
+  if not is_unfinished or maintenance.is_over(Clock.now()) {
+    fail error.conflict("the maintenance is over")
+  }
 
   affected = audience.of(edit tx, maintenance)
   notice_ids = notices.add_missing(edit tx, id, affected)

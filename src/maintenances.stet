@@ -48,12 +48,15 @@ pub fn find(edit tx: Tx, id: Int) -> Maintenance {
   error.found(tx.find<Maintenance>(Maintenance.rows(), id))
 }
 
-// Call this before a deletion. It fails with 409 if a maintenance that hasn't ended meets the
-// condition. It goes by the database's clock, as the rules in src/database.stet do.
-pub fn check_none_depends(edit tx: Tx, depends: sql.Fragment<Maintenance>) {
-  lowest = tx.one<Int>(
-    "select id from {Maintenance.rows()} where ends_at > now() and {depends} order by id limit 1"
-  )
+// Those that haven't ended by the database's clock, which its rules and all copies of the server
+// share.
+pub fn unfinished() -> sql.Rows<Maintenance> {
+  Maintenance.rows().where("ends_at > now()").read_only()
+}
+
+// Call this before a deletion. It fails with 409 if an unfinished maintenance meets the condition.
+pub fn check_none_depends(edit tx: Tx, depends: sql.Where<Maintenance>) {
+  lowest = tx.one<Int>("select id from {unfinished().where(depends)} order by id limit 1")
   if lowest is some(id) {
     fail error.conflict("maintenance {id} depends on it, and hasn't ended")
   }

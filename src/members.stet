@@ -11,6 +11,7 @@ import server/tables
 import server/verbs { Verbs }
 import ./access { Operator }
 import ./fields { Name, Paging }
+import ./notices
 
 pub fn add_routes(edit router: http.Router<Text>) {
   router.read("GET /members", list_members)
@@ -59,5 +60,6 @@ fn replace_member(_: Operator, edit tx: Tx, id: Int, input: MemberInput) -> Memb
 
 // All of the member's other rows go with it.
 fn delete_member(_: Operator, edit tx: Tx, id: Int) {
+  notices.check_none_holds(edit tx, id)
   tx.must_change("delete from {Member.rows()} where id = {id}")
 }

@@ -16,6 +16,7 @@ import server/tables
 import ./audience { Affected }
 import ./impact { Impact }
 import ./letter { Letter }
+import ./maintenances
 
 // A notice is `unconfirmed` from just before the relay can have its mail until the relay's answer
 // is saved. If none comes it stays so, since the member may have the mail. It's `withdrawn` if it
@@ -67,6 +68,14 @@ pub fn add_missing(edit tx: Tx, maintenance_id: Int, affected: [Affected]) -> Li
       set status = 'waiting', impact = excluded.impact, email = excluded.email, problem = null
       where notice.status in ('refused', 'withdrawn')
     returning id
+    """)
+}
+
+// Fails with 409 if deleting the member would lose a notice that keeps it from being mailed again.
+pub fn check_none_holds(edit tx: Tx, member_id: Int) {
+  maintenances.check_none_depends(edit tx, """
+    id in (select notice.maintenance_id from {Notice.rows()}
+      where notice.member_id = {member_id} and notice.status in ('sent', 'unconfirmed'))
     """)
 }
 
