@@ -1,3 +1,4 @@
+import codec
 import keys
 import tasks
 import server/scenarios {
@@ -701,6 +702,55 @@ test "an attempt leaves alone a notice that another has reserved" {
 
     expect not completes_mail()
     expect consistently(5s, () => statuses() == "unconfirmed")
+  })
+}
+
+// ## TLS, and signing in to the relay
+
+// The test plays a relay on the server's machine. `steps` begins once the server has greeted it.
+fn with_relay_greeted(settings: [Text], steps: fn()) {
+  with_acme(() => {
+    _ = scene.plan(PlanBody { ..in_2035, switch_ids: [1] })
+    kill()
+    scenarios.listen_at("relay", 2525)
+    start(settings + ["SMTP=127.0.0.1:2525"])
+    expect send() == 1
+    expect answer("220 relay").starts_with("EHLO")
+    steps()
+  })
+}
+
+test "a relay with no TLS is given no mail unless SMTP_TLS is false" {
+  settings: List<Text> = each([], [Text("SMTP_TLS=true")])
+  with_relay_greeted(settings, () => {
+    expect answer("250 relay") == ""
+    expect becomes_true(10s, () => operator().get("/maintenances/1/notices").contains("problem"))
+    expect statuses() == "waiting"
+    expect operator().get("/maintenances/1/notices").text_at("items.0.problem").contains("TLS")
+  })
+}
+
+test "with SMTP_LOGIN, the server signs in to the relay once it has TLS" {
+  with_relay_greeted(["SMTP_LOGIN=noc:hunter2@127.0.0.1"], () => {
+    expect answer("250-relay\r\n250 STARTTLS") == "STARTTLS\r\n"
+    expect answer("220 go on").starts_with("EHLO")
+    expect answer("250-relay\r\n250 AUTH PLAIN")
+      == "AUTH PLAIN {codec.base64("\0noc\0hunter2")}\r\n"
+    expect answer("235 welcome").starts_with("MAIL")
+    expect answer("250 ok").starts_with("RCPT") and answer("250 ok").starts_with("DATA")
+    expect completes_mail()
+    _ = answer("250 ok")
+    expect becomes_true(5s, () => statuses() == "sent")
+  })
+}
+
+test "the server won't start with a login that would be sent without TLS" {
+  scene.with_server(() => {
+    kill()
+    server =
+      scenarios.start_command("SMTP=127.0.0.1:2525 SMTP_TLS=false SMTP_LOGIN=noc:hunter2@127.0.0.1")
+    expect server.wait_for_exit(5s) == some(1)
+    expect server.stderr().contains("without TLS")
   })
 }
 
