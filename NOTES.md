@@ -1,10 +1,6 @@
 # Notes
 
 ## Open questions
-- **When is a route server session affected?** SPEC.md doesn't say. Here it's when its route server is on affected gear, or when the port that it runs over is. If that port is in a bundle, the whole bundle has to be affected. A session may also be recorded as running over none of the member's ports, as through a reseller. Then only its route server counts, and while that's up the member is only degraded.
-- **Is a member who keeps its ports, but loses all of its sessions, degraded?** Here it is, since SPEC.md says that losing service takes both.
-- **Is a missing notice better than a second copy?** SPEC.md says "at most one", so yes. If the relay may have taken a mail and never said so, the notice stays `unconfirmed` and is never sent again. An operator has to follow it up by hand.
-- **Should a member hear again if its impact changes?** Here it doesn't, even from degraded to losing service, since that would be a second notice. Nor is there a notice of cancellation. To tell members something new, plan another maintenance.
 - **Should maintenances that overlap be judged together?** Here each is judged alone. If two at the same hour each take one switch of a member's bundle, the member is told twice that it'll only lose redundancy, and then loses service.
 - **Should an operator be able to call off a send?** Here they can't. Notices that are waiting go out until the maintenance ends, even if the work is off.
 
@@ -12,7 +8,7 @@
 1. A bundle is affected only when every one of its links is. With some of its links affected, its member only loses redundancy.
 2. Nobody is told that they'll lose service while one of their ports or sessions stays up.
 3. No member in the filter is left out when one of its ports or sessions is affected, and no member is warned when none is.
-4. No member gets two notices for one maintenance. So a notice whose mail may have gone never waits again.
+4. No member gets two notices for one maintenance, even if its impact changes. So a notice whose mail may have gone never waits again: if the relay may have taken it and never said so, it stays `unconfirmed`.
 5. No member outside the chosen filter gets a notice.
 6. Only operators can read or change anything.
 7. A notice that the relay defers is tried again, even if the database is away when it answers.
@@ -20,6 +16,10 @@
 9. Deleting a member and recording it again never brings it a second notice for one maintenance.
 
 ## Other rules
+- A session is affected when its route server is on affected gear, or when the port that it runs over is. If that port is in a bundle, the whole bundle has to be affected.
+- A session may run over none of the member's ports, as through a reseller. Then only its route server counts, and while that's up the member is at worst degraded.
+- A member who keeps a port and loses all of its sessions is degraded.
+- There's no notice of a change or a cancellation. To tell members something new, plan another maintenance.
 - A filter only picks members. Each is then judged on all of its ports and sessions, including those that the filter didn't match.
 - A maintenance keeps a copy of its filter, so editing or deleting the saved one doesn't change it.
 - The filter and the rules are applied again just before each mail is completed, to the records as they then stand.
