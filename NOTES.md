@@ -1,30 +1,35 @@
 # Notes
 
 ## Open questions
-- **Should maintenances that overlap be judged together?** Here each is judged alone. If two at the same hour each take one switch of a member's bundle, the member is told twice that it'll only lose redundancy, and then loses service.
-- **Should an operator be able to call off a send?** Here they can't. Notices that are waiting go out until the maintenance ends, even if the work is off.
+None.
 
 ## Rules that must always hold
-1. A bundle is affected only when every one of its links is. With some of its links affected, its member only loses redundancy.
-2. Nobody is told that they'll lose service while one of their ports or sessions stays up.
-3. No member in the filter is left out when one of its ports or sessions is affected, and no member is warned when none is.
+1. A bundle is affected only when every one of its links is, at one moment. With some of its links affected, its member only loses redundancy.
+2. A mail says "loss of service" exactly when, as things then stand, all of its member's ports and sessions will be down at one moment of the maintenance. So nobody is told that while one of them stays up.
+3. No member in the filter is left out when the maintenance's own gear affects one of its ports or sessions, and no member is warned when it affects none. A cancelled maintenance affects nobody.
 4. No member gets two notices for one maintenance, even if its impact changes. So a notice whose mail may have gone never waits again: if the relay may have taken it and never said so, it stays `unconfirmed`.
 5. No member outside the chosen filter gets a notice.
 6. Only operators can read or change anything.
-7. A notice that the relay defers is tried again, even if the database is away when it answers.
-8. Gear that a maintenance names stays on record until that maintenance has ended or been deleted.
+7. A notice that the relay defers is tried again, even if the database is away when it answers, unless its maintenance has been cancelled.
+8. Gear that a maintenance names stays on record until that maintenance has ended, or been cancelled or deleted.
 9. Deleting a member and recording it again never brings it a second notice for one maintenance.
+10. Once a cancellation has been answered, no notice that was still waiting is ever mailed.
 
 ## Other rules
 - A session is affected when its route server is on affected gear, or when the port that it runs over is. If that port is in a bundle, the whole bundle has to be affected.
 - A session may run over none of the member's ports, as through a reseller. Then only its route server counts, and while that's up the member is at worst degraded.
 - A member who keeps a port and loses all of its sessions is degraded.
-- There's no notice of a change or a cancellation. To tell members something new, plan another maintenance.
+- A maintenance's window includes `starts_at` but not `ends_at`. At each moment of it, the gear that's down is its own, and that of every other whose window includes that moment. Another counts whether or not it's been sent, and whatever its filter, unless it has ended or been cancelled. A maintenance that has ended is judged alone.
+- A member's ports, bundles and sessions are listed if they're affected at any moment. A bundle is partly affected if it is at some moment, and never wholly.
+- A mail gives the id and the window of each of its member's `overlaps`, but not their titles or details.
+- There's no mail about a change or a cancellation. Operators contact the members whose notices are outdated.
+- A notice is outdated only if its `impact` is no longer right, and not because other ports or maintenances are now involved. Its member is judged even if the filter no longer picks it.
 - A filter only picks members. Each is then judged on all of its ports and sessions, including those that the filter didn't match.
 - A maintenance keeps a copy of its filter, so editing or deleting the saved one doesn't change it.
 - The filter and the rules are applied again just before each mail is completed, to the records as they then stand.
-- A maintenance can't be edited, and can only be deleted until it has notices. It may have begun already, but can't be planned or sent once it has ended.
-- For a deletion, a maintenance ends by the database's clock. For a send, it ends by that or the server's, whichever is ahead.
+- A maintenance can't be edited, and can only be deleted while it has no notices. It may have begun already, but can't be planned, sent or cancelled once it has ended.
+- A cancellation can't be undone, and repeating it answers 200 even after the end. It withdraws the waiting notices at once. One whose mail the relay has yet to answer for is settled by that answer, but is withdrawn if it's deferred.
+- For a deletion, a cancellation, an overlap and the list of outdated notices, a maintenance ends by the database's clock. For a send, it ends by that or the server's, whichever is ahead.
 - A refusal that may be the relay's own policy or limit, such as `554 5.7.1`, leaves a notice `waiting`, and it's tried about every five minutes. Only one that blames the address or the message makes it `refused`.
 - A route server is plugged into one line card, and goes down with it.
 - Filters ignore the case of a city, but not its accents, so neither "Zurich" nor "istanbul" finds Zürich or İstanbul. A ß counts as ss. Spaces around a whole city are ignored, but those in a part of one count, as in `starts_with "San "`. With `=`, other text has to match exactly.
