@@ -66,7 +66,7 @@ spec fn is_session_down(gear: Gear, ports: [Port], session: Session) -> Bool {
 
 // ## The code
 
-fn Gear.takes_down(self, place: Place) -> Bool {
+pub fn Gear.takes_down(self, place: Place) -> Bool {
   @line_card_ids.has(place.line_card_id) or @switch_ids.has(place.switch_id)
 }
 
