@@ -10,13 +10,14 @@ import ./impact { Damage, Impact, Network }
 import ./maintenances { Maintenance }
 import ./member_query
 import ./members { Member }
+import ./overlap { Overlap, Work }
 import ./ports
 
 pub fn add_routes(edit router: http.Router<Text>) {
   router.query("GET /maintenances/:id/audience", show_audience)
 }
 
-pub data Affected { member: Member, damage: Damage }
+pub data Affected { member: Member, damage: Damage, overlaps: List<Overlap> }
 
 // How many members' networks are in memory at once.
 const batch_size = 500
@@ -36,10 +37,14 @@ pub fn of(edit tx: Tx, maintenance: Maintenance, only_id: Int? = none) -> List<A
     last member_query.picked returned chosen and every one in result { chosen.has(one.member) }
   }
 
-  // Everyone who was picked is judged, against this maintenance's gear.
-  claim before affected_among(_, gear, _) {
-    gear.switch_ids == Set.of(maintenance.switch_ids)
-      and gear.line_card_ids == Set.of(maintenance.line_card_ids)
+  // Everyone who was picked is judged, against this maintenance and the others that overlap it.
+  claim before affected_among(_, work, with_it, _) {
+    work.id == maintenance.id.value
+      and work.window.starts_at == maintenance.starts_at
+      and work.window.ends_at == maintenance.ends_at
+      and work.gear.switch_ids == Set.of(maintenance.switch_ids)
+      and work.gear.line_card_ids == Set.of(maintenance.line_card_ids)
+      and last maintenances.overlapping(_, work) returned with_it
   }
 
   claim if succeeds {
@@ -51,27 +56,26 @@ pub fn of(edit tx: Tx, maintenance: Maintenance, only_id: Int? = none) -> List<A
     every one: Affected { result.has(one) == was_found(one) }
   }
 
-  gear = impact.Gear {
-    switch_ids: Set.of(maintenance.switch_ids),
-    line_card_ids: Set.of(maintenance.line_card_ids),
-  }
-
+  own = maintenance.work()
+  others = maintenances.overlapping(edit tx, own)
   chosen = member_query.picked(edit tx, maintenance.filter_expression, only_id)
   var affected = List<Affected>()
-  for batch in chosen.chunks(batch_size) { affected.append(affected_among(edit tx, gear, batch)) }
+  for batch in chosen.chunks(batch_size) {
+    affected.append(affected_among(edit tx, own, others, batch))
+  }
 
   affected
 }
 
 spec fn was_judged(member: Member) -> Bool {
-  any affected_among(_, _, batch) returned _ { batch.has(member) }
+  any affected_among(_, _, _, batch) returned _ { batch.has(member) }
 }
 
 spec fn was_found(one: Affected) -> Bool {
   any affected_among returned found { found.has(one) }
 }
 
-fn affected_among(edit tx: Tx, gear: impact.Gear, batch: [Member]) -> List<Affected> {
+fn affected_among(edit tx: Tx, own: Work, others: [Work], batch: [Member]) -> List<Affected> {
   claim if succeeds {
     every one in result { batch.has(one.member) }
   }
@@ -84,14 +88,16 @@ fn affected_among(edit tx: Tx, gear: impact.Gear, batch: [Member]) -> List<Affec
         result.has(one)
           == (batch.has(one.member)
             and networks.get(one.member.id.value) is some(network)
-            and impact.assess(gear, network) == some(one.damage))
+            and overlap.judge(own, others, network) is some(judgment)
+            and judgment.damage == one.damage
+            and judgment.overlaps == one.overlaps)
       }
   }
 
   networks = networks_of(edit tx, batch.map(member => member.id.value))
   batch.filter_map(member => {
-    damage = try impact.assess(gear, try networks.get(member.id.value))
-    Affected { member, damage }
+    judgment = try overlap.judge(own, others, try networks.get(member.id.value))
+    Affected { member, damage: judgment.damage, overlaps: judgment.overlaps }
   })
 }
 
@@ -174,6 +180,7 @@ data Entry is Json {
   bundles: List<Text>,
   partly_affected_bundles: List<Text>,
   sessions: List<Text>,
+  overlaps: List<Int>,
 }
 
 fn show_audience(_: Operator, edit tx: Tx, id: Int) -> Listing {
@@ -192,5 +199,6 @@ fn entries_with(affected: [Affected], wanted: Impact) -> List<Entry> {
     bundles: one.damage.bundles.map(bundle => bundle.name),
     partly_affected_bundles: one.damage.partly_affected_bundles.map(bundle => bundle.name),
     sessions: one.damage.sessions.map(session => session.name),
+    overlaps: one.overlaps.map(other => other.id),
   })
 }

@@ -2,13 +2,22 @@ import keys
 import server/scenarios { Reply }
 import server/test_db
 import ./model { DrawnMember }
-import ./scene { PlanBody, each_of, operator, test_keys, with_sample_exchange, with_server }
+import ./scene {
+  PlanBody, SessionBody, each_of, operator, taking, test_keys, with_sample_exchange, with_server,
+  with_three_switches,
+}
 
 with scenarios
 with Keys, keys.KeyChecks = test_keys()
 
+fn audience_of(id: Int) -> Reply { operator().get("/maintenances/{id}/audience") }
+
+// The plan is deleted again, so that it doesn't overlap the next.
 fn audience_for(body: PlanBody) -> Reply {
-  operator().get("/maintenances/{scene.plan(body)}/audience")
+  id = scene.plan(body)
+  listing = audience_of(id)
+  expect operator().delete("/maintenances/{id}").status() == 204
+  listing
 }
 
 // Those who lose service, and those who lose redundancy.
@@ -37,12 +46,12 @@ test "an entry names the parts that are affected" {
     _ = scene.add_filter("acme", `name = "acme"`)
     partly = audience_for(PlanBody { line_card_ids: [1] }).json_at("loses_redundancy.0")
     expect partly.ends_with(
-      `"ports":["ams-1 0/1"],"bundles":[],"partly_affected_bundles":["lag-1"],"sessions":[]}`
+      `"ports":["ams-1 0/1"],"bundles":[],"partly_affected_bundles":["lag-1"],"sessions":[],"overlaps":[]}`
     )
 
     wholly = audience_for(PlanBody { line_card_ids: [1, 2] }).json_at("loses_service.0")
     expect wholly.ends_with(
-      `"bundles":["lag-1"],"partly_affected_bundles":[],"sessions":["192.0.2.1 to rs1"]}`
+      `"bundles":["lag-1"],"partly_affected_bundles":[],"sessions":["192.0.2.1 to rs1"],"overlaps":[]}`
     )
   })
 }
@@ -59,14 +68,108 @@ test "the filter picks members, who are then judged on all of their ports" {
   })
 }
 
+// ## Maintenances that overlap
+
+// An entry's ports, bundles, partly affected bundles, sessions and overlaps.
+fn parts(listing: Reply, entry: Str) -> Text {
+  ["ports", "bundles", "partly_affected_bundles", "sessions", "overlaps"]
+    .map(field => listing.json_at("{entry}.{field}"))
+    .join(" ")
+}
+
+test "maintenances that overlap are judged together" {
+  with_three_switches(() => {
+    scene.plan_first()
+    scene.plan_second()
+    (first, second) = (audience_of(1), audience_of(2))
+    expect names(first) == ("Acme", "Bolt")
+    expect parts(first, "loses_service.0") == `["ams-1 0/1","ams-2 0/1"] ["lag"] [] [] [2]`
+    expect parts(first, "loses_redundancy.0") == `["ams-1 0/2","ams-2 0/2"] [] ["lag"] [] [2]`
+    expect names(second) == ("Acme Core", "Bolt")
+    expect parts(second, "loses_service.1") == `["ams-2 0/3"] [] [] [] []`
+  })
+}
+
+test "a maintenance that begins as another ends doesn't overlap it" {
+  with_three_switches(() => {
+    scene.plan_first()
+    _ = scene.plan(taking(2, "04:00", "05:00"))
+    expect names(audience_of(1)) == ("", "Acme Bolt")
+    expect parts(audience_of(1), "loses_redundancy.0") == `["ams-1 0/1"] [] ["lag"] [] []`
+    expect names(audience_of(2)) == ("Core", "Acme Bolt")
+    expect parts(audience_of(2), "loses_redundancy.0") == `["ams-2 0/1"] [] ["lag"] [] []`
+  })
+}
+
+test "a member only loses service if all of its links are down at one moment" {
+  with_three_switches(() => {
+    _ = scene.plan(taking(1, "02:00", "06:00"))
+    _ = scene.plan(taking(2, "02:00", "03:00"))
+    _ = scene.plan(taking(3, "04:00", "05:00"))
+    ports = `["ams-1 0/2","ams-2 0/2","ams-3 0/2"]`
+    expect names(audience_of(1)) == ("Acme", "Bolt")
+    expect audience_of(1).json_at("loses_service.0.overlaps") == "[2]"
+    expect parts(audience_of(1), "loses_redundancy.0") == ports + ` [] ["lag"] [] [2,3]`
+
+    _ = scene.plan(PlanBody { ..taking(2, "04:30", "04:45"), switch_ids: [], line_card_ids: [2] })
+    expect names(audience_of(1)) == ("Acme Bolt", "")
+    expect parts(audience_of(1), "loses_service.1") == ports + ` ["lag"] [] [] [2,3,4]`
+  })
+}
+
+test "another maintenance counts whatever its filter, and sessions are judged with it" {
+  with_three_switches(() => {
+    route_server_id = scene.add_route_server("rs1", 3)
+    _ = scene.add_session(1, SessionBody { route_server_id, address: "192.0.2.1", port_id: 1 })
+    scene.plan_first()
+    filter_id = scene.add_filter("Core", `name = "Core"`)
+    _ = scene.plan(PlanBody { ..taking(2, "03:00", "05:00"), filter_id })
+    expected = `["ams-1 0/1","ams-2 0/1"] ["lag"] [] ["192.0.2.1 to rs1"] [2]`
+    expect names(audience_of(1)) == ("Acme", "Bolt")
+    expect parts(audience_of(1), "loses_service.0") == expected
+
+    since = scenarios.checkpoint()
+    expect operator().post("/maintenances/2/send", "").int_at("queued") == 1
+    expect scenarios.becomes_true(
+      10s,
+      () => since.outgoing_calls("MAIL Core@example.net").size == 1,
+    )
+    expect scenarios.consistently(2s, () => since.outgoing_calls("MAIL").size == 1)
+
+    _ = scene.add_session(1, SessionBody { route_server_id, address: "192.0.2.2", port_id: none })
+    expect names(audience_of(1)) == ("", "Acme Bolt")
+    expect parts(audience_of(1), "loses_redundancy.0") == expected
+  })
+}
+
+test "a maintenance that has ended doesn't count, and is judged alone" {
+  with_three_switches(() => {
+    starts_at = "{Clock.now() - 1m}"
+    _ = scene.plan(PlanBody { ..scene.in_2035, starts_at, switch_ids: [1] })
+    _ = scene.plan(PlanBody { starts_at, ends_at: "{Clock.now() + 5s}", switch_ids: [2] })
+    expect names(audience_of(1)) == ("Acme", "Bolt")
+    expect names(audience_of(2)) == ("Acme Core", "Bolt")
+
+    scenarios.wait(5s)
+    expect names(audience_of(1)) == ("", "Acme Bolt")
+    expect parts(audience_of(1), "loses_redundancy.0") == `["ams-1 0/1"] [] ["lag"] [] []`
+    expect names(audience_of(2)) == ("Core", "Acme Bolt")
+    expect parts(audience_of(2), "loses_redundancy.0") == `["ams-2 0/1"] [] ["lag"] [] []`
+  })
+}
+
 // ## Against the plain model
 
 // `fact` chooses among the facts about any of the members.
 type DrawnFilter = everyone | large_in_oslo | fact(u8) | not_fact(u8)
-data DrawnPlan { gear: model.Gear, filter: DrawnFilter }
+type FirstHour = Int where 0 <= it <= 4
+type Hours = Int where 1 <= it <= 4
+data DrawnPlan { gear: model.Gear, filter: DrawnFilter, first_hour: FirstHour, hours: Hours }
 
-// Plans the maintenance. Returns its id, and what the model says of each member that it picks.
-fn plan_for(drawn: DrawnPlan, recorded: [model.Member], title: Str) -> (Int, List<model.Loss>) {
+// `chosen` are the members that the model says its filter picks.
+data Planned { maintenance: model.Maintenance, title: Text, chosen: List<model.Member> }
+
+fn plan_for(drawn: DrawnPlan, recorded: [model.Member], title: Str) -> Planned {
   facts = model.all_facts(recorded)
   (expression, chosen) = match drawn.filter {
     :everyone => (Text("true"), copy recorded)
@@ -87,16 +190,25 @@ fn plan_for(drawn: DrawnPlan, recorded: [model.Member], title: Str) -> (Int, Lis
 
   id = scene.plan(PlanBody {
     title,
+    starts_at: "2027-03-02T0{drawn.first_hour}:00:00Z",
+    ends_at: "2027-03-02T0{drawn.first_hour + drawn.hours}:00:00Z",
     switch_ids: [1, 2].filter(id => drawn.gear.switches[id - 1]),
     line_card_ids: [1, 2, 3, 4].filter(id => drawn.gear.cards[id - 1]),
     filter_id: scene.add_filter(title, expression),
   })
 
-  (id, chosen.filter_map(member => member.loss(drawn.gear)))
+  DrawnPlan { gear, first_hour, hours, .. } = drawn
+  Planned { maintenance: model.Maintenance { id, gear, first_hour, hours }, title, chosen }
+}
+
+// What the model says of each member in its audience.
+fn Planned.losses(self, planned: [Planned]) -> List<model.Loss> {
+  maintenances = planned.map(one => one.maintenance)
+  @chosen.filter_map(member => member.loss_during(@maintenance, maintenances))
 }
 
 fn check_listing(id: Int, losses: [model.Loss]) {
-  listing = operator().get("/maintenances/{id}/audience")
+  listing = audience_of(id)
   for kind in ["loses_service", "loses_redundancy"] {
     expected = losses.filter(loss => loss.is_total == (kind == "loses_service"))
     expect each_of(listing, kind, "member.name") == expected.map(loss => loss.name).join(" ")
@@ -109,6 +221,8 @@ fn check_listing(id: Int, losses: [model.Loss]) {
       ] {
         expect listing.json_at("{kind}.{at}.{field}") == json.encode(names)
       }
+
+      expect listing.json_at("{kind}.{at}.overlaps") == json.encode(loss.overlaps)
     }
   }
 }
@@ -117,11 +231,18 @@ test "the audience agrees with a plain model" (drawn: [DrawnMember; 5], plans: [
   set_time_limit(120s)
   with_server(() => {
     recorded = model.record(drawn)
+    var planned = List<Planned>()
     for at, plan in plans.filter(plan => plan.gear.names_any()) {
       for index, filter in [plan.filter, :large_in_oslo] {
-        (id, losses) = plan_for(DrawnPlan { ..plan, filter }, recorded, "work {at}.{index}")
-        check_listing(id, losses)
+        planned.push(plan_for(DrawnPlan { ..plan, filter }, recorded, "work {at}.{index}"))
       }
+    }
+
+    // Each is checked with all of the others, and the first with fewer and fewer, until it's alone.
+    for one in planned { check_listing(one.maintenance.id, one.losses(planned)) }
+    while planned.size > 1 and planned.pop() is some(last) {
+      expect operator().delete("/maintenances/{last.maintenance.id}").status() == 204
+      check_listing(1, planned[0].losses(planned))
     }
   })
 }
@@ -134,12 +255,17 @@ test "each member gets just the mails that a plain model says" (
   with_server(() => {
     recorded = model.record(drawn)
     since = scenarios.checkpoint()
-    var expected = List<(Text, model.Loss)>()
+    var planned = List<Planned>()
     for at, plan in plans.filter(plan => plan.gear.names_any()) {
-      (id, losses) = plan_for(plan, recorded, "work {at}")
+      planned.push(plan_for(plan, recorded, "work {at}"))
+    }
+
+    var expected = List<(Text, model.Loss)>()
+    for one in planned {
+      (id, losses) = (one.maintenance.id, one.losses(planned))
       expect operator().post("/maintenances/{id}/send", "").int_at("queued") == losses.size
       expect operator().post("/maintenances/{id}/send", "").int_at("queued") == 0
-      expected += losses.map(loss => ("work {at}", loss))
+      expected += losses.map(loss => (copy one.title, loss))
     }
 
     expect scenarios.becomes_true(1m, () => test_db.rows("select id from st_jobs").is_empty())

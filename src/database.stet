@@ -182,5 +182,11 @@ pub Migrations is db.Schema {
           or not exists (select 1 from maintenance where id = old.maintenance_id and ends_at > now())
         """,
     ),
+
+    // Each mail looks for overlaps, and needn't read the maintenances that have ended.
+    db.step(
+      "index_maintenance_by_end",
+      "create index concurrently if not exists maintenance_by_end on maintenance (ends_at)",
+    ),
   ]
 }

@@ -17,7 +17,7 @@ fn letter_for(damage: Damage, details: Str) -> Letter {
   }
 
   member = Member { id: Id<Member>(1), name: "Acme", asn: 64500, email: "noc@acme.example" }
-  write(maintenance, Affected { member, damage })
+  write(maintenance, Affected { member, damage, overlaps: [] })
 }
 
 const place = Place { switch_id: 1, line_card_id: 1 }

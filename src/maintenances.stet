@@ -11,6 +11,8 @@ import server/verbs { Verbs }
 import ./access { Operator }
 import ./fields { Name, Paging, Prose }
 import ./gear { LineCard, Switch }
+import ./impact { Gear }
+import ./overlap { Window, Work }
 import ./saved_filters { SavedFilter }
 
 pub fn add_routes(edit router: http.Router<Text>) {
@@ -43,6 +45,14 @@ pub Maintenance is row_ids.Table {
 
 pub fn Maintenance.is_over(self, now: Moment) -> Bool { now >= @ends_at }
 
+pub fn Maintenance.work(self) -> Work {
+  Work {
+    id: @id.value,
+    window: Window { starts_at: @starts_at, ends_at: @ends_at },
+    gear: Gear { switch_ids: Set.of(@switch_ids), line_card_ids: Set.of(@line_card_ids) },
+  }
+}
+
 // Fails with 404 if there's no such maintenance.
 pub fn find(edit tx: Tx, id: Int) -> Maintenance {
   error.found(tx.find<Maintenance>(Maintenance.rows(), id))
@@ -52,6 +62,24 @@ pub fn find(edit tx: Tx, id: Int) -> Maintenance {
 // share.
 pub fn unfinished() -> sql.Rows<Maintenance> {
   Maintenance.rows().where("ends_at > now()").read_only()
+}
+
+data WorkRow is Row { id: Int, window: Window, switch_ids: List<Int>, line_card_ids: List<Int> }
+
+// The others that count when this one is judged, in order of id. There are none once it has ended.
+pub fn overlapping(edit tx: Tx, own: Work) -> List<Work> {
+  rows = tx.all<WorkRow>("""
+    select id, starts_at, ends_at, switch_ids, line_card_ids from {unfinished()}
+    where id <> {own.id} and starts_at < {own.window.ends_at} and ends_at > {own.window.starts_at}
+      and {own.window.ends_at} > now()
+    order by id
+    """)
+
+  rows.map(other => Work {
+    id: other.id,
+    window: other.window,
+    gear: Gear { switch_ids: Set.of(other.switch_ids), line_card_ids: Set.of(other.line_card_ids) },
+  })
 }
 
 // Call this before a deletion. It fails with 409 if an unfinished maintenance meets the condition.

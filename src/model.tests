@@ -153,6 +153,22 @@ pub data Gear { switches: [Bool; 2], cards: [Bool; 4] }
 pub fn Gear.names_any(self) -> Bool { @switches.has(true) or @cards.has(true) }
 fn Gear.has(self, card: Card) -> Bool { @cards[card - 1] or @switches[(card - 1) / 2] }
 
+// A maintenance is under way for whole hours, from the start of `first_hour`.
+pub data Maintenance { id: Int, gear: Gear, first_hour: Int, hours: Int }
+
+fn Maintenance.is_under_way(self, hour: Int) -> Bool { @first_hour <= hour < @first_hour + @hours }
+
+fn gear_down(planned: [Maintenance], hour: Int) -> Gear {
+  var down = Gear { switches: [false; 2], cards: [false; 4] }
+  for one in planned.filter(one => one.is_under_way(hour)) {
+    for card in 1..5 {
+      if one.gear.has(card) { down.cards[card - 1] = true }
+    }
+  }
+
+  down
+}
+
 // A member's name, and the names of its parts that are affected.
 pub data Loss {
   name: Text,
@@ -161,9 +177,34 @@ pub data Loss {
   bundles: List<Text>,
   partly_affected_bundles: List<Text>,
   sessions: List<Text>,
+  overlaps: List<Int> = [],
 }
 
-pub fn Member.loss(self, gear: Gear) -> Loss? {
+// `planned` is every maintenance that counts, including `own`.
+pub fn Member.loss_during(self, own: Maintenance, planned: [Maintenance]) -> Loss? {
+  if @loss(own.gear) is none { return none }
+
+  hours = List.filled_by(own.hours, at => own.first_hour + at)
+  losses = hours.filter_map(hour => @loss(gear_down(planned, hour)))
+  all = try @loss(Gear { switches: [true; 2], cards: [true; 4] })
+  bundles = all.bundles.filter(name => losses.any(loss => loss.bundles.has(name)))
+  Loss {
+    name: @name,
+    is_total: losses.any(loss => loss.is_total),
+    ports: all.ports.filter(name => losses.any(loss => loss.ports.has(name))),
+    bundles,
+    partly_affected_bundles: all.bundles.filter(
+      name => losses.any(loss => loss.partly_affected_bundles.has(name)) and not bundles.has(name)
+    ),
+    sessions: all.sessions.filter(name => losses.any(loss => loss.sessions.has(name))),
+    overlaps: planned
+      .filter(other => other.id != own.id and hours.any(hour => other.is_under_way(hour)))
+      .filter(other => @loss(other.gear) is not none)
+      .map(other => other.id),
+  }
+}
+
+fn Member.loss(self, gear: Gear) -> Loss? {
   var bundles = List<Text>(), partly_affected_bundles = List<Text>()
   for bundle in @bundles {
     are_down = @links_of(bundle.id).map(link => gear.has(link.card))

@@ -52,7 +52,7 @@ fn take_step(edit tx: Tx, step: Step) {
         sessions: [],
       }
 
-      _ = add_missing(edit tx, 1, [Affected { member, damage }])
+      _ = add_missing(edit tx, 1, [Affected { member, damage, overlaps: [] }])
     }
     :withdraw => withdraw(edit tx, 1, "no longer wanted")
     :reserve(attempt) => reserve(edit tx, 1, attempt, to_acme)

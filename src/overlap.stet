@@ -1,8 +1,9 @@
 // What a maintenance does to one member, given the others that are under way with it. Nothing here
 // reads the database.
+import sql { Row }
 import ./impact { Damage, Gear, Network, Place }
 
-pub data Window { starts_at: Moment, ends_at: Moment }
+pub data Window is Row { starts_at: Moment, ends_at: Moment }
 
 // When a maintenance takes which gear down.
 pub data Work { id: Int, window: Window, gear: Gear }

@@ -156,6 +156,43 @@ pub fn with_acme(scene: fn()) {
 
 pub const in_2035 = PlanBody { starts_at: "2035-03-02T02:00:00Z", ends_at: "2035-03-02T04:00:00Z" }
 
+// Switches 1 to 3 are ams-1 to ams-3, and each has a line card with its own id. Filter 1 picks
+// everyone, and nobody has a session.
+//
+// 1. Acme has the bundle `lag`, of port 1 on ams-1 and on ams-2.
+// 2. Bolt has the bundle `lag`, of port 2 on all three.
+// 3. Core has only port 3 on ams-2.
+pub fn with_three_switches(scene: fn()) {
+  with_server(() => {
+    for n in 1..4 { _ = add_line_card(add_switch("ams-{n}", "Amsterdam"), 0) }
+    for at, name in ["Acme", "Bolt", "Core"] { _ = add_member(name, 64501 + at) }
+    for id in 1..3 {
+      bundle_id = add_bundle(id, "lag")
+      for card in 1..id + 2 {
+        _ = add_port(id, PortBody { line_card_id: card, number: id, bundle_id })
+      }
+    }
+
+    _ = add_port(3, PortBody { line_card_id: 2, number: 3 })
+    _ = add_filter("all", "true")
+    scene()
+  })
+}
+
+// A maintenance of one switch, between two times on 2 March 2035.
+pub fn taking(switch_id: Int, start: Str, end: Str) -> PlanBody {
+  PlanBody {
+    starts_at: "2035-03-02T{start}:00Z",
+    ends_at: "2035-03-02T{end}:00Z",
+    switch_ids: [switch_id],
+  }
+}
+
+pub fn plan_first() { _ = plan(taking(1, "02:00", "04:00")) }
+
+// It shares an hour with the first.
+pub fn plan_second() { _ = plan(taking(2, "03:00", "05:00")) }
+
 // Whether a DELETE was refused because this maintenance is in the way.
 pub fn is_held_by(reply: scenarios.Reply, maintenance_id: Int) -> Bool {
   reply.status() == 409 and reply.text_at("error").starts_with("maintenance {maintenance_id} ")
