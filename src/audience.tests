@@ -279,8 +279,9 @@ test "each member gets just the mails that a plain model says" (
 
       // It names its member's affected parts, and nothing of another member's.
       listed = mails[0].body.lines().filter_map(line => line.strip_prefix("- ")).join(", ")
-      expect listed
-        == (loss.ports + loss.bundles + loss.partly_affected_bundles + loss.sessions).join(", ")
+      own_parts = loss.ports + loss.bundles + loss.partly_affected_bundles + loss.sessions
+      others = planned.map(one => one.maintenance).filter(other => loss.overlaps.has(other.id))
+      expect listed == (own_parts + others.map(other => other.line())).join(", ")
       expect recorded.all(
         member => mails[0].contains("AS{member.asn}") == (member.name == loss.name)
       )

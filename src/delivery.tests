@@ -7,6 +7,7 @@ import server/scenarios {
 import server/test_db
 import ./scene {
   PlanBody, each_of, in_2035, is_held_by, operator, test_keys, with_acme, with_sample_exchange,
+  with_three_switches,
 }
 
 with scenarios
@@ -134,6 +135,64 @@ test "a filter with as many terms as are allowed can be sent" {
 
     expect send() == 1
     expect becomes_true(10s, () => statuses() == "sent")
+  })
+}
+
+// ## When maintenances overlap
+
+fn text_to(since: Checkpoint, name: Str) -> Text {
+  mails_to(since, name)[0].body.lines().join("\n")
+}
+
+test "a mail follows the joint judgment, and gives the other maintenance's whole window" {
+  with_three_switches(() => {
+    _ = scene.plan(PlanBody { ..scene.taking(1, "02:00", "04:00"), details: "Call us." })
+    _ = scene.plan(PlanBody { ..scene.taking(2, "03:00", "05:00"), title: "Move", details: "Hush" })
+    since = checkpoint()
+    expect send() == 2
+    expect becomes_true(10s, () => statuses() == "sent sent")
+    expect since.outgoing_calls("MAIL").size == 2
+    expect mails_to(since, "Acme")[0].header("subject").contains("loss of service")
+    expect mails_to(since, "Bolt")[0].header("subject").contains("loss of redundancy")
+
+    for name in ["Acme", "Bolt"] {
+      expect text_to(since, name).ends_with("""
+        - lag
+
+        Other maintenances that affect you at the same time:
+        - Maintenance 2, from Fri, 02 Mar 2035 03:00:00 GMT until Fri, 02 Mar 2035 05:00:00 GMT
+
+        Call us.
+        """)
+      expect ["Move", "Hush"].all(word => not mails_to(since, name)[0].contains(word))
+    }
+  })
+}
+
+test "a mail says nothing of a maintenance that begins as its own ends" {
+  with_three_switches(() => {
+    scene.plan_first()
+    _ = scene.plan(scene.taking(2, "04:00", "05:00"))
+    since = checkpoint()
+    expect send() == 2
+    expect becomes_true(10s, () => statuses() == "sent sent")
+    for at, name in ["Acme", "Bolt"] {
+      expect text_to(since, name) == """
+        To {name} (AS{64501 + at}),
+
+        Maintenance 1: Firmware upgrade
+        From:  Fri, 02 Mar 2035 02:00:00 GMT
+        Until: Fri, 02 Mar 2035 04:00:00 GMT
+
+        You will lose redundancy: some of your ports or sessions will be down.
+
+        Ports that will be down:
+        - ams-1 0/{at + 1}
+
+        Bundles that will stay up on fewer links:
+        - lag
+        """
+    }
   })
 }
 
@@ -591,6 +650,15 @@ test "a member who loses its last working port at the last moment is told so" {
   with_mail_under_way(since => {
     expect operator().delete("/ports/2").status() == 204
     expect rewritten_mail(since, "acme").header("subject").contains("loss of service")
+  })
+}
+
+test "a maintenance that's planned at the last moment counts" {
+  with_mail_under_way(since => {
+    _ = scene.plan(PlanBody { switch_ids: [2] })
+    rewritten = rewritten_mail(since, "acme")
+    expect rewritten.header("subject").contains("loss of service")
+    expect rewritten.contains("- Maintenance 2, from")
   })
 }
 

@@ -3,6 +3,7 @@ import time
 import ./audience { Affected }
 import ./impact { Impact }
 import ./maintenances { Maintenance }
+import ./overlap { Overlap }
 
 pub data Letter { to_name: Text, to_email: Text, impact: Impact, subject: Text, text: Text }
 
@@ -46,6 +47,7 @@ pub fn write(maintenance: Maintenance, affected: Affected) -> Letter {
       "Route server sessions that will be down",
       damage.sessions.map(session => session.name),
     ),
+    section("Other maintenances that affect you at the same time", affected.overlaps.map(line_for)),
     maintenance.details,
   ]
 
@@ -56,6 +58,11 @@ pub fn write(maintenance: Maintenance, affected: Affected) -> Letter {
     subject: "Maintenance, {headline(damage.impact)}: {maintenance.title}",
     text: paragraphs.filter(paragraph => not paragraph.is_blank()).join("\n\n") + "\n",
   }
+}
+
+fn line_for(other: Overlap) -> Text {
+  starts_at = time.format_http(other.window.starts_at)
+  "Maintenance {other.id}, from {starts_at} until {time.format_http(other.window.ends_at)}"
 }
 
 // It's empty if there are no names.

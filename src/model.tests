@@ -158,6 +158,12 @@ pub data Maintenance { id: Int, gear: Gear, first_hour: Int, hours: Int }
 
 fn Maintenance.is_under_way(self, hour: Int) -> Bool { @first_hour <= hour < @first_hour + @hours }
 
+// How a mail about another maintenance names it. The hours are those of 2 March 2027.
+pub fn Maintenance.line(self) -> Text {
+  times = [@first_hour, @first_hour + @hours].map(hour => "Tue, 02 Mar 2027 0{hour}:00:00 GMT")
+  "Maintenance {@id}, from {times[0]} until {times[1]}"
+}
+
 fn gear_down(planned: [Maintenance], hour: Int) -> Gear {
   var down = Gear { switches: [false; 2], cards: [false; 4] }
   for one in planned.filter(one => one.is_under_way(hour)) {
