@@ -28,12 +28,14 @@ const batch_size = 500
 // The filter only picks members. Each is then judged on all that it has, including the ports that
 // the filter didn't match.
 pub fn of(edit tx: Tx, maintenance: Maintenance, only_id: Int? = none) -> List<Affected> {
+  claim if succeeds and maintenance.cancelled { result.is_empty() }
+
   // Nobody is in it who wasn't picked by this maintenance's filter.
   claim before member_query.picked(_, expression, id) {
     expression == maintenance.filter_expression and id == only_id
   }
 
-  claim if succeeds {
+  claim if succeeds and not maintenance.cancelled {
     last member_query.picked returned chosen and every one in result { chosen.has(one.member) }
   }
 
@@ -47,7 +49,7 @@ pub fn of(edit tx: Tx, maintenance: Maintenance, only_id: Int? = none) -> List<A
       and last maintenances.overlapping(_, work) returned with_it
   }
 
-  claim if succeeds {
+  claim if succeeds and not maintenance.cancelled {
     last member_query.picked returned chosen and every member in chosen { was_judged(member) }
   }
 
@@ -55,6 +57,8 @@ pub fn of(edit tx: Tx, maintenance: Maintenance, only_id: Int? = none) -> List<A
   claim if succeeds {
     every one: Affected { result.has(one) == was_found(one) }
   }
+
+  if maintenance.cancelled { return [] }
 
   own = maintenance.work()
   others = maintenances.overlapping(edit tx, own)

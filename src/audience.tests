@@ -151,10 +151,22 @@ test "a maintenance that has ended doesn't count, and is judged alone" {
     expect names(audience_of(2)) == ("Acme Core", "Bolt")
 
     scenarios.wait(5s)
+    expect scene.cancel(2).status() == 409
     expect names(audience_of(1)) == ("", "Acme Bolt")
     expect parts(audience_of(1), "loses_redundancy.0") == `["ams-1 0/1"] [] ["lag"] [] []`
     expect names(audience_of(2)) == ("Core", "Acme Bolt")
     expect parts(audience_of(2), "loses_redundancy.0") == `["ams-2 0/1"] [] ["lag"] [] []`
+  })
+}
+
+test "a cancelled maintenance has no audience, and doesn't count in another's" {
+  with_three_switches(() => {
+    scene.plan_first()
+    scene.plan_second()
+    expect scene.cancel(2).status() == 200
+    expect audience_of(2).body == `{"loses_service":[],"loses_redundancy":[]}`
+    expect names(audience_of(1)) == ("", "Acme Bolt")
+    expect parts(audience_of(1), "loses_redundancy.0") == `["ams-1 0/1"] [] ["lag"] [] []`
   })
 }
 

@@ -188,5 +188,33 @@ pub Migrations is db.Schema {
       "index_maintenance_by_end",
       "create index concurrently if not exists maintenance_by_end on maintenance (ends_at)",
     ),
+
+    // A cancellation is the one change that a maintenance allows, and it can't be undone.
+    db.step(
+      "add_maintenance_cancelled",
+      "alter table maintenance add column cancelled boolean not null default false",
+    ),
+    db_rules.on_update(
+      "maintenance_is_final_unless_cancelled",
+      "maintenance",
+      """
+        new.cancelled and not old.cancelled
+          and new.id = old.id and new.title = old.title and new.details = old.details
+          and new.starts_at = old.starts_at and new.ends_at = old.ends_at
+          and new.switch_ids = old.switch_ids and new.line_card_ids = old.line_card_ids
+          and new.filter_name = old.filter_name and new.filter_expression = old.filter_expression
+        """,
+    ),
+    db_rules.drop("maintenance_is_final"),
+
+    // Not even an older build can then reserve one of its notices, which it must to mail it.
+    db_rules.on_update(
+      "cancelled_is_never_mailed",
+      "notice",
+      """
+        old.status = 'unconfirmed' or new.status <> 'unconfirmed'
+          or not exists (select 1 from maintenance where id = new.maintenance_id and cancelled)
+        """,
+    ),
   ]
 }

@@ -57,12 +57,11 @@ fn send_notices(_: Operator, edit tx: Tx, id: Int) -> Accepted<Queued> {
   }
 
   maintenance = maintenances.find(edit tx, id)
+  if maintenance.cancelled { fail error.conflict("the maintenance was cancelled") }
 
   // Mailed members can be deleted once it's over by the database's clock, even if ours is behind.
-  is_unfinished = tx.find<Maintenance>(maintenances.unfinished(), id) is not none
-  if not is_unfinished or maintenance.is_over(Clock.now()) {
-    fail error.conflict("the maintenance is over")
-  }
+  maintenances.check_unfinished(edit tx, id)
+  if maintenance.is_over(Clock.now()) { fail error.conflict("the maintenance is over") }
 
   affected = audience.of(edit tx, maintenance)
   notice_ids = notices.add_missing(edit tx, id, affected)

@@ -773,6 +773,108 @@ test "an attempt leaves alone a notice that another has reserved" {
   })
 }
 
+// ## When the maintenance is cancelled
+
+fn problems() -> Text {
+  each_of(operator().get("/maintenances/1/notices"), "items", "problem")
+}
+
+fn becomes_idle() -> Bool {
+  becomes_true(10m, () => test_db.rows("select id from st_jobs").is_empty())
+}
+
+test "a cancellation withdraws its own waiting notices at once, and they're never mailed" {
+  with_three_switches(() => {
+    scene.plan_first()
+    _ = scene.plan(PlanBody { ..scene.taking(3, "02:00", "04:00"), title: "Other" })
+    since = checkpoint()
+    expect send_while_relay_is_down() == 2
+    expect operator().post("/maintenances/2/send", "").int_at("queued") == 1
+    expect scene.cancel(1).status() == 200
+    expect statuses() == "withdrawn withdrawn"
+    expect problems() == "the maintenance was cancelled the maintenance was cancelled"
+
+    set_peer("smtp", :ok)
+    expect becomes_idle() and statuses() == "withdrawn withdrawn"
+    expect since.outgoing_calls("MAIL").map(mail => Text(mail.header("subject")))
+      == ["Maintenance, loss of redundancy: Other"]
+  })
+}
+
+test "a cancellation leaves other notices as they are, and mails nobody" {
+  (relay, status) =
+    each((scenarios.PeerResponse.ok, "sent"), (:drop, "unconfirmed"), (:status(550), "refused"))
+  with_maintenance(_ => {
+    set_peer("smtp", relay)
+    _ = send()
+    expect becomes_idle() and statuses() == "{status} {status}"
+
+    (before, since) = (operator().get("/maintenances/1/notices").body, checkpoint())
+    expect scene.cancel(1).status() == 200
+    expect consistently(2s, () => recipients(since) == "")
+    expect operator().get("/maintenances/1/notices").body == before
+  })
+}
+
+test "a mail is broken off if its maintenance is cancelled at the last moment" {
+  with_mail_under_way(_ => {
+    expect scene.cancel(1).status() == 200
+    expect not completes_mail()
+    expect becomes_idle()
+    expect statuses() == "withdrawn" and problems().contains("cancelled")
+  })
+}
+
+test "a mail that the relay has yet to answer for is settled, but never tried again" {
+  set_time_limit(120s)
+  (reply, status) =
+    each(("250 ok", "sent"), ("451 later", "withdrawn"), ("552 5.3.4 too large", "refused"))
+  with_mail_under_way(since => {
+    expect completes_mail()
+    expect scene.cancel(1).status() == 200 and statuses() == "unconfirmed"
+
+    is_database_away = each(false, true)
+    if is_database_away { set_peer("sql", :down) }
+    _ = answer(reply)
+    if is_database_away {
+      wait(3s)
+      set_peer("sql", :ok)
+    }
+
+    expect becomes_true(1m, () => statuses() != "unconfirmed")
+    expect statuses() == status
+    if status == "withdrawn" { expect problems().contains("cancelled") }
+
+    restart_with_working_relay()
+    expect becomes_idle() and statuses() == status and recipients(since) == ""
+  })
+}
+
+test "however a send races a cancellation, only mail that was already handed over goes out" {
+  set_time_limit(120s)
+  with_maintenance(since => {
+    is_sent_first = each(false, true)
+    answered = simulate(only: [], () => {
+      if is_sent_first { _ = send() }
+      tasks.map_index(3, at => {
+        if at == 0 {
+          expect operator().post("/maintenances/1/send", "").status() is 202 | 409
+          return ""
+        }
+
+        expect scene.cancel(1).status() == 200
+        statuses()
+      })
+    })
+
+    expect becomes_idle()
+    for listed in answered[1..] { expect listed.replace("unconfirmed", "sent") == statuses() }
+
+    expect statuses().words().all(status => status == "sent" or status == "withdrawn")
+    expect since.outgoing_calls("MAIL").size == statuses().count("sent")
+  })
+}
+
 // ## TLS, and signing in to the relay
 
 // The test plays a relay on the server's machine. `steps` begins once the server has greeted it.

@@ -14,6 +14,7 @@ fn letter_for(damage: Damage, details: Str) -> Letter {
     line_card_ids: [],
     filter_name: "all",
     filter_expression: "true",
+    cancelled: false,
   }
 
   member = Member { id: Id<Member>(1), name: "Acme", asn: 64500, email: "noc@acme.example" }

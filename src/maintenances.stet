@@ -12,6 +12,7 @@ import ./access { Operator }
 import ./fields { Name, Paging, Prose }
 import ./gear { LineCard, Switch }
 import ./impact { Gear }
+import ./notices
 import ./overlap { Window, Work }
 import ./saved_filters { SavedFilter }
 
@@ -20,10 +21,11 @@ pub fn add_routes(edit router: http.Router<Text>) {
   router.change("POST /maintenances", plan)
   router.read("GET /maintenances/:id", show_maintenance)
   router.change("DELETE /maintenances/:id", delete_maintenance)
+  router.change("POST /maintenances/:id/cancel", cancel)
 }
 
-// A maintenance never changes. It has a copy of the filter as it was when it was chosen, so an edit
-// to the saved one can't widen its audience.
+// A maintenance never changes, except to be cancelled. It has a copy of the filter as it was when
+// it was chosen, so an edit to the saved one can't widen its audience.
 pub data Maintenance is Json, Row {
   id: Id<Maintenance>,
   title: Text,
@@ -34,6 +36,7 @@ pub data Maintenance is Json, Row {
   line_card_ids: List<Int>,
   filter_name: Text,
   filter_expression: Text,
+  cancelled: Bool,
 }
 
 pub Maintenance is tables.Shared { name = "maintenance" }
@@ -64,12 +67,22 @@ pub fn unfinished() -> sql.Rows<Maintenance> {
   Maintenance.rows().where("ends_at > now()").read_only()
 }
 
+// Those whose work is still to be done, or is under way.
+fn going_ahead() -> sql.Rows<Maintenance> { unfinished().where("not cancelled") }
+
+// Fails with 409 if it has ended by the database's clock.
+pub fn check_unfinished(edit tx: Tx, id: Int) {
+  if tx.find<Maintenance>(unfinished(), id) is none {
+    fail error.conflict("the maintenance is over")
+  }
+}
+
 data WorkRow is Row { id: Int, window: Window, switch_ids: List<Int>, line_card_ids: List<Int> }
 
 // The others that count when this one is judged, in order of id. There are none once it has ended.
 pub fn overlapping(edit tx: Tx, own: Work) -> List<Work> {
   rows = tx.all<WorkRow>("""
-    select id, starts_at, ends_at, switch_ids, line_card_ids from {unfinished()}
+    select id, starts_at, ends_at, switch_ids, line_card_ids from {going_ahead()}
     where id <> {own.id} and starts_at < {own.window.ends_at} and ends_at > {own.window.starts_at}
       and {own.window.ends_at} > now()
     order by id
@@ -142,6 +155,16 @@ fn list_maintenances(_: Operator, paging: Paging) -> Page<Maintenance> {
 
 fn show_maintenance(_: Operator, id: Int) -> Maintenance {
   error.found(db.find<Maintenance>(Maintenance.rows(), id))
+}
+
+fn cancel(_: Operator, edit tx: Tx, id: Int) -> Maintenance {
+  maintenance = find(edit tx, id)
+  if maintenance.cancelled { return maintenance }
+
+  check_unfinished(edit tx, id)
+  tx.must_change("update {Maintenance.rows()} set cancelled = true where id = {id}")
+  notices.withdraw_cancelled(edit tx, "maintenance_id = {id}")
+  Maintenance { ..maintenance, cancelled: true }
 }
 
 // A foreign key refuses this once it has notices.

@@ -16,11 +16,11 @@ import server/tables
 import ./audience { Affected }
 import ./impact { Impact }
 import ./letter { Letter }
-import ./maintenances
+import ./maintenances { Maintenance }
 
 // A notice is `unconfirmed` from just before the relay can have its mail until the relay's answer
 // is saved. If none comes it stays so, since the member may have the mail. It's `withdrawn` if it
-// was no longer called for when its turn came.
+// was no longer called for when its turn came, or its maintenance was cancelled.
 pub type Status = waiting | unconfirmed | sent | refused | withdrawn
 pub Status is Json
 pub Status is Row
@@ -90,6 +90,16 @@ pub fn withdraw(edit tx: Tx, id: Int, reason: Str) {
     """)
 }
 
+// Withdraws those of these notices that are waiting, if their maintenance has been cancelled.
+pub fn withdraw_cancelled(edit tx: Tx, among: sql.Where<Notice>) {
+  tx.execute("""
+    update {Notice.rows().where(among)}
+    set status = 'withdrawn', problem = 'the maintenance was cancelled'
+    where status = 'waiting' and exists (select 1 from {Maintenance.rows()}
+      where maintenance.id = notice.maintenance_id and maintenance.cancelled)
+    """)
+}
+
 // Gives one attempt the sole right to complete the notice's mail. It has to commit first.
 pub fn reserve(edit tx: Tx, id: Int, attempt: Str, mailed: Letter) {
   tx.must_change("""
@@ -113,6 +123,9 @@ pub fn settle(edit tx: Tx, id: Int, outcome: Outcome) {
     where id = {id}
       and (status = 'waiting' or (status = 'unconfirmed' and attempt = {outcome.attempt}))
     """)
+
+  // A cancellation passes over a notice while the relay has yet to answer for it.
+  if outcome.status is :waiting { withdraw_cancelled(edit tx, "id = {id}") }
 }
 
 // The status that the relay's answer leads to.

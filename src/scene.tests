@@ -188,6 +188,8 @@ pub fn taking(switch_id: Int, start: Str, end: Str) -> PlanBody {
   }
 }
 
+pub fn cancel(id: Int) -> scenarios.Reply { operator().post("/maintenances/{id}/cancel", "") }
+
 pub fn plan_first() { _ = plan(taking(1, "02:00", "04:00")) }
 
 // It shares an hour with the first.
