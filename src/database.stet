@@ -216,5 +216,34 @@ pub Migrations is db.Schema {
           or not exists (select 1 from maintenance where id = new.maintenance_id and cancelled)
         """,
     ),
+
+    // A cancelled maintenance can't be sent, so it needn't keep its gear or its members.
+    db_rules.on_delete(
+      "named_switch_is_kept_unless_cancelled",
+      "switch",
+      """
+        not exists (select 1 from maintenance
+          where old.id = any(switch_ids) and ends_at > now() and not cancelled)
+        """,
+    ),
+    db_rules.drop("named_switch_is_kept"),
+    db_rules.on_delete(
+      "named_line_card_is_kept_unless_cancelled",
+      "line_card",
+      """
+        not exists (select 1 from maintenance
+          where old.id = any(line_card_ids) and ends_at > now() and not cancelled)
+        """,
+    ),
+    db_rules.drop("named_line_card_is_kept"),
+    db_rules.on_delete(
+      "mailed_notice_is_kept_unless_cancelled",
+      "notice",
+      """
+        old.status not in ('sent', 'unconfirmed') or not exists (select 1 from maintenance
+          where id = old.maintenance_id and ends_at > now() and not cancelled)
+        """,
+    ),
+    db_rules.drop("mailed_notice_is_kept"),
   ]
 }

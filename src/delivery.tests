@@ -816,6 +816,27 @@ test "a cancellation leaves other notices as they are, and mails nobody" {
   })
 }
 
+test "a cancellation frees a mailed member, who isn't mailed again if it's recorded again" {
+  (relay, status) = each((scenarios.PeerResponse.ok, "sent"), (:drop, "unconfirmed"))
+  with_acme(() => {
+    for _ in 0..2 { _ = scene.plan(PlanBody { ..in_2035, switch_ids: [1] }) }
+    set_peer("smtp", relay)
+    for id in 1..3 { _ = operator().post("/maintenances/{id}/send", "") }
+    expect becomes_idle() and statuses() == status
+
+    since = checkpoint()
+    for id in 1..3 {
+      expect is_held_by(operator().delete("/members/1"), id)
+      expect scene.cancel(id).status() == 200
+    }
+
+    expect operator().delete("/members/1").status() == 204
+    record_acme_again("acme@example.net")
+    expect operator().post("/maintenances/1/send", "").status() == 409
+    expect consistently(2s, () => recipients(since) == "")
+  })
+}
+
 test "a mail is broken off if its maintenance is cancelled at the last moment" {
   with_mail_under_way(_ => {
     expect scene.cancel(1).status() == 200

@@ -102,6 +102,27 @@ test "a switch that a maintenance names can only be deleted once the maintenance
   })
 }
 
+test "cancelling a maintenance whose notices are waiting frees the switch that it names" {
+  scene.with_three_switches(() => {
+    _ = scene.plan(PlanBody { ..in_2035, switch_ids: [1, scene.add_switch("ams-4", "Amsterdam")] })
+    scene.plan_second()
+    expect is_held_by(operator().delete("/switches/4"), 1)
+
+    since = checkpoint()
+    scenarios.set_peer("smtp", :down)
+    expect operator().post("/maintenances/1/send", "").int_at("queued") == 2
+    scenarios.wait(2s)
+    expect scene.cancel(1).status() == 200
+    expect scene.each_of(operator().get("/maintenances/1/notices"), "items", "status")
+      == "withdrawn withdrawn"
+    expect operator().delete("/switches/4").status() == 204
+
+    scenarios.set_peer("smtp", :ok)
+    expect becomes_true(10m, () => test_db.rows("select id from st_jobs").is_empty())
+    expect since.outgoing_calls("MAIL").is_empty()
+  })
+}
+
 test "a line card can be swapped if only its switch is named, and its members are still warned" {
   with_acme(() => {
     _ = scene.plan(PlanBody { ..in_2035, switch_ids: [1] })
@@ -150,9 +171,9 @@ fn spares_on_record() -> List<Text> {
 
 type Few = Int where 0 <= it <= 3
 data DrawnPlan { names: [Bool; 4], last_hour: Few }
-type Step = delete_spare(Few) | delete_maintenance(Few) | send(Few) | hour_passes
+type Step = delete_spare(Few) | delete_maintenance(Few) | cancel(Few) | send(Few) | hour_passes
 
-test "gear stays on record for just as long as a maintenance that names it hasn't ended" (
+test "gear stays on record for just as long as a maintenance that names it is going ahead" (
   plans: [DrawnPlan; 4],
   steps: [Step; 8],
 ) {
@@ -182,6 +203,10 @@ test "gear stays on record for just as long as a maintenance that names it hasn'
         }
         :delete_maintenance(at) => {
           _ = operator().delete("/maintenances/{at + 1}")
+          is_planned[at] = false
+        }
+        :cancel(at) => {
+          _ = scene.cancel(at + 1)
           is_planned[at] = false
         }
         :send(at) => _ = operator().post("/maintenances/{at + 1}/send", "")

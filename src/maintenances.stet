@@ -95,9 +95,9 @@ pub fn overlapping(edit tx: Tx, own: Work) -> List<Work> {
   })
 }
 
-// Call this before a deletion. It fails with 409 if an unfinished maintenance meets the condition.
+// Call this before a deletion. It fails with 409 if one that's going ahead meets the condition.
 pub fn check_none_depends(edit tx: Tx, depends: sql.Where<Maintenance>) {
-  lowest = tx.one<Int>("select id from {unfinished().where(depends)} order by id limit 1")
+  lowest = tx.one<Int>("select id from {going_ahead().where(depends)} order by id limit 1")
   if lowest is some(id) {
     fail error.conflict("maintenance {id} depends on it, and hasn't ended")
   }
