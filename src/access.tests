@@ -24,6 +24,7 @@ test "without the operators' token, only the health check answers" {
       expect stranger.get("/maintenances/1/audience").status() == 401
       expect stranger.post("/maintenances/1/send", "").status() == 401
       expect stranger.post("/maintenances/1/cancel", "").status() == 401
+      expect stranger.get("/notices/outdated").status() == 401
       expect stranger.delete("/members/1").status() == 401
     }
 

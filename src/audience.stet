@@ -20,7 +20,7 @@ pub fn add_routes(edit router: http.Router<Text>) {
 pub data Affected { member: Member, damage: Damage, overlaps: List<Overlap> }
 
 // How many members' networks are in memory at once.
-const batch_size = 500
+pub const batch_size = 500
 
 // The audience as the records now stand, in order of id. With `only_id`, no other member is
 // considered.
@@ -110,7 +110,7 @@ data BundleRow is Row { member_id: Int, bundle: impact.Bundle }
 data SessionRow is Row { member_id: Int, session: impact.Session }
 
 // A member who has nothing at the exchange is left out.
-fn networks_of(edit tx: Tx, member_ids: [Int]) -> Map<Int, Network> {
+pub fn networks_of(edit tx: Tx, member_ids: [Int]) -> Map<Int, Network> {
   port_rows = tx.all<PortRow>("""
     select member_id, id, switch || ' ' || slot || '/' || number as name,
       switch_id, line_card_id, bundle_id

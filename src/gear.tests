@@ -115,6 +115,7 @@ test "cancelling a maintenance whose notices are waiting frees the switch that i
     expect scene.cancel(1).status() == 200
     expect scene.each_of(operator().get("/maintenances/1/notices"), "items", "status")
       == "withdrawn withdrawn"
+    expect operator().get("/notices/outdated").int_at("items.size") == 0
     expect operator().delete("/switches/4").status() == 204
 
     scenarios.set_peer("smtp", :ok)

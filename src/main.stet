@@ -16,6 +16,7 @@ import ./gear
 import ./maintenances
 import ./members
 import ./notices
+import ./outdated
 import ./ports
 import ./saved_filters
 import ./sessions
@@ -51,6 +52,7 @@ fn add_operator_routes(edit router: http.Router<Text>) {
   maintenances.add_routes(edit router)
   audience.add_routes(edit router)
   delivery.add_routes(edit router)
+  outdated.add_routes(edit router)
 }
 
 fn main() {

@@ -53,6 +53,16 @@ pub fn page(
   tx.page<Notice>(rows, "member_id", wanted)
 }
 
+// Those that their members may have, of maintenances that haven't ended, even if they're cancelled.
+pub fn mailed_and_unfinished() -> sql.Rows<Notice> {
+  Notice.rows()
+    .where("""
+      status in ('sent', 'unconfirmed')
+        and maintenance_id in (select maintenance.id from {maintenances.unfinished()})
+      """)
+    .read_only()
+}
+
 // Leaves a notice waiting for each of these members who has none, or whose mail certainly never
 // went out. Returns those notices' ids.
 pub fn add_missing(edit tx: Tx, maintenance_id: Int, affected: [Affected]) -> List<Int> {
