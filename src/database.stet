@@ -189,11 +189,13 @@ pub Migrations is db.Schema {
       "create index concurrently if not exists maintenance_by_end on maintenance (ends_at)",
     ),
 
-    // A cancellation is the one change that a maintenance allows, and it can't be undone.
+    // A cancellation is the one change that a maintenance allows, and it can't be undone. An older
+    // build would still send a cancelled one, so it must not start. No rule ties a notice's status
+    // to this column, since all of a maintenance's mails would take turns at it.
     db.step(
       "add_maintenance_cancelled",
       "alter table maintenance add column cancelled boolean not null default false",
-    ),
+    ).block_rollback(),
     db_rules.on_update(
       "maintenance_is_final_unless_cancelled",
       "maintenance",
@@ -206,16 +208,6 @@ pub Migrations is db.Schema {
         """,
     ),
     db_rules.drop("maintenance_is_final"),
-
-    // Not even an older build can then reserve one of its notices, which it must to mail it.
-    db_rules.on_update(
-      "cancelled_is_never_mailed",
-      "notice",
-      """
-        old.status = 'unconfirmed' or new.status <> 'unconfirmed'
-          or not exists (select 1 from maintenance where id = new.maintenance_id and cancelled)
-        """,
-    ),
 
     // A cancelled maintenance can't be sent, so it needn't keep its gear or its members.
     db_rules.on_delete(

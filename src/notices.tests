@@ -211,18 +211,3 @@ test "the database won't widen the filter that a notice was added under" {
     "update {maintenances.Maintenance.rows()} set filter_expression = 'asn > 0' where id = 1",
   ).contains("maintenance_is_final")
 }
-
-test "the database won't reserve a notice of a cancelled maintenance" {
-  test_db.connect(connection => with db.Pool = db.new_pool(), db.Db = connection {
-    start_with([])
-    db.transaction(tx => tx.must_change("update {Maintenance.rows()} set cancelled = true"))
-    refusal = {
-      _ = try_step(:reserve("a"))
-      Text("it was saved")
-    } catch e {
-      e.operator_message()
-    }
-
-    expect refusal.contains("cancelled_is_never_mailed")
-  })
-}
