@@ -22,6 +22,10 @@ pub data Affected { member: Member, damage: Damage, overlaps: List<Overlap> }
 // How many members' networks are in memory at once.
 pub const batch_size = 500
 
+// Each overlap makes a member slower to judge, and a request may only compute for so long between
+// two reads of the database.
+fn batch_size_with(others: [Work]) -> Int { batch_size.ceil_div(1 + others.size / 100) }
+
 // The audience as the records now stand, in order of id. With `only_id`, no other member is
 // considered.
 //
@@ -64,7 +68,7 @@ pub fn of(edit tx: Tx, maintenance: Maintenance, only_id: Int? = none) -> List<A
   others = maintenances.overlapping(edit tx, own)
   chosen = member_query.picked(edit tx, maintenance.filter_expression, only_id)
   var affected = List<Affected>()
-  for batch in chosen.chunks(batch_size) {
+  for batch in chosen.chunks(batch_size_with(others)) {
     affected.append(affected_among(edit tx, own, others, batch))
   }
 

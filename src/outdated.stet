@@ -1,7 +1,9 @@
 // The notices whose members were told something that's no longer true. A member only gets one mail
 // for each maintenance, so operators contact these themselves.
+import error
 import format { Flat }
 import json { Json }
+import tasks
 import server/db { Page, PageRequest, Tx }
 import server/http
 import server/verbs { Verbs }
@@ -64,6 +66,9 @@ fn add_outdated(edit tx: Tx, mailed: [Notice], edit found: Map<Int, ImpactNow>) 
     own = maintenance.work()
     others = maintenances.overlapping(edit tx, own)
     for notice in its_notices {
+      // With thousands of overlaps, a batch is too much to compute without a pause.
+      if not tasks.yield_now() { fail error.unavailable("the request was stopped") }
+
       judged = impact_on(own, others, networks, notice.member_id)
       if judged != some(notice.impact) { found[notice.id] = impact_now_of(judged) }
     }

@@ -1,7 +1,9 @@
 #!/usr/bin/env python3
 """Runs two copies of the built server on an exchange larger than any real one, with a real SMTP
-relay, and kills one copy while the notices go out. Set MEMBERS to try another size."""
+relay, and kills one copy while the notices go out. Then it plans many overlapping maintenances, and
+cancels one while its notices go out. Set MEMBERS and OVERLAPS to try other sizes."""
 import collections
+import datetime
 import json
 import os
 import socketserver
@@ -11,6 +13,7 @@ import time
 import urllib.request
 
 MEMBERS = int(os.environ.get("MEMBERS", 3000))
+OVERLAPS = int(os.environ.get("OVERLAPS", 200))
 PORT = int(os.environ["PORT"])
 TOKEN = "the operators' token for this script"
 mails = collections.defaultdict(list)  # the subjects that each address got
@@ -136,11 +139,67 @@ def check():
     assert list(statuses.values()).count("unconfirmed") <= 8
 
 
+def plan(title, first_second, seconds, switch_id):
+    night = datetime.datetime(2999, 1, 1, 2, tzinfo=datetime.timezone.utc)
+    starts_at, ends_at = (night + datetime.timedelta(seconds=first_second + n) for n in (0, seconds))
+    return call(PORT + 1, "/maintenances", {
+        "title": title, "starts_at": starts_at.isoformat(), "ends_at": ends_at.isoformat(),
+        "switch_ids": [switch_id], "filter_id": 2,
+    })["id"]
+
+
+def outdated():
+    page = call(PORT + 1, "/notices/outdated")
+    items = page["items"]
+    while page.get("next"):
+        page = call(PORT + 1, f"/notices/outdated?after={page['next']}")
+        items += page["items"]
+    return items
+
+
+def check_overlaps():
+    """They all take switch 2, which has the route servers, so each affects every member."""
+    assert timed("finding none outdated", outdated) == []
+    call(PORT + 1, "/filters", {"name": "all", "expression": "true"})
+    others = [plan("Other", n, 1 + n % 100, 2) for n in range(OVERLAPS)]
+
+    audience = timed("the joint audience", lambda: call(PORT + 1, "/maintenances/1/audience"))
+    assert audience["loses_redundancy"] == []
+    assert [entry["member"]["id"] for entry in audience["loses_service"]] == [
+        id for id in range(1, MEMBERS + 1) if id % 4 < 2]
+    assert all(entry["overlaps"] == others for entry in audience["loses_service"])
+
+    items = timed("listing the outdated", outdated)
+    assert [item["member_id"] for item in items] == list(range(1, MEMBERS + 1, 4))
+    assert {item["impact_now"] for item in items} == {"loses_service"}
+
+
+def check_cancelling():
+    start(PORT)
+    mails.clear()
+    id = plan("Called off", 0, 7200, 2)
+    assert timed("queueing", lambda: call(PORT, f"/maintenances/{id}/send", {})) == {"queued": MEMBERS}
+    timed("a tenth of the mails", lambda: wait_until(lambda: len(mails) >= MEMBERS // 10, 300))
+    assert timed("cancelling", lambda: call(PORT, f"/maintenances/{id}/cancel", {}))["cancelled"]
+
+    having = f"select email from notice where maintenance_id = {id} and status"
+    handed_over = set(sql(f"{having} in ('sent', 'unconfirmed')").split())
+    assert sql(f"{having} = 'waiting'") == ""
+    timed("the jobs that are left", lambda: wait_until(lambda: sql("select count(*) from st_jobs") == "0", 300))
+    print(f"{len(mails)} of {MEMBERS} were mailed")
+    assert set(mails) == handed_over and all(len(subjects) == 1 for subjects in mails.values())
+
+    # The cancellation doesn't have to wait for the mails to run out.
+    assert len(sql(f"{having} = 'withdrawn'").split()) == MEMBERS - len(mails) > 0
+
+
 servers = []
 relay = RelayServer(("127.0.0.1", PORT + 2), Relay)
 threading.Thread(target=relay.serve_forever, daemon=True).start()
 try:
     check()
+    check_overlaps()
+    check_cancelling()
 finally:
     for server in servers:
         server.kill()
