@@ -69,6 +69,10 @@ pub fn of(edit tx: Tx, maintenance: Maintenance, only_id: Int? = none) -> List<A
   chosen = member_query.picked(edit tx, maintenance.filter_expression, only_id)
   var affected = List<Affected>()
   for batch in chosen.chunks(batch_size_with(others)) {
+    invariant every member in chosen {
+      was_judged(member) or any left in _rest.remaining() { left.has(member) }
+    }
+
     affected.append(affected_among(edit tx, own, others, batch))
   }
 

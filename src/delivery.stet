@@ -51,6 +51,7 @@ fn send_notices(_: Operator, edit tx: Tx, id: Int) -> Accepted<Queued> {
   // Notices are added for the whole audience and nobody else, and each gets a job.
   claim if succeeds {
     last maintenances.find(_, id) returned maintenance
+      and not maintenance.cancelled
       and last audience.of(_, maintenance, none) returned affected
       and last notices.add_missing(_, id, affected) returned notice_ids
       and every notice_id in notice_ids { add_job(_, id, notice_id) called }
@@ -213,10 +214,11 @@ fn save_outcome(owner: Text, edit tx: Tx, delivery: Delivery, found: Outcome?) {
 // and the rules again, and withdraws the notice if its member is no longer in the audience.
 fn letter_to_send(edit tx: Tx, notice_id: Int) -> Letter? {
   // A letter is for the notice's own member, whom this transaction has found in the audience of the
-  // notice's own maintenance.
+  // notice's own maintenance, which isn't cancelled.
   claim if succeeds and result is some(draft) {
     last notices.find_waiting(_, notice_id) returned some(notice)
       and last maintenances.find(_, notice.maintenance_id) returned maintenance
+      and not maintenance.cancelled
       and last audience.of(_, maintenance) returned found
       and any one in found {
         one.member.id.value == notice.member_id and letter.write(maintenance, one) == draft

@@ -37,17 +37,17 @@ pub data Damage {
 
 // ## The rules, as the claims state them
 
-spec fn is_down(gear: Gear, place: Place) -> Bool {
+pub spec fn is_down(gear: Gear, place: Place) -> Bool {
   gear.switch_ids.has(place.switch_id) or gear.line_card_ids.has(place.line_card_id)
 }
 
-spec fn has_link_down(gear: Gear, ports: [Port], bundle_id: Int) -> Bool {
+pub spec fn has_link_down(gear: Gear, ports: [Port], bundle_id: Int) -> Bool {
   any port in ports {
     port.bundle_id == some(bundle_id) and is_down(gear, port.place)
   }
 }
 
-spec fn has_link_up(gear: Gear, ports: [Port], bundle_id: Int) -> Bool {
+pub spec fn has_link_up(gear: Gear, ports: [Port], bundle_id: Int) -> Bool {
   any port in ports {
     port.bundle_id == some(bundle_id) and not is_down(gear, port.place)
   }
@@ -58,7 +58,7 @@ spec fn is_cut_off(gear: Gear, ports: [Port], port: Port) -> Bool {
   is_down(gear, port.place) and not (port.bundle_id is some(id) and has_link_up(gear, ports, id))
 }
 
-spec fn is_session_down(gear: Gear, ports: [Port], session: Session) -> Bool {
+pub spec fn is_session_down(gear: Gear, ports: [Port], session: Session) -> Bool {
   is_down(gear, session.route_server) or any port in ports {
     session.port_id == some(port.id) and is_cut_off(gear, ports, port)
   }

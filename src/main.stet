@@ -26,6 +26,7 @@ claim never uses mail.try_send_smtp_if except [delivery.Mailer.hand_over]
 claim never uses delivery.Mailer.hand_over except [delivery.Mailer.deliver]
 claim never uses notices.reserve except [delivery.reserve_if_unchanged]
 claim never uses notices.withdraw except [delivery.letter_to_send]
+claim never uses notices.withdraw_cancelled except [maintenances.cancel, notices.settle]
 claim never uses notices.add_missing except [delivery.send_notices]
 claim never uses notices.settle except [delivery.Mailer.deliver, delivery.save_outcome]
 
