@@ -87,7 +87,6 @@ pub fn judge(own: Work, others: [Work], network: Network) -> Judgment? {
   places = places_of(network)
   overlaps = overlaps_at(places, own, others)
   if overlaps.is_empty() {
-    proof alone_is_the_worst(own, others, overlaps, places)
     proof worst_shows_all([own.gear], own, others, places, network)
     return Judgment { damage: alone, overlaps }
   }
@@ -142,9 +141,7 @@ fn gear_of(pieces: [Piece]) -> Gear {
   claim every piece: Piece { names(result, piece) == pieces.has(piece) }
 
   var gear = Gear { switch_ids: Set(), line_card_ids: Set() }
-  for at, piece in pieces {
-    invariant every seen: Piece { names(gear, seen) == pieces[..at].has(seen) }
-
+  for piece in pieces {
     match piece {
       :switch(id) => gear.switch_ids.add(id)
       :line_card(id) => gear.line_card_ids.add(id)

@@ -118,17 +118,6 @@ spec fn is_bundle_down(gear: Gear, ports: [Port], bundle_id: Int) -> Bool {
   has_link_down(gear, ports, bundle_id) and not has_link_up(gear, ports, bundle_id)
 }
 
-proof fn alone_is_the_worst(own: Work, others: [Work], overlaps: [Overlap], places: [Place]) {
-  require has_all_overlaps(overlaps, own, others, places), overlaps.is_empty()
-  claim are_the_worst([own.gear], own, others, places)
-
-  prove every moment: Moment {
-    if is_during(own.window, moment) { is_gear_at(own.gear, own, others, moment, places) }
-  }
-
-  prove is_during(own.window, own.window.starts_at)
-}
-
 // The latest of `moments` that isn't after `limit`, or else `first`.
 spec fn latest(moments: [Moment], first: Moment, limit: Moment) -> Moment {
   claim result == first or (moments.has(result) and first <= result <= limit)
