@@ -253,7 +253,14 @@ test "the audience agrees with a plain model" (drawn: [DrawnMember; 5], plans: [
     // Each is checked with all of the others, and the first with fewer and fewer, until it's alone.
     for one in planned { check_listing(one.maintenance.id, one.losses(planned)) }
     while planned.size > 1 and planned.pop() is some(last) {
-      expect operator().delete("/maintenances/{last.maintenance.id}").status() == 204
+      id = last.maintenance.id
+      if id % 2 == 0 {
+        expect operator().delete("/maintenances/{id}").status() == 204
+      } else {
+        expect scene.cancel(id).status() == 200
+        check_listing(id, [])
+      }
+
       check_listing(1, planned[0].losses(planned))
     }
   })
@@ -298,5 +305,48 @@ test "each member gets just the mails that a plain model says" (
         member => mails[0].contains("AS{member.asn}") == (member.name == loss.name)
       )
     }
+  })
+}
+
+test "the outdated notices are those that a plain model says" (
+  drawn: [DrawnMember; 4],
+  plans: [DrawnPlan; 4],
+  is_cancelled: [Bool; 4],
+) {
+  set_time_limit(120s)
+  with_server(() => {
+    recorded = model.record(drawn)
+
+    // Each is mailed before the next is planned.
+    var planned = List<Planned>(), told = List<List<model.Loss>>()
+    for at, plan in plans.filter(plan => plan.gear.names_any()) {
+      planned.push(plan_for(plan, recorded, "work {at}"))
+      told.push(planned[at].losses(planned))
+      expect operator().post("/maintenances/{at + 1}/send", "").status() == 202
+      expect scenarios.becomes_true(1m, () => test_db.rows("select id from st_jobs").is_empty())
+    }
+
+    going_ahead = planned.filter(one => not is_cancelled[one.maintenance.id - 1])
+    var expected = List<Text>()
+    for at, one in planned {
+      if is_cancelled[at] { expect scene.cancel(at + 1).status() == 200 }
+      for then in told[at] {
+        now = one.losses(going_ahead).first_where(loss => loss.name == then.name)?.is_total
+        if is_cancelled[at] {
+          expected.push("{at + 1} {then.name}@example.net unaffected")
+        } else if now != some(then.is_total) {
+          impact = if then.is_total { "loses_redundancy" } else { "loses_service" }
+          expected.push("{at + 1} {then.name}@example.net {impact}")
+        }
+      }
+    }
+
+    reply = operator().get("/notices/outdated")
+    listed = List.filled_by(reply.int_at("items.size"), at => {
+      (email, impact) = (reply.text_at("items.{at}.email"), reply.text_at("items.{at}.impact_now"))
+      "{reply.int_at("items.{at}.maintenance_id")} {email} {impact}"
+    })
+
+    expect listed == expected
   })
 }
