@@ -1,7 +1,7 @@
 # Notes
 
 ## Open questions
-None.
+- **Should gear and mailed members be kept for 24 hours after a maintenance ends?** Today they can be deleted as soon as it has. Extending it after that would leave the members on re-recorded gear unwarned, or mail a re-recorded member again, against rules 8 and 9. So that extension gets 409, though the ticket says 200, and the extra time needs a new maintenance. Keeping them would let every extension through, but would refuse deletions that work today.
 
 ## Rules that must always hold
 1. A bundle is affected only when every one of its links is, at one moment. With some of its links affected, its member only loses redundancy.
@@ -14,6 +14,8 @@ None.
 8. Gear that a maintenance names stays on record until that maintenance has ended, or been cancelled or deleted.
 9. Deleting a member and recording it again never brings it a second notice for one maintenance.
 10. Once a cancellation has been answered, no notice that was still waiting is ever mailed.
+11. A maintenance's end only ever moves later, and its start, gear and filter never change.
+12. Once an extension has been answered, no notice that was still waiting is mailed with the old end. That includes another maintenance's notice that lists this one.
 
 ## Other rules
 - A session is affected when its route server is on affected gear, or when the port that it runs over is. If that port is in a bundle, the whole bundle has to be affected.
@@ -22,14 +24,17 @@ None.
 - A maintenance's window includes `starts_at` but not `ends_at`. At each moment of it, the gear that's down is its own, and that of every other whose window includes that moment. Another counts whether or not it's been sent, and whatever its filter, unless it has ended or been cancelled. A maintenance that has ended is judged alone.
 - A member's ports, bundles and sessions are listed if they're affected at any moment. A bundle is partly affected if it is at some moment, and never wholly.
 - A mail gives the id and the window of each of its member's `overlaps`, but not their titles or details.
-- There's no mail about a change or a cancellation. Operators contact the members whose notices are outdated.
-- A notice is outdated only if its `impact` is no longer right, and not because other ports or maintenances are now involved. Its member is judged even if the filter no longer picks it.
+- There's no mail about a change, an extension or a cancellation. Operators contact the members whose notices are outdated.
+- A notice is outdated only if its `impact` is no longer right, and not because the end is later, or other ports or maintenances are now involved. Its member is judged even if the filter no longer picks it.
 - A filter only picks members. Each is then judged on all of its ports and sessions, including those that the filter didn't match.
 - A maintenance keeps a copy of its filter, so editing or deleting the saved one doesn't change it.
 - The filter and the rules are applied again just before each mail is completed, to the records as they then stand.
-- A maintenance can't be edited, and can only be deleted while it has no notices. It may have begun already, but can't be planned, sent or cancelled once it has ended.
+- A maintenance can only be changed by extending or cancelling it, and can only be deleted while it has no notices. It may have begun already, but can't be planned, sent or cancelled once it has ended.
+- It can be extended until 24 hours after its latest end, and is then treated as if it had been planned with the new one. So it holds its gear and its mailed members again.
+- It's closed to extensions if, since it ended, gear that it names has been deleted, or a member whose notice for it was `sent` or `unconfirmed`. That 409 comes after all of an extension's other refusals.
+- Deletions from before there were extensions weren't recorded. So one that had ended by that upgrade is closed if it names gear that's gone, or if the members' ids have a gap, as any deletion leaves.
 - A cancellation can't be undone, and repeating it answers 200 even after the end. It withdraws the waiting notices at once. One whose mail the relay has yet to answer for is settled by that answer, but is withdrawn if it's deferred.
-- For a deletion, a cancellation, an overlap and the list of outdated notices, a maintenance ends by the database's clock. For a send, it ends by that or the server's, whichever is ahead.
+- For a deletion, an extension, a cancellation, an overlap and the list of outdated notices, a maintenance ends by the database's clock. For a send, it ends by that or the server's, whichever is ahead.
 - A refusal that may be the relay's own policy or limit, such as `554 5.7.1`, leaves a notice `waiting`, and it's tried about every five minutes. Only one that blames the address or the message makes it `refused`.
 - A route server is plugged into one line card, and goes down with it.
 - Filters ignore the case of a city, but not its accents, so neither "Zurich" nor "istanbul" finds Zürich or İstanbul. A ß counts as ss. Spaces around a whole city are ignored, but those in a part of one count, as in `starts_with "San "`. With `=`, other text has to match exactly.
