@@ -15,6 +15,8 @@ fn strangers() -> List<scenarios.TestClient> {
   [anonymous(), as_user("guesser").with_header("authorization", "Bearer the operators' token")]
 }
 
+const later_end: Str = `{"ends_at":"2035-03-02T05:00:00Z"}`
+
 test "without the operators' token, only the health check answers" {
   with_sample_exchange(() => {
     _ = scene.plan(PlanBody { switch_ids: [1], filter_id: scene.add_filter("all", "true") })
@@ -23,6 +25,7 @@ test "without the operators' token, only the health check answers" {
       expect stranger.get("/members").status() == 401
       expect stranger.get("/maintenances/1/audience").status() == 401
       expect stranger.post("/maintenances/1/send", "").status() == 401
+      expect stranger.post("/maintenances/1/extend", later_end).status() == 401
       expect stranger.post("/maintenances/1/cancel", "").status() == 401
       expect stranger.get("/notices/outdated").status() == 401
       expect stranger.delete("/members/1").status() == 401

@@ -237,5 +237,21 @@ pub Migrations is db.Schema {
         """,
     ),
     db_rules.drop("mailed_notice_is_kept"),
+
+    // Until it's cancelled, a maintenance can also be given a later end.
+    db_rules.on_update(
+      "maintenance_is_final_but_for_two_changes",
+      "maintenance",
+      """
+        not old.cancelled
+          and ((new.cancelled and new.ends_at = old.ends_at)
+            or (not new.cancelled and new.ends_at > old.ends_at))
+          and new.id = old.id and new.title = old.title and new.details = old.details
+          and new.starts_at = old.starts_at
+          and new.switch_ids = old.switch_ids and new.line_card_ids = old.line_card_ids
+          and new.filter_name = old.filter_name and new.filter_expression = old.filter_expression
+        """,
+    ),
+    db_rules.drop("maintenance_is_final_unless_cancelled"),
   ]
 }

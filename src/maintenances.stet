@@ -21,11 +21,12 @@ pub fn add_routes(edit router: http.Router<Text>) {
   router.change("POST /maintenances", plan)
   router.read("GET /maintenances/:id", show_maintenance)
   router.change("DELETE /maintenances/:id", delete_maintenance)
+  router.change("POST /maintenances/:id/extend", extend)
   router.change("POST /maintenances/:id/cancel", cancel)
 }
 
-// A maintenance never changes, except to be cancelled. It has a copy of the filter as it was when
-// it was chosen, so an edit to the saved one can't widen its audience.
+// A maintenance never changes, except to be extended or cancelled. It has a copy of the filter as
+// it was when it was chosen, so an edit to the saved one can't widen its audience.
 pub data Maintenance is Json, Row {
   id: Id<Maintenance>,
   title: Text,
@@ -156,6 +157,24 @@ fn list_maintenances(_: Operator, paging: Paging) -> Page<Maintenance> {
 fn show_maintenance(_: Operator, id: Int) -> Maintenance {
   error.found(db.find<Maintenance>(Maintenance.rows(), id))
 }
+
+data Extension is Json { ends_at: Moment }
+
+fn extend(_: Operator, edit tx: Tx, id: Int, input: Extension) -> Maintenance {
+  maintenance = find(edit tx, id)
+  now = database_time(edit tx)
+  if maintenance.cancelled { fail error.conflict("the maintenance was cancelled") }
+  if maintenance.is_over(now) { fail error.conflict("the maintenance is over") }
+
+  error.check(now < input.ends_at, "it has to end in the future")
+  error.check(maintenance.ends_at <= input.ends_at, "it can't end earlier than it does now")
+  if input.ends_at == maintenance.ends_at { return maintenance }
+
+  tx.must_change("update {Maintenance.rows()} set ends_at = {input.ends_at} where id = {id}")
+  Maintenance { ..maintenance, ends_at: input.ends_at }
+}
+
+fn database_time(edit tx: Tx) -> Moment { row.required(tx.one<Moment>("select now()")) }
 
 fn cancel(_: Operator, edit tx: Tx, id: Int) -> Maintenance {
   maintenance = find(edit tx, id)

@@ -1,11 +1,14 @@
 import json
 import keys
+import tasks
 import server/db { Schema }
 import server/scenarios
 import server/test_db
 import ./database
 import ./main
-import ./scene { PlanBody, filter_body, with_acme, operator, test_keys, with_sample_exchange }
+import ./scene {
+  PlanBody, filter_body, with_acme, operator, test_keys, with_sample_exchange, with_two_switches,
+}
 
 with scenarios
 with Keys, keys.KeyChecks = test_keys()
@@ -103,21 +106,25 @@ test "a cancelled maintenance can't be sent, but can be deleted if it has no not
   })
 }
 
+// A change to each column but `ends_at` and `cancelled`.
+fn other_changes() -> List<sql.Assign<Maintenance, sql.Everyone>> {
+  [
+    "id = 9",
+    "title = 'new'",
+    "details = 'new'",
+    "starts_at = now()",
+    "switch_ids = array[9]",
+    "line_card_ids = array[9]",
+    "filter_name = 'new'",
+    "filter_expression = 'asn > 0'",
+  ]
+}
+
 test "the database lets nothing change along with a cancellation, or after it" {
   with_acme(() => {
     _ = scene.plan(PlanBody { switch_ids: [1] })
-    changes: List<sql.Assign<Maintenance, sql.Everyone>> = [
-      "id = 9",
-      "title = 'new'",
-      "details = 'new'",
-      "starts_at = now()",
-      "ends_at = now() + '9 days'",
-      "switch_ids = array[9]",
-      "line_card_ids = array[9]",
-      "filter_name = 'new'",
-      "filter_expression = 'asn > 0'",
-    ]
-
+    var changes = other_changes()
+    changes.push("ends_at = now() + '9 days'")
     for change in changes {
       expect scene.refusal_of("update {Maintenance.rows()} set cancelled = true, {change}")
         .contains("maintenance_is_final")
@@ -145,4 +152,105 @@ test "a maintenance from before there were cancellations isn't cancelled, and ca
       expect scene.cancel(1).json_at("cancelled") == "true"
     },
   )
+}
+
+// ## Extending
+
+fn end_of(id: Int) -> Text { operator().get("/maintenances/{id}").text_at("ends_at") }
+
+test "an extension changes one field of one maintenance, and can be repeated or taken further" {
+  with_two_switches(() => {
+    for _ in 0..2 { scene.plan_first() }
+    planned = operator().get("/maintenances/1").body
+    for end in ["04:00", "05:00", "05:00", "05:30"] {
+      extended = planned.replace("2035-03-02T04:00:00.000Z", "2035-03-02T{end}:00.000Z")
+      reply = scene.extend(1, end)
+      expect reply.status() == 200 and reply.body == extended
+      expect operator().get("/maintenances/1").body == extended
+    }
+
+    expect end_of(1) == "2035-03-02T05:30:00.000Z" and end_of(2) == "2035-03-02T04:00:00.000Z"
+  })
+}
+
+test "an extension needs just an end that's no earlier, and a maintenance that isn't cancelled" {
+  with_two_switches(() => {
+    scene.plan_first()
+    expect scene.extend(1, "03:00").status() == 400
+    expect scene.extend(99, "05:00").status() == 404
+    for body in [
+      "",
+      `{}`,
+      `{"ends_at":null}`,
+      `{"ends_at":"tomorrow"}`,
+      `{"starts_at":"2035-03-02T02:00:00Z","ends_at":"2035-03-02T05:00:00Z"}`,
+    ] {
+      for id in [1, 99] {
+        expect operator().post("/maintenances/{id}/extend", body).status() == 400
+      }
+    }
+
+    expect scene.cancel(1).status() == 200
+    for end in ["05:00", "04:00", "03:00"] { expect scene.extend(1, end).status() == 409 }
+    expect end_of(1) == "2035-03-02T04:00:00.000Z"
+  })
+}
+
+test "a new end is read as a plan's is, and the same one can be given again" {
+  with_two_switches(() => {
+    scene.plan_first()
+    for ends_at in [
+      "2035-03-02T04:00:00.0000001Z",
+      "2035-03-02T04:00:00.123456789Z",
+      "2035-03-02T03:00:00-02:00",
+      "2035-03-02T06:00:00",
+      "2035-03-03",
+      "9999-12-31T23:59:59Z",
+    ] {
+      body = PlanBody { ..scene.in_2035, ends_at, switch_ids: [1] }
+      planned = operator().post("/maintenances", json.encode(body))
+      for _ in 0..2 {
+        reply = scene.extend_to(1, ends_at)
+        if planned.status() == 201 {
+          expect reply.status() == 200 and reply.text_at("ends_at") == planned.text_at("ends_at")
+          expect end_of(1) == planned.text_at("ends_at")
+        } else {
+          expect reply.status() == 400
+        }
+      }
+    }
+  })
+}
+
+test "of extensions and a cancellation at the same time, the latest end that's accepted stands" {
+  with_two_switches(() => {
+    scene.plan_first()
+    is_cancelled = each(false, true)
+    statuses = simulate(only: [], () => tasks.map_index(3, at => {
+      if at == 2 and is_cancelled { return scene.cancel(1).status() }
+      scene.extend(1, "0{7 - at}:00").status()
+    }))
+
+    expect statuses.all(status => status is 200 | 400 or (status == 409 and is_cancelled))
+    expect statuses[if is_cancelled { 2 } else { 0 }] == 200
+    hour = if statuses[0] == 200 { 7 } else if statuses[1] == 200 { 6 } else { 4 }
+    expect end_of(1) == "2035-03-02T0{hour}:00:00.000Z"
+    expect operator().get("/maintenances/1").json_at("cancelled") == "{is_cancelled}"
+  })
+}
+
+test "the database only lets an end move later, with nothing else, and not after a cancellation" {
+  with_acme(() => {
+    _ = scene.plan(PlanBody { switch_ids: [1] })
+    for change in other_changes() {
+      expect scene.refusal_of("update {Maintenance.rows()} set ends_at = ends_at + {1h}, {change}")
+        .contains("maintenance_is_final")
+    }
+
+    expect scene.refusal_of("update {Maintenance.rows()} set ends_at = ends_at - {1ms}")
+      .contains("maintenance_is_final")
+    expect scene.cancel(1).status() == 200
+    expect scene.refusal_of("update {Maintenance.rows()} set ends_at = ends_at + {1h}")
+      .contains("maintenance_is_final")
+  })
 }

@@ -179,6 +179,25 @@ pub fn with_three_switches(scene: fn()) {
   })
 }
 
+// Switches 1 and 2 are ams-1 and ams-2, and each has a line card with its own id. Filter 1 picks
+// everyone, and nobody has a session.
+//
+// 1. Acme has the bundle `lag`, of port 1 on both.
+// 2. Core has only port 3 on ams-1.
+pub fn with_two_switches(scene: fn()) {
+  with_server(() => {
+    for n in 1..3 { _ = add_line_card(add_switch("ams-{n}", "Amsterdam"), 0) }
+    bundle_id = add_bundle(add_member("Acme", 64501), "lag")
+    for card in 1..3 {
+      _ = add_port(1, PortBody { line_card_id: card, number: 1, bundle_id })
+    }
+
+    _ = add_port(add_member("Core", 64502), PortBody { line_card_id: 1, number: 3 })
+    _ = add_filter("all", "true")
+    scene()
+  })
+}
+
 // A maintenance of one switch, between two times on 2 March 2035.
 pub fn taking(switch_id: Int, start: Str, end: Str) -> PlanBody {
   PlanBody {
@@ -189,6 +208,13 @@ pub fn taking(switch_id: Int, start: Str, end: Str) -> PlanBody {
 }
 
 pub fn cancel(id: Int) -> scenarios.Reply { operator().post("/maintenances/{id}/cancel", "") }
+
+pub fn extend_to(id: Int, ends_at: Str) -> scenarios.Reply {
+  operator().post("/maintenances/{id}/extend", json.object().put("ends_at", ends_at).finish())
+}
+
+// Extends it to a time on 2 March 2035.
+pub fn extend(id: Int, end: Str) -> scenarios.Reply { extend_to(id, "2035-03-02T{end}:00Z") }
 
 pub fn plan_first() { _ = plan(taking(1, "02:00", "04:00")) }
 
