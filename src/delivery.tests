@@ -7,7 +7,7 @@ import server/scenarios {
 import server/test_db
 import ./scene {
   PlanBody, each_of, in_2035, is_held_by, operator, test_keys, with_acme, with_sample_exchange,
-  with_three_switches,
+  with_three_switches, with_two_switches,
 }
 
 with scenarios
@@ -893,6 +893,106 @@ test "however a send races a cancellation, only mail that was already handed ove
 
     expect statuses().words().all(status => status == "sent" or status == "withdrawn")
     expect since.outgoing_calls("MAIL").size == statuses().count("sent")
+  })
+}
+
+// ## When the maintenance is extended
+
+// The time of day that each mail gives as the end.
+fn ends_mailed(since: Checkpoint) -> Text {
+  lines = since.outgoing_calls("MAIL").flat_map(mail => mail.body.lines().map(line => Text(line)))
+  lines.filter_map(line => line.strip_prefix("Until: Fri, 02 Mar 2035 ")).join(", ")
+}
+
+test "an extension mails nobody, and a send then gives the latest end" {
+  with_two_switches(() => {
+    scene.plan_first()
+    since = checkpoint()
+    for end in ["05:00", "05:00", "05:30"] { expect scene.extend(1, end).status() == 200 }
+    expect consistently(2s, () => ends_mailed(since) == "") and statuses() == ""
+
+    expect send() == 2 and becomes_idle()
+    expect ends_mailed(since) == "05:30:00 GMT, 05:30:00 GMT"
+  })
+}
+
+test "notices that wait through an extension are mailed with the new end" {
+  with_two_switches(() => {
+    scene.plan_first()
+    since = checkpoint()
+    expect send_while_relay_is_down() == 2
+    expect scene.extend(1, "05:00").status() == 200 and statuses() == "waiting waiting"
+
+    set_peer("smtp", :ok)
+    expect becomes_idle() and ends_mailed(since) == "05:00:00 GMT, 05:00:00 GMT"
+  })
+}
+
+test "an extension leaves notices as they are" {
+  (relay, status) =
+    each((scenarios.PeerResponse.ok, "sent"), (:drop, "unconfirmed"), (:status(550), "refused"))
+  with_maintenance(_ => {
+    set_peer("smtp", relay)
+    _ = send()
+    expect becomes_idle() and statuses() == "{status} {status}"
+
+    (before, since) = (operator().get("/maintenances/1/notices").body, checkpoint())
+    set_peer("smtp", :ok)
+    expect scene.extend(1, "05:00").status() == 200
+    expect consistently(2s, () => recipients(since) == "")
+    expect operator().get("/maintenances/1/notices").body == before
+  })
+}
+
+test "a mail is broken off and written again if its maintenance is extended at the last moment" {
+  with_mail_under_way(since => {
+    expect scene.extend(1, "05:00").status() == 200
+    _ = rewritten_mail(since, "acme")
+    expect ends_mailed(since) == "05:00:00 GMT"
+  })
+}
+
+test "a mail that was handed over before an extension has the new end if it's tried again" {
+  with_mail_under_way(since => {
+    expect completes_mail()
+    expect scene.extend(1, "05:00").status() == 200 and statuses() == "unconfirmed"
+    _ = answer("451 try later")
+    expect becomes_true(5s, () => statuses() == "waiting")
+    restart_with_working_relay()
+    expect becomes_idle() and ends_mailed(since) == "05:00:00 GMT"
+  })
+}
+
+// The test takes the steps of `reserve_if_unchanged`, and reads on before the last, to leave time
+// for the extension. Maintenance 2 is listed in the letter, and 3 isn't until it's extended.
+test "an attempt that read the old end can't reserve its notice once an extension is answered" {
+  extended_id = each(1, 2, 3)
+  with_two_switches(() => {
+    scene.plan_first()
+    scene.plan_second()
+    _ = scene.plan(scene.taking(2, "01:00", "02:00"))
+    with db.Pool = db.new_pool(), db.Db = test_db.of_scene() {
+      db.transaction(tx => {
+        _ = notices.add_missing(edit tx, 1, audience.of(edit tx, maintenances.find(edit tx, 1)))
+      })
+
+      seen = simulate(only: [], () => tasks.map_index(2, at => {
+        if at == 0 {
+          expect scene.extend(extended_id, "06:00").status() == 200
+          return statuses()
+        }
+
+        db.transaction(tx => {
+          draft = letter_to_send(edit tx, 1) else panic("it's waiting")
+          for _ in 0..20 { _ = notices.find_waiting(edit tx, 1) }
+          notices.reserve(edit tx, 1, "a slow attempt", draft)
+          draft.text
+        })
+      }))
+
+      (statuses_once_answered, mailed) = (seen[0], seen[1])
+      expect statuses_once_answered == "unconfirmed waiting" or mailed.contains("06:00:00 GMT")
+    }
   })
 }
 

@@ -170,6 +170,12 @@ fn extend(_: Operator, edit tx: Tx, id: Int, input: Extension) -> Maintenance {
   error.check(maintenance.ends_at <= input.ends_at, "it can't end earlier than it does now")
   if input.ends_at == maintenance.ends_at { return maintenance }
 
+  // A mail also gives the ends of the maintenances that overlap its own.
+  notices.come_before_waiting(edit tx, Window {
+    starts_at: maintenance.starts_at,
+    ends_at: input.ends_at,
+  })
+
   tx.must_change("update {Maintenance.rows()} set ends_at = {input.ends_at} where id = {id}")
   Maintenance { ..maintenance, ends_at: input.ends_at }
 }

@@ -17,6 +17,7 @@ import ./audience { Affected }
 import ./impact { Impact }
 import ./letter { Letter }
 import ./maintenances { Maintenance }
+import ./overlap { Window }
 
 // A notice is `unconfirmed` from just before the relay can have its mail until the relay's answer
 // is saved. If none comes it stays so, since the member may have the mail. It's `withdrawn` if it
@@ -107,6 +108,19 @@ pub fn withdraw_cancelled(edit tx: Tx, among: sql.Where<Notice>) {
     set status = 'withdrawn', problem = 'the maintenance was cancelled'
     where status = 'waiting' and exists (select 1 from {Maintenance.rows()}
       where maintenance.id = notice.maintenance_id and maintenance.cancelled)
+    """)
+}
+
+// Makes this transaction come before the reservation of any notice that's still waiting, of the
+// maintenances that share a moment with `window`. So its mail shows what this transaction saves.
+//
+// Reading them is enough, since transactions are serializable. Otherwise an attempt that has read
+// its letter already would count as the earlier of the two, and could still commit afterward.
+pub fn come_before_waiting(edit tx: Tx, window: Window) {
+  _ = tx.one<Int>("""
+    select count(*) from {Notice.rows()}
+    where status = 'waiting' and maintenance_id in (select maintenance.id from {Maintenance.rows()}
+      where starts_at < {window.ends_at} and ends_at > {window.starts_at})
     """)
 }
 
