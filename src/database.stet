@@ -253,5 +253,57 @@ pub Migrations is db.Schema {
         """,
     ),
     db_rules.drop("maintenance_is_final_unless_cancelled"),
+
+    // A maintenance that has ended lets go of its gear and its mailed members. Once one is deleted,
+    // it can't go ahead again, for the reasons that it kept them. Triggers record that, so it holds
+    // whoever deletes, even an older build.
+    db.step(
+      "create_closed_maintenance",
+      """
+        create table closed_maintenance (
+          id bigint primary key references maintenance on delete cascade);
+        create function close_maintenances() returns trigger language plpgsql as $$
+        begin
+          case tg_table_name
+          when 'switch' then
+            insert into closed_maintenance
+              select id from maintenance where old.id = any(switch_ids) on conflict do nothing;
+          when 'line_card' then
+            insert into closed_maintenance
+              select id from maintenance where old.id = any(line_card_ids) on conflict do nothing;
+          when 'notice' then
+            insert into closed_maintenance values (old.maintenance_id) on conflict do nothing;
+          end case;
+          return null;
+        end $$;
+        create trigger close_maintenances after delete on switch
+          for each row execute function close_maintenances();
+        create trigger close_maintenances after delete on line_card
+          for each row execute function close_maintenances();
+        create trigger close_maintenances after delete on notice
+          for each row when (old.status in ('sent', 'unconfirmed'))
+          execute function close_maintenances()
+        """,
+    ),
+
+    // All that an earlier deletion of a member has left is a gap in the members' ids.
+    db.step(
+      "close_for_earlier_deletions",
+      """
+        insert into closed_maintenance
+        select id from maintenance
+        where ends_at <= now()
+          and (not switch_ids <@ array(select id from switch)
+            or not line_card_ids <@ array(select id from line_card)
+            or (select count(*) from member) < (select last_value from member_id_seq where is_called))
+        on conflict do nothing
+        """,
+    ),
+    db_rules.on_update(
+      "closed_maintenance_keeps_its_end",
+      "maintenance",
+      "new.ends_at = old.ends_at or not exists (select 1 from closed_maintenance where id = old.id)",
+      message: "its gear or a mailed member may have been deleted since it ended, so plan a new maintenance",
+    ),
   ]
 }

@@ -494,7 +494,7 @@ fn acme_mails_about(since: Checkpoint, title: Str) -> Int {
 }
 
 type Mood = accepts | never_answers | defers | refuses | is_down
-data Round { mood: Mood, sends: [Bool; 2], is_replaced: Bool, hour_passes: Bool }
+data Round { mood: Mood, sends: [Bool; 2], is_replaced: Bool, hour_passes: Bool, is_extended: Bool }
 
 test "however often a member is recorded again, it gets no second notice" (rounds: [Round; 4]) {
   set_time_limit(120s)
@@ -529,6 +529,7 @@ test "however often a member is recorded again, it gets no second notice" (round
       wait(1s)
       if round.hour_passes { scenarios.move_clock(1h) }
       if round.is_replaced { try_to_replace_acme() }
+      if round.is_extended { _ = scene.extend_to(1, "{Clock.now() + 30m}") }
     }
 
     set_peer("smtp", :ok)
@@ -992,6 +993,82 @@ test "an attempt that read the old end can't reserve its notice once an extensio
 
       (statuses_once_answered, mailed) = (seen[0], seen[1])
       expect statuses_once_answered == "unconfirmed waiting" or mailed.contains("06:00:00 GMT")
+    }
+  })
+}
+
+test "once a maintenance that has ended is extended, it can be sent and cancelled" {
+  with_two_switches(() => {
+    ends_at = "{Clock.now() + 5s}"
+    _ = scene.plan(PlanBody { starts_at: "{Clock.now() - 1m}", ends_at, switch_ids: [1] })
+    since = checkpoint()
+    wait(5s)
+    expect operator().post("/maintenances/1/send", "").status() == 409
+    expect scene.extend_to(1, ends_at).status() == 400
+
+    expect scene.extend(1, "05:00").status() == 200
+    expect operator().post("/maintenances/1/send", "").body == `{"queued":2}`
+    expect becomes_idle() and ends_mailed(since) == "05:00:00 GMT, 05:00:00 GMT"
+    expect is_held_by(operator().delete("/members/1"), 1)
+    expect scene.cancel(1).status() == 200
+  })
+}
+
+test "a notice that was withdrawn at the end goes out at the first send after an extension" {
+  with_maintenance(since => {
+    expect send_while_relay_is_down() == 2
+    scenarios.move_clock(24h)
+    set_peer("smtp", :ok)
+    expect becomes_idle() and statuses() == "withdrawn withdrawn"
+
+    expect scene.extend(1, "05:00").status() == 200
+    expect consistently(2s, () => recipients(since) == "") and statuses() == "withdrawn withdrawn"
+    expect send() == 2 and becomes_idle()
+    expect ends_mailed(since) == "05:00:00 GMT, 05:00:00 GMT"
+  })
+}
+
+test "a member who's recorded again after the end gets no second notice by an extension" {
+  (relay, may_have_it) = each<(scenarios.PeerResponse, Bool)>(
+    (:ok, true),
+    (:drop, true),
+    (:status(550), false),
+    (:down, false),
+  )
+  with_acme(() => {
+    for id in 1..3 {
+      _ = scene.plan(PlanBody { title: "work {id}", switch_ids: [1] })
+    }
+
+    since = checkpoint()
+    set_peer("smtp", relay)
+    _ = send()
+    wait(2s)
+    scenarios.move_clock(24h)
+    expect operator().delete("/members/1").status() == 204
+    record_acme_again("acme@example.net")
+
+    set_peer("smtp", :ok)
+    expect scene.extend(1, "05:00").status() == if may_have_it { 409 } else { 200 }
+    expect scene.extend(2, "05:00").status() == 200
+    _ = operator().post("/maintenances/1/send", "")
+    expect becomes_idle() and acme_mails_about(since, "work 1") == 1
+  })
+}
+
+test "of an extension and a deletion of its mailed member at the same time, exactly one is saved" {
+  with_acme(() => {
+    _ = scene.plan(PlanBody { switch_ids: [1] })
+    expect send() == 1 and becomes_idle()
+    scenarios.move_clock(24h)
+    replies = simulate(only: [], () => tasks.map_index(2, at => {
+      if at == 0 { scene.extend(1, "05:00") } else { operator().delete("/members/1") }
+    }))
+
+    expect if replies[0].status() == 200 {
+      is_held_by(replies[1], 1)
+    } else {
+      replies[0].status() == 409 and replies[1].status() == 204
     }
   })
 }

@@ -160,11 +160,15 @@ fn show_maintenance(_: Operator, id: Int) -> Maintenance {
 
 data Extension is Json { ends_at: Moment }
 
+// One of the database's rules also refuses this with 409, if gear or a mailed member that it needs
+// has been deleted since it ended.
 fn extend(_: Operator, edit tx: Tx, id: Int, input: Extension) -> Maintenance {
   maintenance = find(edit tx, id)
   now = database_time(edit tx)
   if maintenance.cancelled { fail error.conflict("the maintenance was cancelled") }
-  if maintenance.is_over(now) { fail error.conflict("the maintenance is over") }
+  if now >= maintenance.ends_at + 24h {
+    fail error.conflict("the maintenance ended 24 hours ago or more")
+  }
 
   error.check(now < input.ends_at, "it has to end in the future")
   error.check(maintenance.ends_at <= input.ends_at, "it can't end earlier than it does now")

@@ -1,6 +1,7 @@
 import json
 import keys
 import tasks
+import time
 import server/db { Schema }
 import server/scenarios
 import server/test_db
@@ -253,4 +254,110 @@ test "the database only lets an end move later, with nothing else, and not after
     expect scene.refusal_of("update {Maintenance.rows()} set ends_at = ends_at + {1h}")
       .contains("maintenance_is_final")
   })
+}
+
+test "a maintenance can be extended until 24 hours after its end" {
+  with_two_switches(() => {
+    scene.plan_first()
+    _ = scene.plan(scene.taking(2, "04:00", "06:00"))
+    _ = scene.plan(scene.taking(2, "02:00", "04:01"))
+    day_after = time.parse("2035-03-03T04:00:00Z") else panic("it's a time")
+    scenarios.move_clock(day_after - Clock.now())
+
+    for ends_at in ["2035-03-03T12:00:00Z", "2035-03-02T04:00:00Z", "2035-03-02T03:00:00Z"] {
+      expect scene.extend_to(1, ends_at).status() == 409
+    }
+
+    expect scene.extend_to(2, "2035-03-03T04:00:00Z").status() == 400
+    for id in 2..4 {
+      expect scene.extend_to(id, "2035-03-03T12:00:00Z").status() == 200
+    }
+
+    expect end_of(1) == "2035-03-02T04:00:00.000Z"
+
+    // The 24 hours now count from the new end.
+    scenarios.move_clock(31h)
+    expect scene.extend_to(2, "2035-03-05T12:00:00Z").status() == 200
+  })
+}
+
+// ## Extending after a deletion
+
+// Maintenance 1 names switch 2 and line card 2, which have nothing plugged in. Nor have switch 3
+// and line card 3, which it doesn't name. It has ended when `steps` begins.
+fn with_ended_maintenance(steps: fn()) {
+  with_acme(() => {
+    for n in 2..4 {
+      _ = (scene.add_switch("ams-{n}", "Amsterdam"), scene.add_line_card(1, n))
+    }
+
+    _ = scene.plan(PlanBody { switch_ids: [1, 2], line_card_ids: [2] })
+    scenarios.move_clock(24h)
+    steps()
+  })
+}
+
+test "a maintenance can't be extended once gear that it names has been deleted" {
+  (kind, id) = (each("switches", "line-cards"), each(2, 3))
+  with_ended_maintenance(() => {
+    expect operator().delete("/{kind}/{id}").status() == 204
+    expect scene.extend_to(1, end_of(1)).status() == 400
+
+    reply = scene.extend(1, "05:00")
+    if id == 2 {
+      expect reply.status() == 409 and reply.text_at("error").contains("plan a new maintenance")
+      expect end_of(1) == "2027-03-02T04:00:00.000Z"
+    } else {
+      expect reply.status() == 200
+    }
+
+    expect operator().delete("/maintenances/1").status() == 204
+  })
+}
+
+test "of an extension and a deletion of its gear at the same time, exactly one is saved" {
+  path = each("/switches/2", "/line-cards/2")
+  with_ended_maintenance(() => {
+    replies = simulate(only: [], () => tasks.map_index(2, at => {
+      if at == 0 { scene.extend(1, "05:00") } else { operator().delete(path) }
+    }))
+
+    expect if replies[0].status() == 200 {
+      scene.is_held_by(replies[1], 1)
+    } else {
+      replies[0].status() == 409 and replies[1].status() == 204
+    }
+  })
+}
+
+// Maintenances 1 to 3 have ended, and 4 hasn't. All but the first name gear that's gone.
+const from_before_extensions: Sql = """
+  insert into switch values (1, 'ams-1', 'Amsterdam', 'amsterdam');
+  insert into line_card values (1, 1, 0);
+  insert into member (name, asn, email) select 'm', n, 'm@example.net' from generate_series(1, 2) n;
+  insert into maintenance values
+    (1, 'Upgrade', '', now() - interval '1 hour', now(), array[1], array[1], 'all', 'true'),
+    (2, 'Upgrade', '', now() - interval '1 hour', now(), array[1, 7], array[1], 'all', 'true'),
+    (3, 'Upgrade', '', now() - interval '1 hour', now(), array[1], array[1, 8], 'all', 'true'),
+    (4, 'Upgrade', '', now(), now() + '1 day', array[7], array[8], 'all', 'true')
+  """
+
+const member_deleted: Sql = "delete from member where id = 2"
+
+test "a maintenance that ended before the upgrade can be extended, unless it may have lost something" {
+  is_member_deleted = each(false, true)
+  test_db.run(
+    main.main,
+    database.Migrations.steps[..30],
+    settings: ["SMTP={scenarios.mail_relay_address("smtp")}", "MAIL_FROM=noc@ix.example"],
+    inserts: if is_member_deleted {
+      [from_before_extensions, member_deleted]
+    } else {
+      [from_before_extensions]
+    },
+    () => {
+      statuses = List.filled_by(4, at => scene.extend(at + 1, "05:00").status())
+      expect statuses == [if is_member_deleted { 409 } else { 200 }, 409, 409, 200]
+    },
+  )
 }
