@@ -213,6 +213,15 @@ fn plan_for(drawn: DrawnPlan, recorded: [model.Member], title: Str) -> Planned {
   Planned { maintenance: model.Maintenance { id, gear, first_hour, hours }, title, chosen }
 }
 
+type ExtraHours = Int where 0 <= it <= 2
+
+// The model then takes it to have been planned that much longer.
+fn Planned.extend(edit self, extra: ExtraHours) {
+  @maintenance.hours += extra
+  end = (@maintenance.first_hour + @maintenance.hours).zero_pad(2)
+  expect scene.extend_to(@maintenance.id, "2027-03-02T{end}:00:00Z").status() == 200
+}
+
 // What the model says of each member in its audience.
 fn Planned.losses(self, planned: [Planned]) -> List<model.Loss> {
   maintenances = planned.map(one => one.maintenance)
@@ -239,7 +248,11 @@ fn check_listing(id: Int, losses: [model.Loss]) {
   }
 }
 
-test "the audience agrees with a plain model" (drawn: [DrawnMember; 5], plans: [DrawnPlan; 4]) {
+test "the audience agrees with a plain model" (
+  drawn: [DrawnMember; 5],
+  plans: [DrawnPlan; 4],
+  extra: [ExtraHours; 8],
+) {
   set_time_limit(120s)
   with_server(() => {
     recorded = model.record(drawn)
@@ -249,6 +262,8 @@ test "the audience agrees with a plain model" (drawn: [DrawnMember; 5], plans: [
         planned.push(plan_for(DrawnPlan { ..plan, filter }, recorded, "work {at}.{index}"))
       }
     }
+
+    for at in 0..planned.size { planned[at].extend(extra[at]) }
 
     // Each is checked with all of the others, and the first with fewer and fewer, until it's alone.
     for one in planned { check_listing(one.maintenance.id, one.losses(planned)) }
@@ -269,6 +284,7 @@ test "the audience agrees with a plain model" (drawn: [DrawnMember; 5], plans: [
 test "each member gets just the mails that a plain model says" (
   drawn: [DrawnMember; 4],
   plans: [DrawnPlan; 2],
+  extra: [ExtraHours; 2],
 ) {
   set_time_limit(120s)
   with_server(() => {
@@ -278,6 +294,8 @@ test "each member gets just the mails that a plain model says" (
     for at, plan in plans.filter(plan => plan.gear.names_any()) {
       planned.push(plan_for(plan, recorded, "work {at}"))
     }
+
+    for at in 0..planned.size { planned[at].extend(extra[at]) }
 
     var expected = List<(Text, model.Loss)>()
     for one in planned {
@@ -311,6 +329,7 @@ test "each member gets just the mails that a plain model says" (
 test "the outdated notices are those that a plain model says" (
   drawn: [DrawnMember; 4],
   plans: [DrawnPlan; 4],
+  extra: [ExtraHours; 4],
   is_cancelled: [Bool; 4],
 ) {
   set_time_limit(120s)
@@ -325,6 +344,8 @@ test "the outdated notices are those that a plain model says" (
       expect operator().post("/maintenances/{at + 1}/send", "").status() == 202
       expect scenarios.becomes_true(1m, () => test_db.rows("select id from st_jobs").is_empty())
     }
+
+    for at in 0..planned.size { planned[at].extend(extra[at]) }
 
     going_ahead = planned.filter(one => not is_cancelled[one.maintenance.id - 1])
     var expected = List<Text>()

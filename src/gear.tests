@@ -172,7 +172,14 @@ fn spares_on_record() -> List<Text> {
 
 type Few = Int where 0 <= it <= 3
 data DrawnPlan { names: [Bool; 4], last_hour: Few }
-type Step = delete_spare(Few) | delete_maintenance(Few) | cancel(Few) | send(Few) | hour_passes
+
+type Step =
+  | delete_spare(Few)
+  | delete_maintenance(Few)
+  | cancel(Few)
+  | extend(Few)
+  | send(Few)
+  | hour_passes
 
 test "gear stays on record for just as long as a maintenance that names it is going ahead" (
   plans: [DrawnPlan; 4],
@@ -186,12 +193,13 @@ test "gear stays on record for just as long as a maintenance that names it is go
     }
 
     var hour = 0, is_planned = [true; 4], left = copy spares
+    var last_hours: List<Int> = plans.map(plan => Int(plan.last_hour))
     for step in steps.map(step => step) + [Few(0), 1, 2, 3].map(at => Step.delete_spare(at)) {
       match step {
         :delete_spare(spare) => {
           (path, reply) = (spares[spare], operator().delete(spares[spare]))
           in_the_way = [0, 1, 2, 3].first_where(
-            at => is_planned[at] and plans[at].names[spare] and hour <= plans[at].last_hour
+            at => is_planned[at] and plans[at].names[spare] and hour <= last_hours[at]
           )
           if in_the_way is some(at) {
             expect is_held_by(reply, at + 1)
@@ -209,6 +217,14 @@ test "gear stays on record for just as long as a maintenance that names it is go
         :cancel(at) => {
           _ = scene.cancel(at + 1)
           is_planned[at] = false
+        }
+        :extend(at) => {
+          last_hour = max(last_hours[at] + 1, hour)
+          reply = scene.extend_to(at + 1, "2027-03-01T{(9 + last_hour).zero_pad(2)}:30:00Z")
+          has_its_gear =
+            [0, 1, 2, 3].all(spare => left.has(spares[spare]) or not plans[at].names[spare])
+          expect (reply.status() == 200) == (is_planned[at] and has_its_gear)
+          if reply.status() == 200 { last_hours[at] = last_hour }
         }
         :send(at) => _ = operator().post("/maintenances/{at + 1}/send", "")
         :hour_passes => {

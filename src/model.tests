@@ -160,7 +160,8 @@ fn Maintenance.is_under_way(self, hour: Int) -> Bool { @first_hour <= hour < @fi
 
 // How a mail about another maintenance names it. The hours are those of 2 March 2027.
 pub fn Maintenance.line(self) -> Text {
-  times = [@first_hour, @first_hour + @hours].map(hour => "Tue, 02 Mar 2027 0{hour}:00:00 GMT")
+  times =
+    [@first_hour, @first_hour + @hours].map(hour => "Tue, 02 Mar 2027 {hour.zero_pad(2)}:00:00 GMT")
   "Maintenance {@id}, from {times[0]} until {times[1]}"
 }
 

@@ -70,6 +70,34 @@ test "notices are outdated when another maintenance is cancelled, or their own i
   })
 }
 
+test "an extension into another maintenance outdates just the notices whose impact changes" {
+  scene.with_two_switches(() => {
+    scene.plan_first()
+    _ = scene.plan(scene.taking(2, "04:00", "06:00"))
+    since = checkpoint()
+    send_first()
+    expect operator().post("/maintenances/2/send", "").int_at("queued") == 1
+    expect becomes_true(10s, () => statuses(2) == "sent")
+    for (name, loss, count) in [("Acme", "redundancy", 2), ("Core", "service", 1)] {
+      mails = since.outgoing_calls("MAIL {name}@example.net")
+      expect mails.count(mail => mail.header("subject").contains("loss of {loss}")) == count
+    }
+
+    expect outdated() == []
+
+    expect scene.extend(1, "04:30").status() == 200
+    for (id, overlaps) in [(1, "[2]"), (2, "[1]")] {
+      listing = operator().get("/maintenances/{id}/audience")
+      expect listing.text_at("loses_service.0.member.name") == "Acme"
+      expect listing.json_at("loses_service.0.overlaps") == overlaps
+    }
+
+    expect outdated() == ["1 loses_redundancy loses_service", "1 loses_redundancy loses_service"]
+    expect operator().post("/maintenances/1/send", "").body == `{"queued":0}`
+    expect consistently(2s, () => since.outgoing_calls("MAIL").size == 3)
+  })
+}
+
 test "a notice is only outdated if its member may have it" {
   (relay, status) = each(
     (scenarios.PeerResponse.drop, "unconfirmed"),
@@ -108,6 +136,8 @@ test "a member is judged even if it has left the filter, until the maintenance e
 
     scenarios.move_clock(24h)
     expect outdated() == []
+    expect scene.extend(1, "05:00").status() == 200
+    expect outdated() == ["1 loses_redundancy unaffected", "2 loses_redundancy unaffected"]
   })
 }
 
