@@ -1,7 +1,8 @@
 #!/usr/bin/env python3
 """Runs two copies of the built server on an exchange larger than any real one, with a real SMTP
 relay, and kills one copy while the notices go out. Then it plans many overlapping maintenances, and
-cancels one while its notices go out. Set MEMBERS and OVERLAPS to try other sizes."""
+cancels one and extends another while their notices go out. Set MEMBERS and OVERLAPS to try other
+sizes."""
 import collections
 import datetime
 import json
@@ -17,6 +18,7 @@ OVERLAPS = int(os.environ.get("OVERLAPS", 200))
 PORT = int(os.environ["PORT"])
 TOKEN = "the operators' token for this script"
 mails = collections.defaultdict(list)  # the subjects that each address got
+ends = {}  # the end that each address's latest mail gave
 
 
 class Relay(socketserver.StreamRequestHandler):
@@ -36,11 +38,14 @@ class Relay(socketserver.StreamRequestHandler):
                 for line in self.rfile:
                     if line.startswith(b"Subject:"):
                         subject = line.decode()
+                    if line.startswith(b"Until:"):
+                        until = line.decode().split()[5]
                     if line == b".\r\n":
                         break
                 else:
                     return  # A mail without its last line is discarded.
                 mails[recipient].append(subject)
+                ends[recipient] = until
             self.wfile.write(b"250 ok\r\n")
 
 
@@ -193,6 +198,28 @@ def check_cancelling():
     assert len(sql(f"{having} = 'withdrawn'").split()) == MEMBERS - len(mails) > 0
 
 
+def check_extending():
+    mails.clear()
+    id = plan("Overrun", 0, 7200, 2)
+    assert timed("queueing", lambda: call(PORT, f"/maintenances/{id}/send", {})) == {"queued": MEMBERS}
+
+    waiting_after = {}  # for each new end, those who were still waiting once it was answered
+    for step in range(1, 6):
+        wait_until(lambda: len(mails) >= MEMBERS * step // 10, 300)
+        end = f"04:0{step}:00"
+        timed("extending", lambda: call(PORT, f"/maintenances/{id}/extend", {"ends_at": f"2999-01-01T{end}Z"}))
+        waiting_after[end] = sql(f"select email from notice where maintenance_id = {id} and status = 'waiting'").split()
+
+    timed("the rest", lambda: wait_until(lambda: sql("select count(*) from st_jobs") == "0", 300))
+    print(dict(collections.Counter(ends.values())))
+    assert len(mails) == MEMBERS and all(len(subjects) == 1 for subjects in mails.values())
+    for end, addresses in waiting_after.items():
+        assert all(ends[address] >= end for address in addresses), end
+
+    # An extension doesn't have to wait for the mails to run out.
+    assert waiting_after["04:01:00"]
+
+
 servers = []
 relay = RelayServer(("127.0.0.1", PORT + 2), Relay)
 threading.Thread(target=relay.serve_forever, daemon=True).start()
@@ -200,6 +227,7 @@ try:
     check()
     check_overlaps()
     check_cancelling()
+    check_extending()
 finally:
     for server in servers:
         server.kill()
