@@ -163,6 +163,17 @@ data Extension is Json { ends_at: Moment }
 // One of the database's rules also refuses this with 409, if gear or a mailed member that it needs
 // has been deleted since it ended.
 fn extend(_: Operator, edit tx: Tx, id: Int, input: Extension) -> Maintenance {
+  // It never revives one that's cancelled or long over, and only moves the end later.
+  claim if succeeds {
+    last find(_, id) returned planned
+      and last database_time(_) returned time
+      and not planned.cancelled
+      and time < planned.ends_at + 24h
+      and time < result.ends_at
+      and planned.ends_at <= result.ends_at
+      and result == Maintenance { ..planned, ends_at: input.ends_at }
+  }
+
   maintenance = find(edit tx, id)
   now = database_time(edit tx)
   if maintenance.cancelled { fail error.conflict("the maintenance was cancelled") }
