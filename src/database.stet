@@ -189,9 +189,9 @@ pub Migrations is db.Schema {
       "create index concurrently if not exists maintenance_by_end on maintenance (ends_at)",
     ),
 
-    // A cancellation is the one change that a maintenance allows, and it can't be undone. An older
-    // build would still send a cancelled one, so it must not start. No rule ties a notice's status
-    // to this column, since all of a maintenance's mails would take turns at it.
+    // A cancellation can't be undone. An older build would still send a cancelled maintenance, so
+    // it must not start. No rule ties a notice's status to this column, since all of a
+    // maintenance's mails would take turns at it.
     db.step(
       "add_maintenance_cancelled",
       "alter table maintenance add column cancelled boolean not null default false",
