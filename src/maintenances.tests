@@ -281,6 +281,28 @@ test "a maintenance can be extended until 24 hours after its end" {
   })
 }
 
+test "an extension goes by the database's clock, and not by a copy's" {
+  with_acme(() => {
+    _ = scene.plan(PlanBody { switch_ids: [1] })
+    scenarios.move_clock(24h)
+
+    // The database's clock is the first machine's.
+    skewed = scenarios.host("skewed")
+    skewed.move_clock(each(-48h, 48h))
+    relay = scenarios.mail_relay_address("smtp")
+    url = test_db.url.replace("127.0.0.1", scenarios.main_host().address())
+    skewed.start_service(
+      "HOST=0.0.0.0 PORT=8090 DATABASE_URL={url} SMTP={relay} MAIL_FROM=noc@ix.example"
+    )
+
+    client = operator().with_host("skewed")
+    expect client.post("/maintenances/1/extend", `{"ends_at":"2027-03-02T08:00:00Z"}`).status()
+      == 400
+    expect client.post("/maintenances/1/extend", `{"ends_at":"2027-03-02T10:00:00Z"}`).status()
+      == 200
+  })
+}
+
 // ## Extending after a deletion
 
 // Maintenance 1 names switch 2 and line card 2, which have nothing plugged in. Nor have switch 3
