@@ -215,8 +215,12 @@ test "gear stays on record for just as long as a maintenance that names it is go
           is_planned[at] = false
         }
         :cancel(at) => {
-          _ = scene.cancel(at + 1)
-          is_planned[at] = false
+          (status, has_ended) = (scene.cancel(at + 1).status(), hour > last_hours[at])
+          if is_planned[at] {
+            expect status == if has_ended { 409 } else { 200 }
+          }
+
+          if not has_ended { is_planned[at] = false }
         }
         :extend(at) => {
           last_hour = max(last_hours[at] + 1, hour)
