@@ -1,0 +1,66 @@
+// An SMTP relay for scenes, which can be told to go wrong at any step of a mail.
+import net
+import streams
+import tasks
+
+pub type Step = greeting | hello | sender | recipient | data | last_line
+
+// At that step the relay waits for `delay`, and then gives `reply`, or hangs up if that's none.
+pub data Trouble { step: Step, reply: Text?, delay: Duration = 0s }
+
+pub data Mail { to: Text, is_accepted: Bool }
+
+pub shared port Relay = FakeRelay { set_trouble, trouble_at, add_mail, mails }
+
+pub type FakeRelay { trouble: Trouble? = none, completed: List<Mail> = [] }
+
+pub fn FakeRelay.new() -> FakeRelay { FakeRelay {} }
+pub fn FakeRelay.set_trouble(edit self, take trouble: Trouble?) { @trouble = trouble }
+pub fn FakeRelay.add_mail(edit self, take mail: Mail) { @completed.push(mail) }
+
+// Every mail whose last line has arrived.
+pub fn FakeRelay.mails(self) -> List<Mail> { @completed }
+
+pub fn FakeRelay.trouble_at(self, step: Step) -> Trouble? {
+  if @trouble is some(trouble) and trouble.step == step { trouble } else { none }
+}
+
+pub const settings: [Str] = ["SMTP=127.0.0.1:2525", "SMTP_TLS=false", "MAIL_FROM=noc@ix.example"]
+
+pub fn serve() {
+  listener = net.listen("127.0.0.1", 2525) catch _ { panic("the relay's port is free") }
+  tasks.workers(() => listener.next_client(), client => {
+    converse(client) catch _ {}  // One side has hung up.
+  })
+}
+
+type HungUp {}
+
+fn converse(client: net.Conn) {
+  var lines = streams.LineReader.new(1000), to = ""
+  for step in [Step.greeting, :hello, :sender, :recipient] {
+    respond(client, step, if step is :greeting { "220 relay" } else { "250 ok" })
+    if next_line(client, edit lines).strip_prefix("RCPT TO:") is some(address) {
+      to = address.trim_prefix("<").trim_suffix(">")
+    }
+  }
+
+  respond(client, :data, "354 go on")
+  while next_line(client, edit lines) != "." {}
+
+  trouble = Relay.trouble_at(:last_line)
+  Relay.add_mail(Mail { to, is_accepted: trouble is none or trouble?.reply == some("250 ok") })
+  respond(client, :last_line, "250 ok")
+}
+
+fn next_line(client: net.Conn, edit lines: streams.LineReader) -> Text {
+  if not client.next_line(edit lines) { fail HungUp {} }
+  lines.line().utf8_lossy()
+}
+
+fn respond(client: net.Conn, step: Step, usual: Str) {
+  trouble = Relay.trouble_at(step) else return client.add("{usual}\r\n")
+  _ = tasks.sleep(trouble.delay)
+  reply = trouble.reply else fail HungUp {}
+  client.add("{reply}\r\n")
+}

@@ -1,0 +1,103 @@
+// Mail that has to outlast an outage of the database or of the relay.
+import keys
+import tasks
+import server/db { Schema }
+import server/scenarios { becomes_true, set_peer, start, wait }
+import server/test_db
+import ./database
+import ./fake_relay { FakeRelay, Relay, Step, Trouble }
+import ./main
+import ./scene { operator, test_keys }
+
+with scenarios
+with Keys, keys.KeyChecks = test_keys()
+with Relay = FakeRelay.new()
+
+// Maintenance 1 takes down the only port of each member. Their addresses are m1@example.net and so
+// on.
+fn with_members(count: Int, steps: fn()) {
+  test_db.run(
+    main.main,
+    database.Migrations.steps,
+    settings: fake_relay.settings,
+    beside: fake_relay.serve,
+    () => {
+      line_card_id = scene.add_line_card(scene.add_switch("ams-1", "Amsterdam"), 0)
+      for number in 1..=count {
+        member_id = scene.add_member("m{number}", number)
+        _ = scene.add_port(member_id, scene.PortBody { line_card_id, number })
+      }
+
+      _ = scene.add_filter("all", "true")
+      scene.plan_first()
+      steps()
+    },
+  )
+}
+
+fn send_into(trouble: Trouble) {
+  Relay.set_trouble(trouble)
+  expect operator().post("/maintenances/1/send", "").status() == 202
+}
+
+fn statuses() -> Text {
+  scene.each_of(operator().get("/maintenances/1/notices"), "items", "status")
+}
+
+// The address of each mail that the relay has accepted.
+fn mailed() -> List<Text> {
+  Relay.mails().filter(mail => mail.is_accepted).map(mail => mail.to)
+}
+
+fn becomes_idle(time: Duration) -> Bool {
+  becomes_true(time, () => test_db.rows("select id from st_jobs").is_empty())
+}
+
+// ## When the database is away
+
+// Sends, and cuts the database off once the relay has the mail's last line. The relay answers that
+// after `delay`, and takes any later mail.
+fn lose_database_at_last_line(reply: Text?, delay: Duration) {
+  send_into(Trouble { step: :last_line, reply, delay })
+  expect becomes_true(5s, () => Relay.mails().size == 1)
+  set_peer("sql", :down)
+  Relay.set_trouble(none)
+}
+
+test "an answer that comes 20 seconds into an outage is saved, however long that lasts" {
+  set_time_limit(120s)
+  (reply, status, tries) = each<(Text?, Text, Int)>(
+    ("451 4.3.0 try later", "sent", 2),
+    ("250 ok", "sent", 1),
+    (none, "unconfirmed", 1),
+  )
+  with_members(1, () => {
+    lose_database_at_last_line(reply, 20s)
+    wait(each(25s, 10m))
+    set_peer("sql", :ok)
+
+    wait(2m)
+    expect (statuses(), Relay.mails().size) == (status, tries)
+    expect mailed().size == statuses().count("sent") and becomes_idle(1s)
+  })
+}
+
+test "a deferral is saved at SIGTERM, if the database is back within five seconds" {
+  set_time_limit(120s)
+  with_members(1, () => {
+    lose_database_at_last_line("451 4.3.0 try later", 1s)
+    wait(each(3s, 1m))
+    back_after = each(3s, 5s)
+    _ = tasks.all(
+      () => scenarios.send_sigterm(),
+      () => {
+        _ = tasks.sleep(back_after)
+        set_peer("sql", :ok)
+      },
+    )
+
+    start([])
+    expect becomes_true(2m, () => statuses() == "sent")
+    expect mailed() == ["m1@example.net"]
+  })
+}
