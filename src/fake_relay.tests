@@ -3,7 +3,14 @@ import net
 import streams
 import tasks
 
-pub type Step = greeting | hello | sender | recipient | data | last_line
+pub table Step | usual_reply: Str {
+  greeting | "220 relay"
+  hello | "250 relay"
+  sender | "250 ok"
+  recipient | "250 ok"
+  data | "354 go on"
+  last_line | "250 ok"
+}
 
 // At that step the relay waits for `delay`, and then gives `reply`, or hangs up if that's none.
 pub data Trouble { step: Step, reply: Text?, delay: Duration = 0s }
@@ -39,18 +46,18 @@ type HungUp {}
 fn converse(client: net.Conn) {
   var lines = streams.LineReader.new(1000), to = ""
   for step in [Step.greeting, :hello, :sender, :recipient] {
-    respond(client, step, if step is :greeting { "220 relay" } else { "250 ok" })
+    respond(client, step)
     if next_line(client, edit lines).strip_prefix("RCPT TO:") is some(address) {
       to = address.trim_prefix("<").trim_suffix(">")
     }
   }
 
-  respond(client, :data, "354 go on")
+  respond(client, :data)
   while next_line(client, edit lines) != "." {}
 
   trouble = Relay.trouble_at(:last_line)
   Relay.add_mail(Mail { to, is_accepted: trouble is none or trouble?.reply == some("250 ok") })
-  respond(client, :last_line, "250 ok")
+  respond(client, :last_line)
 }
 
 fn next_line(client: net.Conn, edit lines: streams.LineReader) -> Text {
@@ -58,8 +65,8 @@ fn next_line(client: net.Conn, edit lines: streams.LineReader) -> Text {
   lines.line().utf8_lossy()
 }
 
-fn respond(client: net.Conn, step: Step, usual: Str) {
-  trouble = Relay.trouble_at(step) else return client.add("{usual}\r\n")
+fn respond(client: net.Conn, step: Step) {
+  trouble = Relay.trouble_at(step) else return client.add("{step.usual_reply}\r\n")
   _ = tasks.sleep(trouble.delay)
   reply = trouble.reply else fail HungUp {}
   client.add("{reply}\r\n")

@@ -101,3 +101,39 @@ test "a deferral is saved at SIGTERM, if the database is back within five second
     expect mailed() == ["m1@example.net"]
   })
 }
+
+type Outage = is_cut_off | stalls | goes_silent
+type Milliseconds = Int where 0 <= it <= 1000
+type Seconds = Int where 0 <= it <= 60
+
+fn begin(outage: Outage) {
+  match outage {
+    :is_cut_off => set_peer("sql", :down, optional: true)
+    :stalls => set_peer("sql", :stall, optional: true)
+    :goes_silent => scenarios.silence_connections("sql")
+  }
+}
+
+// There are more members than a copy tries at once, so an outage finds mails at every step.
+test "whenever the database goes away, each member ends up with one mail and a notice that's sent" (
+  outage: Outage,
+  begins_after: Milliseconds,
+  lasts: Seconds,
+  slow_step: Step,
+  delay: Seconds,
+  defers: Bool,
+) {
+  set_time_limit(5m)
+  with_members(10, () => {
+    reply = if defers { "451 4.3.0 try later" } else { slow_step.usual_reply }
+    send_into(Trouble { step: slow_step, reply, delay: Duration.from_seconds(delay) / 3 })
+    wait(Duration.from_ms(begins_after))
+    begin(outage)
+    wait(Duration.from_seconds(lasts))
+    set_peer("sql", :ok)
+    Relay.set_trouble(none)
+
+    expect becomes_true(10m, () => statuses() == "sent ".repeat(10).trim()) and becomes_idle(10m)
+    expect mailed().size == 10 and Set.of(mailed()).size == 10
+  })
+}
