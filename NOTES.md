@@ -10,7 +10,7 @@
 4. No member gets two notices for one maintenance, even if its impact changes. So a notice whose mail may have gone never waits again: if the relay may have taken it and never said so, it stays `unconfirmed`.
 5. No member outside the chosen filter gets a notice.
 6. Only operators can read or change anything.
-7. A notice that the relay defers is tried again, even if the database is away when it answers, unless its maintenance has been cancelled.
+7. While a copy keeps running, an outage of the database never costs a member a mail that the copy knows didn't go. What it has learned of a mail is saved once the database is back, however long that takes, and one that was deferred or never completed is tried again, unless its notice is withdrawn. That also holds after SIGTERM, if the database is back within five seconds of the signal. Beyond that, or after a crash, the notice may stay `unconfirmed`.
 8. Gear that a maintenance names stays on record until that maintenance has ended, or been cancelled or deleted.
 9. Deleting a member and recording it again never brings it a second notice for one maintenance.
 10. Once a cancellation has been answered, no notice that was still waiting is ever mailed.

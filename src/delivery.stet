@@ -3,6 +3,10 @@
 // A job is run again after a crash, and a relay can't be asked whether it has a mail already. So a
 // job reserves its notice at the last moment, when the relay has all of the mail but its final
 // line, and only completes the mail if that has committed.
+//
+// Only that attempt can then say what became of the mail. But the queue cancels a job, and drops
+// what it returns, if an outage of the database keeps it from renewing the job's lease. So an
+// attempt ignores that cancel, hears the relay out, and saves the answer itself.
 import error
 import json { Json }
 import settings
@@ -28,6 +32,9 @@ pub fn add_routes(edit router: http.Router<Text>) {
 }
 
 // A job holds a notice's id. Its owner is the maintenance's, so a large one doesn't hold up others.
+//
+// A job ends once it finds that its notice isn't waiting. So whatever makes a notice wait again has
+// to add a job, in the same transaction.
 data Deliveries {}
 
 Deliveries is jobs_sql.Queue<Text> {
@@ -37,11 +44,12 @@ Deliveries is jobs_sql.Queue<Text> {
 
 data Delivery { notice_id: Int }
 Delivery is Json { is_saved = true }
+type Job = jobs.Job<Delivery>
 
-fn add_job(edit tx: Tx, maintenance_id: Int, notice_id: Int) {
+fn add_job(edit tx: Tx, maintenance_id: Int, notice_id: Int, at: Moment? = none) {
   claim if succeeds { jobs_sql.Queue.add called }
 
-  Deliveries {}.add(edit tx, "{maintenance_id}", Delivery { notice_id })
+  Deliveries {}.add(edit tx, "{maintenance_id}", Delivery { notice_id }, at)
 }
 
 data Queued is Json { queued: Int }
@@ -103,31 +111,51 @@ pub fn Mailer.from_settings() -> Mailer {
 // Runs until the server stops. No job is given up, since its notice is withdrawn once the
 // maintenance is over.
 pub fn Mailer.run(self) {
-  Deliveries {}.run(
-    :one_peer,
-    (_: Text, job: jobs.Job<Delivery>) => @deliver(job.value.notice_id),
-    save_outcome,
-    jobs.Options { give_up: :not_ever, try_timeout: mail.try_timeout },
+  options = jobs.Options {
+    give_up: :not_ever,
+    try_timeout: mail.try_timeout,
+    // A limit on the total would in the end stop an attempt that's waiting for the database.
+    limits: tasks.Limits { cpu: :per_slice(10s) },
+  }
+
+  // This is woken when a shutdown cancels the server's background work.
+  shutdown = tasks.Notify.new().core_local()
+  _ = tasks.all(
+    () => Deliveries {}.run_calls(
+      :one_peer,
+      (_: Text, job: Job) => @deliver(job, shutdown),
+      options,
+    ),
+    () => {
+      _ = tasks.sleep(forever)
+      shutdown.wake_all()
+    },
   )
 }
 
-// One attempt. It returns none if there was nothing to send, and fails if there should be another,
-// which lets the queue go easy on the relay.
-fn Mailer.deliver(self, notice_id: Int) -> Outcome? {
+// One attempt. It fails if there should be another, which lets the queue go easy on the relay.
+fn Mailer.deliver(self, job: Job, shutdown: tasks.Notify) {
   claim Mailer.hand_over.calls.size <= 1
 
   // Nothing is saved of the attempt but what the relay's answer leads to.
-  claim before notices.settle(_, id, outcome) { id == notice_id and is_answer(id, outcome) }
-  claim if succeeds and result is some(outcome) { is_answer(notice_id, outcome) }
-
-  // The relay's answer is never dropped. It's saved here, or returned for the queue to save.
-  claim if Mailer.hand_over.calls.size > 0 {
-    if succeeds { result is not none } else { last db.transaction<()> returned _ }
+  claim before notices.settle(_, id, outcome) {
+    id == job.value.notice_id and is_answer(id, outcome)
   }
 
-  draft = try db.transaction(tx => letter_to_send(edit tx, notice_id))
+  // The relay's answer is never dropped, unless the server is stopping.
+  claim after Mailer.hand_over returned _ { was_saved(job) or http.is_stopping returned true }
+
+  notice_id = job.value.notice_id
+  draft = db.transaction(tx => letter_to_send(edit tx, notice_id)) else return
+
+  // An attempt that began now could have missed the wake.
+  if http.is_stopping() { fail error.unavailable("the server is stopping") }
+
   attempt = "{uuid.v4(Random.bytes(16))}"
-  verdict = @hand_over(notice_id, attempt, draft)
+  verdict = tasks.uncanceled(
+    mail.try_timeout,
+    () => tasks.cancel_on_wake(shutdown, () => @hand_over(notice_id, attempt, draft)),
+  )
 
   outcome = Outcome {
     attempt,
@@ -136,20 +164,8 @@ fn Mailer.deliver(self, notice_id: Int) -> Outcome? {
     problem: problem_of(verdict),
   }
 
-  if outcome.status is :waiting {
-    // The notice may be reserved, and no later attempt could free it. So if the database is away,
-    // leave this to the queue, which waits for it. That has to be before the job's lease runs out.
-    tasks.limit_waits(
-      2s,
-      () => db.transaction(tx => notices.settle(edit tx, notice_id, outcome)),
-    ) catch _ {
-      return outcome
-    }
-
-    jobs.require_sent(verdict)
-  }
-
-  outcome
+  tasks.uncanceled(forever, () => save_when_possible(job, outcome))
+  if outcome.status is :waiting { jobs.require_sent(verdict) }
 }
 
 spec fn is_answer(notice_id: Int, outcome: Outcome) -> Bool {
@@ -183,31 +199,71 @@ fn Mailer.hand_over(self, notice_id: Int, attempt: Str, draft: Letter) -> error.
         and last reserve_if_unchanged(_, notice_id, attempt, draft) returned true
     }
 
-    db.transaction(tx => reserve_if_unchanged(edit tx, notice_id, attempt, draft))
+    // If the database keeps the relay waiting, it may hang up, and that would look like a lost
+    // answer.
+    tasks.limit_waits(15s, () => {
+      db.transaction(tx => reserve_if_unchanged(edit tx, notice_id, attempt, draft))
+        and not tasks.is_canceled()
+    })
   })
 }
 
-// This runs in the transaction that ends the job.
-fn save_outcome(owner: Text, edit tx: Tx, delivery: Delivery, found: Outcome?) {
-  claim before notices.settle(_, id, outcome) {
-    id == delivery.notice_id and found == some(outcome)
+spec fn was_saved(job: Job) -> Bool { try_to_save(job, _) returned _ }
+
+// How long a server that's stopping waits for the database. README.md promises five seconds.
+const shutdown_grace = 7s
+
+// Waits for the database for as long as the server runs.
+fn save_when_possible(job: Job, outcome: Outcome) {
+  claim if succeeds { was_saved(job) } else { http.is_stopping returned true }
+
+  var give_up_at: MonotonicTime? = none
+  loop {
+    return try_to_save(job, outcome) catch e {
+      if http.is_stopping() {
+        deadline = give_up_at else (Clock.monotonic() + shutdown_grace)
+        if Clock.monotonic() >= deadline {
+          fail error.with_context(e, "saving notice {job.value.notice_id} as {outcome.status}")
+        }
+
+        give_up_at = deadline
+      }
+
+      _ = tasks.sleep(500ms)
+      continue
+    }
+  }
+}
+
+fn try_to_save(job: Job, outcome: Outcome) {
+  claim if succeeds {
+    last db.transaction<()> returned _ and save_outcome(_, job, outcome) returned _
   }
 
-  claim if succeeds and found is some(outcome) {
-    notices.settle(_, delivery.notice_id, outcome) returned _
+  // A connection may have gone silent, though a new one would work.
+  tasks.limit_waits(5s, () => db.transaction(tx => save_outcome(edit tx, job, outcome)))
+}
+
+// This can be repeated, as it is if the reply to its commit is lost.
+fn save_outcome(edit tx: Tx, job: Job, outcome: Outcome) {
+  claim before notices.settle(_, id, saved) { id == job.value.notice_id and saved == outcome }
+  claim if succeeds { notices.settle(_, job.value.notice_id, outcome) returned _ }
+
+  // A reserved notice that goes back to waiting gets another job.
+  claim if succeeds and outcome.status is :waiting {
+    last notices.find_reserved(_, job.value.notice_id, outcome.attempt) returned found
+      and (found is none or add_job(_, _, job.value.notice_id) called)
   }
 
-  // A notice that's left waiting gets another job.
-  claim if succeeds and found is some(outcome) and outcome.status is :waiting {
-    add_job(_, _, delivery.notice_id) called
+  notice_id = job.value.notice_id
+  if outcome.status is :waiting
+      and notices.find_reserved(edit tx, notice_id, outcome.attempt) is some(notice) {
+    // This job won't do, since a copy that took it over may have found the notice reserved.
+    Deliveries {}.cancel(edit tx, "{notice.maintenance_id}", job.idempotency_key)
+    add_job(edit tx, notice.maintenance_id, notice_id, at: maintenances.database_time(edit tx) + 1m)
   }
 
-  outcome = found else return
-  notices.settle(edit tx, delivery.notice_id, outcome)
-  if outcome.status is :waiting {
-    maintenance_id = owner.to_int() else panic("a job's owner is a maintenance's id")
-    add_job(edit tx, maintenance_id, delivery.notice_id)
-  }
+  notices.settle(edit tx, notice_id, outcome)
 }
 
 // What a waiting notice should say now. It may have waited for hours, so this applies the filter

@@ -4,12 +4,12 @@ import streams
 import tasks
 
 pub table Step | usual_reply: Str {
-  greeting | "220 relay"
-  hello | "250 relay"
-  sender | "250 ok"
-  recipient | "250 ok"
-  data | "354 go on"
-  last_line | "250 ok"
+  greeting     | "220 relay"
+  hello        | "250 relay"
+  sender       | "250 ok"
+  recipient    | "250 ok"
+  data         | "354 go on"
+  last_line    | "250 ok"
 }
 
 // At that step the relay waits for `delay`, and then gives `reply`, or hangs up if that's none.
@@ -36,9 +36,12 @@ pub const settings: [Str] = ["SMTP=127.0.0.1:2525", "SMTP_TLS=false", "MAIL_FROM
 
 pub fn serve() {
   listener = net.listen("127.0.0.1", 2525) catch _ { panic("the relay's port is free") }
-  tasks.workers(() => listener.next_client(), client => {
-    converse(client) catch _ {}  // One side has hung up.
-  })
+  tasks.workers(
+    () => listener.next_client(),
+    client => {
+      converse(client) catch _ {}  // One side has hung up.
+    },
+  )
 }
 
 type HungUp {}

@@ -28,7 +28,7 @@ claim never uses notices.reserve except [delivery.reserve_if_unchanged]
 claim never uses notices.withdraw except [delivery.letter_to_send]
 claim never uses notices.withdraw_cancelled except [maintenances.cancel, notices.settle]
 claim never uses notices.add_missing except [delivery.send_notices]
-claim never uses notices.settle except [delivery.Mailer.deliver, delivery.save_outcome]
+claim never uses notices.settle except [delivery.save_outcome]
 
 // The only route that's added anywhere else is the health check.
 claim never uses http.Router.adds except [add_operator_routes, http.Router.health]

@@ -195,7 +195,7 @@ fn extend(_: Operator, edit tx: Tx, id: Int, input: Extension) -> Maintenance {
   Maintenance { ..maintenance, ends_at: input.ends_at }
 }
 
-fn database_time(edit tx: Tx) -> Moment { row.required(tx.one<Moment>("select now()")) }
+pub fn database_time(edit tx: Tx) -> Moment { row.required(tx.one<Moment>("select now()")) }
 
 fn cancel(_: Operator, edit tx: Tx, id: Int) -> Maintenance {
   maintenance = find(edit tx, id)

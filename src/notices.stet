@@ -94,6 +94,10 @@ pub fn find_waiting(edit tx: Tx, id: Int) -> Notice? {
   tx.find<Notice>(Notice.rows().where("status = 'waiting'"), id)
 }
 
+pub fn find_reserved(edit tx: Tx, id: Int, attempt: Str) -> Notice? {
+  tx.find<Notice>(Notice.rows().where("status = 'unconfirmed' and attempt = {attempt}"), id)
+}
+
 pub fn withdraw(edit tx: Tx, id: Int, reason: Str) {
   tx.must_change("""
     update {Notice.rows()} set status = 'withdrawn', problem = {reason}
@@ -138,13 +142,14 @@ pub fn reserve(edit tx: Tx, id: Int, attempt: Str, mailed: Letter) {
 pub data Outcome { attempt: Text, letter: Letter, status: Status, problem: Text? }
 
 // An attempt knows nothing of another's mail, so this leaves alone a notice that another reserved.
+// Saving an outcome a second time changes nothing.
 pub fn settle(edit tx: Tx, id: Int, outcome: Outcome) {
   declined: Text? = if outcome.status is :waiting | :refused { outcome.attempt } else { none }
   tx.execute("""
     update {Notice.rows()}
     set status = {outcome.status}, problem = {outcome.problem}, declined_attempt = {declined},
       impact = {outcome.letter.impact}, email = {outcome.letter.to_email}
-    where id = {id}
+    where id = {id} and declined_attempt is distinct from {outcome.attempt}
       and (status = 'waiting' or (status = 'unconfirmed' and attempt = {outcome.attempt}))
     """)
 

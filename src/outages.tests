@@ -102,38 +102,62 @@ test "a deferral is saved at SIGTERM, if the database is back within five second
   })
 }
 
-type Outage = is_cut_off | stalls | goes_silent
-type Milliseconds = Int where 0 <= it <= 1000
-type Seconds = Int where 0 <= it <= 60
+test "the server still stops if the database or the relay never answers" {
+  with_members(1, () => {
+    if each(true, false) {
+      lose_database_at_last_line("451 4.3.0 try later", 1s)
+    } else {
+      send_into(Trouble { step: each(Step.greeting, :last_line), reply: none, delay: 1h })
+    }
 
-fn begin(outage: Outage) {
-  match outage {
-    :is_cut_off => set_peer("sql", :down, optional: true)
-    :stalls => set_peer("sql", :stall, optional: true)
-    :goes_silent => scenarios.silence_connections("sql")
-  }
+    wait(3s)
+    began = Clock.monotonic()
+    scenarios.send_sigterm()
+    expect Clock.monotonic() - began < 27s
+  })
 }
 
+type Outage = is_cut_off | stalls | goes_silent
+
 // There are more members than a copy tries at once, so an outage finds mails at every step.
-test "whenever the database goes away, each member ends up with one mail and a notice that's sent" (
-  outage: Outage,
-  begins_after: Milliseconds,
-  lasts: Seconds,
-  slow_step: Step,
-  delay: Seconds,
-  defers: Bool,
-) {
-  set_time_limit(5m)
+fn check_outage(outage: Outage, begins_after: Duration, lasts: Duration, trouble: Trouble) {
   with_members(10, () => {
-    reply = if defers { "451 4.3.0 try later" } else { slow_step.usual_reply }
-    send_into(Trouble { step: slow_step, reply, delay: Duration.from_seconds(delay) / 3 })
-    wait(Duration.from_ms(begins_after))
-    begin(outage)
-    wait(Duration.from_seconds(lasts))
+    send_into(trouble)
+    wait(begins_after)
+    match outage {
+      :is_cut_off => set_peer("sql", :down, optional: true)
+      :stalls => set_peer("sql", :stall, optional: true)
+      :goes_silent => scenarios.silence_connections("sql")
+    }
+
+    wait(lasts)
     set_peer("sql", :ok)
     Relay.set_trouble(none)
 
     expect becomes_true(10m, () => statuses() == "sent ".repeat(10).trim()) and becomes_idle(10m)
     expect mailed().size == 10 and Set.of(mailed()).size == 10
   })
+}
+
+type Milliseconds = Int where 0 <= it <= 1000
+type Seconds = Int where 0 <= it <= 60
+
+test "whenever the database goes away, each member ends up with one mail and a notice that's sent" (
+  outage: Outage,
+  begins_after: Milliseconds,
+  lasts: Seconds,
+  step: Step,
+  delay: Seconds,
+  defers: Bool,
+) {
+  set_time_limit(5m)
+  check_outage(outage, Duration.from_ms(begins_after), Duration.from_seconds(lasts), Trouble {
+    step,
+    reply: if defers { "451 4.3.0 try later" } else { step.usual_reply },
+    delay: Duration.from_seconds(delay) / 3,
+  })
+}
+
+test "mails that a slow relay accepts are saved as sent, though the database stalled meanwhile" {
+  check_outage(:stalls, 124ms, 12s, Trouble { step: :last_line, reply: "250 ok", delay: 20s })
 }
