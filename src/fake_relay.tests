@@ -13,7 +13,8 @@ pub table Step | usual_reply: Str {
 }
 
 // At that step the relay waits for `delay`, and then gives `reply`, or hangs up if that's none.
-pub data Trouble { step: Step, reply: Text?, delay: Duration = 0s }
+// With `to`, it only does so once it has been given an address that starts with that.
+pub data Trouble { step: Step, reply: Text?, delay: Duration = 0s, to: Text = "" }
 
 pub data Mail { to: Text, is_accepted: Bool }
 
@@ -28,8 +29,9 @@ pub fn FakeRelay.add_mail(edit self, take mail: Mail) { @completed.push(mail) }
 // Every mail whose last line has arrived.
 pub fn FakeRelay.mails(self) -> List<Mail> { @completed }
 
-pub fn FakeRelay.trouble_at(self, step: Step) -> Trouble? {
-  if @trouble is some(trouble) and trouble.step == step { trouble } else { none }
+pub fn FakeRelay.trouble_at(self, step: Step, to: Str) -> Trouble? {
+  trouble = try @trouble
+  if trouble.step == step and to.starts_with(trouble.to) { trouble } else { none }
 }
 
 pub const settings: [Str] = ["SMTP=127.0.0.1:2525", "SMTP_TLS=false", "MAIL_FROM=noc@ix.example"]
@@ -49,18 +51,18 @@ type HungUp {}
 fn converse(client: net.Conn) {
   var lines = streams.LineReader.new(1000), to = ""
   for step in [Step.greeting, :hello, :sender, :recipient] {
-    respond(client, step)
+    respond(client, step, to)
     if next_line(client, edit lines).strip_prefix("RCPT TO:") is some(address) {
       to = address.trim_prefix("<").trim_suffix(">")
     }
   }
 
-  respond(client, :data)
+  respond(client, :data, to)
   while next_line(client, edit lines) != "." {}
 
-  trouble = Relay.trouble_at(:last_line)
+  trouble = Relay.trouble_at(:last_line, to)
   Relay.add_mail(Mail { to, is_accepted: trouble is none or trouble?.reply == some("250 ok") })
-  respond(client, :last_line)
+  respond(client, :last_line, to)
 }
 
 fn next_line(client: net.Conn, edit lines: streams.LineReader) -> Text {
@@ -68,8 +70,8 @@ fn next_line(client: net.Conn, edit lines: streams.LineReader) -> Text {
   lines.line().utf8_lossy()
 }
 
-fn respond(client: net.Conn, step: Step) {
-  trouble = Relay.trouble_at(step) else return client.add("{step.usual_reply}\r\n")
+fn respond(client: net.Conn, step: Step, to: Str) {
+  trouble = Relay.trouble_at(step, to) else return client.add("{step.usual_reply}\r\n")
   _ = tasks.sleep(trouble.delay)
   reply = trouble.reply else fail HungUp {}
   client.add("{reply}\r\n")

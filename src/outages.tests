@@ -161,3 +161,37 @@ test "whenever the database goes away, each member ends up with one mail and a n
 test "mails that a slow relay accepts are saved as sent, though the database stalled meanwhile" {
   check_outage(:stalls, 124ms, 12s, Trouble { step: :last_line, reply: "250 ok", delay: 20s })
 }
+
+// ## When the relay recovers
+
+// Sends to 20 members while the relay has this trouble.
+fn check_recovery(trouble: Trouble, lasts: Duration) {
+  with_members(20, () => {
+    send_into(trouble)
+    wait(lasts)
+    expect mailed().is_empty()
+
+    Relay.set_trouble(none)
+    expect becomes_true(90s, () => mailed().size == 20)
+    expect becomes_idle(5s) and Set.of(mailed()).size == 20
+  })
+}
+
+test "mail resumes soon after a relay that hung up or said 421 recovers" {
+  set_time_limit(5m)
+  (reply, lasts) = each<(Text?, Duration)>((none, 270s), ("421 busy", 1m), ("421 busy", 1h))
+  check_recovery(Trouble { step: each(Step.greeting, :recipient), reply }, lasts)
+}
+
+test "an address that was turned down for an hour is mailed soon after it's corrected" {
+  set_time_limit(120s)
+  with_members(1, () => {
+    send_into(Trouble { step: :recipient, reply: "554 5.7.1 not allowed", to: "m1@" })
+    wait(1h)
+    expect statuses() == "waiting"
+
+    corrected = scene.member_body("m1", 1, "noc@example.net")
+    expect operator().put("/members/1", corrected).status() == 200
+    expect becomes_true(90s, () => statuses() == "sent") and mailed() == ["noc@example.net"]
+  })
+}
