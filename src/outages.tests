@@ -195,3 +195,34 @@ test "an address that was turned down for an hour is mailed soon after it's corr
     expect becomes_true(90s, () => statuses() == "sent") and mailed() == ["noc@example.net"]
   })
 }
+
+table Answer       | reply: Str? {
+  hangs_up         | none
+  is_closing       | "421 4.3.2 shutting down"
+  defers           | "451 4.3.0 try later"
+  is_full          | "452 4.2.2 mailbox full"
+  wants_login      | "530 5.7.0 sign in first"
+  has_no_such_user | "550 5.1.1 no such user"
+  has_policy       | "554 5.7.1 not allowed"
+  talks_nonsense   | "what?"
+}
+
+type OutageSeconds = Int where 1 <= it <= 600
+
+// A delay of over 20 seconds is a relay that has stopped answering.
+test "whatever the relay answered, no notice still waits 90 seconds after it recovers" (
+  step: Step,
+  answer: Answer,
+  delay: Seconds,
+  lasts: OutageSeconds,
+) {
+  set_time_limit(5m)
+  with_members(10, () => {
+    send_into(Trouble { step, reply: answer.reply, delay: Duration.from_seconds(delay) * 2 / 5 })
+    wait(Duration.from_seconds(lasts))
+    Relay.set_trouble(none)
+
+    expect becomes_idle(90s) and not statuses().contains("waiting")
+    expect mailed().size == statuses().count("sent") and Set.of(mailed()).size == mailed().size
+  })
+}
