@@ -1,7 +1,7 @@
 # Notes
 
 ## Open questions
-- **Should gear and mailed members be kept for 24 hours after a maintenance ends?** Today they can be deleted as soon as it has. Extending it after that would leave the members on re-recorded gear unwarned, or mail a re-recorded member again, against rules 8 and 9. So that extension gets 409, though the ticket says 200, and the extra time needs a new maintenance. Keeping them would let every extension through, but would refuse deletions that work today.
+- **Should a try give up sooner on a relay that has a mail's last line, and neither answers nor hangs up?** It waits ten minutes, as SMTP asks. If all of a copy's tries are stuck like that, its other notices wait too, even past the 90 seconds below. Giving up sooner would miss a late `451`, and leave that member unwarned for good.
 
 ## Rules that must always hold
 1. A bundle is affected only when every one of its links is, at one moment. With some of its links affected, its member only loses redundancy.
@@ -31,11 +31,12 @@
 - The filter and the rules are applied again just before each mail is completed, to the records as they then stand.
 - A maintenance can only be changed by extending or cancelling it, and can only be deleted while it has no notices. It may have begun already, but can't be planned, sent or cancelled once it has ended.
 - It can be extended until 24 hours after its latest end, and is then treated as if it had been planned with the new one. So it holds its gear and its mailed members again.
-- It's closed to extensions if, since it ended, gear that it names has been deleted, or a member whose notice for it was `sent` or `unconfirmed`. That 409 comes after all of an extension's other refusals.
+- Its gear and its mailed members can be deleted as soon as it has ended. It's closed to extensions if, since then, gear that it names has been deleted, or a member whose notice for it was `sent` or `unconfirmed`. That 409 comes after all of an extension's other refusals.
 - Deletions from before there were extensions weren't recorded. So one that had ended by that upgrade is closed if it names gear that's gone, or if the members' ids have a gap, as any deletion leaves.
 - A cancellation can't be undone, and repeating it answers 200 even after the end. It withdraws the waiting notices at once. One whose mail the relay has yet to answer for is settled by that answer, but is withdrawn if it's deferred.
 - For a deletion, an extension, a cancellation, an overlap and the list of outdated notices, a maintenance ends by the database's clock. For a send, it ends by that or the server's, whichever is ahead.
-- A refusal that may be the relay's own policy or limit, such as `554 5.7.1`, leaves a notice `waiting`, and it's tried about every five minutes. Only one that blames the address or the message makes it `refused`.
+- A refusal that may be the relay's own policy or limit, such as `554 5.7.1`, leaves a notice `waiting`, and it's tried about once a minute. Only one that blames the address or the message makes it `refused`.
+- Once the relay will take them, waiting notices start to go out within 90 seconds, and then at the usual speed, whatever it answered before and however often. A copy makes at most eight tries at once, and a deferred address holds up no other.
 - A route server is plugged into one line card, and goes down with it.
 - Filters ignore the case of a city, but not its accents, so neither "Zurich" nor "istanbul" finds Zürich or İstanbul. A ß counts as ss. Spaces around a whole city are ignored, but those in a part of one count, as in `starts_with "San "`. With `=`, other text has to match exactly.
 - A filter can have up to 500 comparisons, a request's body up to 64 KiB, and a name or a title is one line of up to 200 characters.

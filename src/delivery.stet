@@ -108,10 +108,15 @@ pub fn Mailer.from_settings() -> Mailer {
   Mailer { relay, sender }
 }
 
+// The most time between two tries of a mail. With the 20 s that it takes to give up on a silent
+// relay, mail resumes within the 90 s that NOTES.md promises.
+const longest_wait = 1m
+
 // Runs until the server stops. No job is given up, since its notice is withdrawn once the
 // maintenance is over.
 pub fn Mailer.run(self) {
   options = jobs.Options {
+    waits: jobs.doubling(1s, longest_wait),
     give_up: :not_ever,
     try_timeout: mail.try_timeout,
     // A limit on the total would in the end stop an attempt that's waiting for the database.
@@ -133,7 +138,7 @@ pub fn Mailer.run(self) {
   )
 }
 
-// One attempt. It fails if there should be another, which lets the queue go easy on the relay.
+// One attempt. It fails if there should be another.
 fn Mailer.deliver(self, job: Job, shutdown: tasks.Notify) {
   claim Mailer.hand_over.calls.size <= 1
 
@@ -165,7 +170,19 @@ fn Mailer.deliver(self, job: Job, shutdown: tasks.Notify) {
   }
 
   tasks.uncanceled(forever, () => save_when_possible(job, outcome))
-  if outcome.status is :waiting { jobs.require_sent(verdict) }
+  match verdict {
+    // The trouble is with the relay, so the queue goes easy on it.
+    :busy(e) => fail error.with_retry_after(e, min(e.wait(), longest_wait))
+    :retry(e) => fail put_off(job, e)
+    :done(_) | :give_up(_, _) | :outcome_unknown(_) => {}
+  }
+}
+
+// Delays just this mail, whereas a failure would slow the whole queue. Its waits grow with its age.
+fn put_off(job: Job, problem: error.Error) -> error.Error {
+  Log.line("notice {job.value.notice_id} will be tried again: {problem}")
+  wait = max(problem.wait(), Clock.now() - job.added_at)
+  jobs.again_in(min(max(wait, 1s), longest_wait))
 }
 
 spec fn is_answer(notice_id: Int, outcome: Outcome) -> Bool {
@@ -260,7 +277,12 @@ fn save_outcome(edit tx: Tx, job: Job, outcome: Outcome) {
       and notices.find_reserved(edit tx, notice_id, outcome.attempt) is some(notice) {
     // This job won't do, since a copy that took it over may have found the notice reserved.
     Deliveries {}.cancel(edit tx, "{notice.maintenance_id}", job.idempotency_key)
-    add_job(edit tx, notice.maintenance_id, notice_id, at: maintenances.database_time(edit tx) + 1m)
+    add_job(
+      edit tx,
+      notice.maintenance_id,
+      notice_id,
+      at: maintenances.database_time(edit tx) + longest_wait,
+    )
   }
 
   notices.settle(edit tx, notice_id, outcome)

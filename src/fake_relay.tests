@@ -18,13 +18,17 @@ pub data Trouble { step: Step, reply: Text?, delay: Duration = 0s, to: Text = ""
 
 pub data Mail { to: Text, is_accepted: Bool }
 
-pub shared port Relay = FakeRelay { set_trouble, trouble_at, add_mail, mails }
+pub shared port Relay = FakeRelay { set_trouble, trouble_at, add_mail, mails, add_client, clients }
 
-pub type FakeRelay { trouble: Trouble? = none, completed: List<Mail> = [] }
+pub type FakeRelay { trouble: Trouble? = none, completed: List<Mail> = [], client_count: Int = 0 }
 
 pub fn FakeRelay.new() -> FakeRelay { FakeRelay {} }
 pub fn FakeRelay.set_trouble(edit self, take trouble: Trouble?) { @trouble = trouble }
 pub fn FakeRelay.add_mail(edit self, take mail: Mail) { @completed.push(mail) }
+pub fn FakeRelay.add_client(edit self) { @client_count += 1 }
+
+// How many connections there have been.
+pub fn FakeRelay.clients(self) -> Int { @client_count }
 
 // Every mail whose last line has arrived.
 pub fn FakeRelay.mails(self) -> List<Mail> { @completed }
@@ -41,6 +45,7 @@ pub fn serve() {
   tasks.workers(
     () => listener.next_client(),
     client => {
+      Relay.add_client()
       converse(client) catch _ {}  // One side has hung up.
     },
   )

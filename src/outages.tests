@@ -168,7 +168,7 @@ test "mails that a slow relay accepts are saved as sent, though the database sta
 fn check_recovery(trouble: Trouble, lasts: Duration) {
   with_members(20, () => {
     send_into(trouble)
-    wait(lasts)
+    wait(lasts, jumps: 20)
     expect mailed().is_empty()
 
     Relay.set_trouble(none)
@@ -187,7 +187,7 @@ test "an address that was turned down for an hour is mailed soon after it's corr
   set_time_limit(120s)
   with_members(1, () => {
     send_into(Trouble { step: :recipient, reply: "554 5.7.1 not allowed", to: "m1@" })
-    wait(1h)
+    wait(1h, jumps: 20)
     expect statuses() == "waiting"
 
     corrected = scene.member_body("m1", 1, "noc@example.net")
@@ -224,5 +224,41 @@ test "whatever the relay answered, no notice still waits 90 seconds after it rec
 
     expect becomes_idle(90s) and not statuses().contains("waiting")
     expect mailed().size == statuses().count("sent") and Set.of(mailed()).size == mailed().size
+  })
+}
+
+test "however many addresses the relay puts off, they hold up no other" {
+  set_time_limit(120s)
+  (step, reply) =
+    each<(Step, Text?)>((:recipient, "451 later"), (:last_line, "451 later"), (:recipient, none))
+
+  // These are m1, m10 to m19, and m100 to m199.
+  with_members(200, () => {
+    send_into(Trouble { step, reply, to: "m1" })
+    expect becomes_true(10s, () => mailed().size == 200 - 111)
+  })
+}
+
+test "a relay that turns the server away isn't asked once for each notice" {
+  with_members(40, () => {
+    send_into(Trouble { step: :greeting, reply: "554 5.7.1 go away" })
+    wait(50s)
+    expect Relay.clients() <= 8
+  })
+}
+
+test "a copy makes at most eight tries at once, even for two maintenances or with no lease" {
+  with_members(10, () => {
+    scene.plan_first()
+    send_into(Trouble { step: :last_line, reply: "250 ok", delay: 90s })
+    expect operator().post("/maintenances/2/send", "").int_at("queued") == 10
+    wait(5s)
+    Relay.set_trouble(none)
+    set_peer("sql", :down)
+    wait(30s)
+    set_peer("sql", :ok)
+    wait(50s)
+    expect Relay.clients() <= 8
+    expect becomes_idle(1m) and mailed().size == 20
   })
 }
