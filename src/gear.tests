@@ -290,3 +290,73 @@ test "a maintenance from before the rule may name deleted gear, and stays as it 
     },
   )
 }
+
+// ## Renaming
+
+fn put_switch(id: Int, name: Str, city: Str = "Amsterdam") -> scenarios.Reply {
+  operator().put("/switches/{id}", json.object().put("name", name).put("city", city).finish())
+}
+
+fn put_route_server(id: Int, name: Str, line_card_id: Int) -> scenarios.Reply {
+  body = json.object().put("name", name).put("line_card_id", line_card_id).finish()
+  operator().put("/route-servers/{id}", body)
+}
+
+fn plan_for(expression: Str) {
+  _ = scene.plan(PlanBody {
+    ..in_2035,
+    switch_ids: [1],
+    filter_id: scene.add_filter("f", expression),
+  })
+}
+
+fn audience_of(id: Int) -> Set<Text> {
+  listing = operator().get("/maintenances/{id}/audience")
+  names =
+    ["loses_service", "loses_redundancy"].map(list => scene.each_of(listing, list, "member.name"))
+  Set.of(names.join(" ").words().map(name => Text(name)))
+}
+
+test "a switch that a filter needs can't be renamed until the maintenance is cancelled" {
+  with_acme(() => {
+    plan_for(`ports.any(switch = "ams-1")`)
+    before = operator().get("/switches").body
+    expect is_held_by(put_switch(1, "ams-01", "Haarlem"), 1)
+    expect operator().get("/switches").body == before
+
+    expect operator().post("/maintenances/1/send", "").body == `{"queued":1}`
+    expect is_held_by(put_switch(1, "ams-01"), 1)
+    expect scene.cancel(1).status() == 200 and put_switch(1, "ams-01").status() == 200
+  })
+}
+
+test "a route server that a filter needs can't be renamed until the maintenance is cancelled" {
+  with_acme(() => {
+    route_server_id = scene.add_route_server("rs1", 1)
+    _ = scene.add_session(1, scene.SessionBody {
+      route_server_id,
+      address: "192.0.2.1",
+      port_id: 1,
+    })
+
+    plan_for(`sessions.any(route_server = "rs1")`)
+    before = operator().get("/route-servers").body
+    expect is_held_by(put_route_server(1, "rs01", scene.add_line_card(1, 1)), 1)
+    expect operator().get("/route-servers").body == before
+
+    expect operator().post("/maintenances/1/send", "").body == `{"queued":1}`
+    expect scene.cancel(1).status() == 200 and put_route_server(1, "rs01", 1).status() == 200
+  })
+}
+
+test "a switch can be renamed if that alone takes nobody out of an audience" {
+  (expression, name, city, members) = each(
+    (`ports.any(switch starts_with "ams")`, "ams-01", "Amsterdam", 1),
+    (`ports.any(switch = "ams-01")`, "ams-01", "Amsterdam", 1),
+    (`ports.any(city = "Amsterdam")`, "haa-1", "Haarlem", 0),
+  )
+  with_acme(() => {
+    plan_for(expression)
+    expect put_switch(1, name, city).status() == 200 and audience_of(1).size == members
+  })
+}
