@@ -6,6 +6,7 @@ import server/scenarios { anonymous, becomes_true, checkpoint, consistently }
 import server/test_db
 import ./database
 import ./main
+import ./model
 import ./scene {
   PlanBody, PortBody, in_2035, is_held_by, operator, test_keys, with_acme, with_server,
 }
@@ -358,5 +359,134 @@ test "a switch can be renamed if that alone takes nobody out of an audience" {
   with_acme(() => {
     plan_for(expression)
     expect put_switch(1, name, city).status() == 200 and audience_of(1).size == members
+  })
+}
+
+// One of the model's two switches, or the route server on one of its line cards.
+type Named = first_switch | second_switch | route_server(model.Card)
+
+fn Named.called(self, is_renamed: Bool) -> Text {
+  usual = match self {
+    :first_switch => "osl-1"
+    :second_switch => "rom-1"
+    :route_server(card) => "rs{card}"
+  }
+
+  if is_renamed { "new {usual}" } else { usual }
+}
+
+fn Named.is_used_by(self, member: model.Member) -> Bool {
+  match self {
+    :first_switch => member.ports.any(port => port.card <= 2)
+    :second_switch => member.ports.any(port => port.card >= 3)
+    :route_server(card) => member.sessions.any(session => session.server == card)
+  }
+}
+
+fn Named.rename(self, name: Str) -> scenarios.Reply {
+  match self {
+    :first_switch => put_switch(1, name)
+    :second_switch => put_switch(2, name)
+    :route_server(card) => put_route_server(5 - card, name, card)
+  }
+}
+
+type Fate = goes_ahead | is_sent | is_cancelled | ends
+
+// Its filter picks the members who use gear of this name, or else those who don't.
+data FilteredPlan { gear: model.Gear, by: Named, is_renamed: Bool, is_negated: Bool, fate: Fate }
+
+fn FilteredPlan.record(self, id: Int) {
+  name = @by.called(@is_renamed)
+  uses_it = if @by is :route_server(_) {
+    "sessions.any(route_server = '{name}')"
+  } else {
+    "ports.any(switch = '{name}')"
+  }
+
+  _ = scene.plan(PlanBody {
+    ends_at: if @fate is :ends { "2027-03-02T04:00:00Z" } else { in_2035.ends_at },
+    switch_ids: [1, 2].filter(switch => @gear.switches[switch - 1]) + [3],
+    line_card_ids: [1, 2, 3, 4].filter(card => @gear.cards[card - 1]),
+    filter_id: scene.add_filter("f{id}", if @is_negated { "not {uses_it}" } else { uses_it }),
+  })
+
+  if @fate is :is_sent {
+    expect operator().post("/maintenances/{id}/send", "").status() == 202
+  }
+
+  if @fate is :is_cancelled { expect scene.cancel(id).status() == 200 }
+}
+
+fn FilteredPlan.warns(self, member: model.Member, renamed: [Named]) -> Bool {
+  own = model.Maintenance { id: 0, gear: @gear, first_hour: 0, hours: 1 }
+  uses_it = @by.is_used_by(member) and renamed.has(@by) == @is_renamed
+  @fate is :goes_ahead | :is_sent
+    and uses_it != @is_negated
+    and member.loss_during(own, [own]) is not none
+}
+
+test "a rename is refused just when it would take a member out of an audience" (
+  drawn: [model.DrawnMember; 2],
+  plans: [FilteredPlan; 4],
+) {
+  set_time_limit(120s)
+  with_server(() => {
+    recorded = model.record(drawn)
+    _ = scene.add_switch("spare", "Oslo")
+    for at, plan in plans { plan.record(at + 1) }
+    scenarios.move_clock(24h)
+
+    // Each is given its new name, and later its usual one.
+    var renamed = List<Named>()
+    for step in 0..2 * plans.size {
+      named = plans[step % plans.size].by
+      wanted = if renamed.has(named) {
+        renamed.filter(other => other != named)
+      } else {
+        renamed + [named]
+      }
+
+      in_the_way = plans.find_where(
+        plan => recorded.any(
+          member => plan.warns(member, renamed) and not plan.warns(member, wanted)
+        )
+      )
+
+      reply = named.rename(named.called(wanted.has(named)))
+      if in_the_way is some(at) {
+        expect is_held_by(reply, at + 1)
+      } else {
+        expect reply.status() == 200
+        renamed = wanted
+      }
+    }
+
+    for at, plan in plans {
+      warned = recorded.filter(member => plan.warns(member, renamed)).map(member => member.name)
+      if plan.fate is not :ends { expect audience_of(at + 1) == Set.of(warned) }
+    }
+  })
+}
+
+test "a rename that races a plan and its send can't take away a member who was queued" {
+  with_acme(() => {
+    filter_id = scene.add_filter("f", `ports.any(switch = "ams-1")`)
+    replies = simulate(only: [], () => tasks.map_index(2, at => {
+      if at == 0 { return put_switch(1, "ams-01") }
+      id = scene.plan(PlanBody { ..in_2035, switch_ids: [1], filter_id })
+      operator().post("/maintenances/{id}/send", "")
+    }))
+
+    expect (replies[0].status(), replies[1].int_at("queued")) is (200, 0) | (409, 1)
+  })
+}
+
+test "of two renames at once that each leave a member in the audience, only one is saved" {
+  scene.with_two_switches(() => {
+    plan_for(`name = "Acme" and ports.any(switch starts_with "ams")`)
+    replies = simulate(only: [], () => tasks.map_index(2, at => put_switch(at + 1, "haa-{at}")))
+    expect replies.map(reply => reply.status()).sorted() == [200, 409]
+      and audience_of(1).has("Acme")
   })
 }
