@@ -16,6 +16,7 @@
 10. Once a cancellation has been answered, no notice that was still waiting is ever mailed.
 11. A maintenance's end only ever moves later, and its start, gear and filter never change.
 12. Once an extension has been answered, no notice that was still waiting is mailed with the old end. That includes another maintenance's notice that lists this one.
+13. Renaming a switch or a route server never takes a member out of the audience of a maintenance that hasn't ended.
 
 ## Other rules
 - A session is affected when its route server is on affected gear, or when the port that it runs over is. If that port is in a bundle, the whole bundle has to be affected.
@@ -32,9 +33,10 @@
 - A maintenance can only be changed by extending or cancelling it, and can only be deleted while it has no notices. It may have begun already, but can't be planned, sent or cancelled once it has ended.
 - It can be extended until 24 hours after its latest end, and is then treated as if it had been planned with the new one. So it holds its gear and its mailed members again.
 - Its gear and its mailed members can be deleted as soon as it has ended. It's closed to extensions if, since then, gear that it names has been deleted, or a member whose notice for it was `sent` or `unconfirmed`. That 409 comes after all of an extension's other refusals.
+- A rename after a maintenance has ended doesn't close it to extensions. Its audience then goes by the new name.
 - Deletions from before there were extensions weren't recorded. So one that had ended by that upgrade is closed if it names gear that's gone, or if the members' ids have a gap, as any deletion leaves.
 - A cancellation can't be undone, and repeating it answers 200 even after the end. It withdraws the waiting notices at once. One whose mail the relay has yet to answer for is settled by that answer, but is withdrawn if it's deferred.
-- For a deletion, an extension, a cancellation, an overlap and the list of outdated notices, a maintenance ends by the database's clock. For a send, it ends by that or the server's, whichever is ahead.
+- For a deletion, a rename, an extension, a cancellation, an overlap and the list of outdated notices, a maintenance ends by the database's clock. For a send, it ends by that or the server's, whichever is ahead.
 - A refusal that may be the relay's own policy or limit, such as `554 5.7.1`, leaves a notice `waiting`, and it's tried about once a minute. Only one that blames the address or the message makes it `refused`.
 - Once the relay will take them, waiting notices start to go out within 90 seconds, and then at the usual speed, whatever it answered before and however often. A copy makes at most eight tries at once, and a deferred address holds up no other.
 - A route server is plugged into one line card, and goes down with it.

@@ -10,6 +10,7 @@ import server/row_ids { Id }
 import server/tables
 import server/verbs { Verbs }
 import ./access { Operator }
+import ./audience
 import ./fields { Name, Paging }
 import ./maintenances
 
@@ -56,9 +57,14 @@ fn add_switch(_: Operator, edit tx: Tx, input: SwitchInput) -> Created<Switch> {
 }
 
 fn replace_switch(_: Operator, edit tx: Tx, id: Int, input: SwitchInput) -> Switch {
+  if error.found(tx.find<Switch>(Switch.rows(), id)).name != input.name {
+    audience.keep_everyone(edit tx, same => {
+      same.must_change("update {Switch.rows()} set name = {input.name} where id = {id}")
+    })
+  }
+
   error.found(tx.execute_one<Switch>("""
-    update {Switch.rows()}
-    set name = {input.name}, city = {input.city}, city_key = {city_key(input.city)}
+    update {Switch.rows()} set city = {input.city}, city_key = {city_key(input.city)}
     where id = {id} returning *
     """))
 }
@@ -127,9 +133,14 @@ fn add_route_server(_: Operator, edit tx: Tx, input: RouteServerInput) -> Create
 
 fn replace_route_server(_: Operator, edit tx: Tx, id: Int, input: RouteServerInput) -> RouteServer {
   check_line_card(edit tx, input.line_card_id)
+  if error.found(tx.find<RouteServer>(RouteServer.rows(), id)).name != input.name {
+    audience.keep_everyone(edit tx, same => {
+      same.must_change("update {RouteServer.rows()} set name = {input.name} where id = {id}")
+    })
+  }
+
   error.found(tx.execute_one<RouteServer>("""
-    update {RouteServer.rows()} set name = {input.name}, line_card_id = {input.line_card_id}
-    where id = {id} returning *
+    update {RouteServer.rows()} set line_card_id = {input.line_card_id} where id = {id} returning *
     """))
 }
 

@@ -71,6 +71,10 @@ pub fn unfinished() -> sql.Rows<Maintenance> {
 // Those whose work is still to be done, or is under way.
 fn going_ahead() -> sql.Rows<Maintenance> { unfinished().where("not cancelled") }
 
+pub fn all_going_ahead(edit tx: Tx) -> List<Maintenance> {
+  tx.all<Maintenance>("select * from {going_ahead()} order by id")
+}
+
 // Fails with 409 if it has ended by the database's clock.
 pub fn check_unfinished(edit tx: Tx, id: Int) {
   if tx.find<Maintenance>(unfinished(), id) is none {
@@ -96,7 +100,7 @@ pub fn overlapping(edit tx: Tx, own: Work) -> List<Work> {
   })
 }
 
-// Call this before a deletion. It fails with 409 if one that's going ahead meets the condition.
+// Refuses a deletion or a rename with 409, if one that's going ahead meets the condition.
 pub fn check_none_depends(edit tx: Tx, depends: sql.Where<Maintenance>) {
   lowest = tx.one<Int>("select id from {going_ahead().where(depends)} order by id limit 1")
   if lowest is some(id) {

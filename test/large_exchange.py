@@ -1,8 +1,8 @@
 #!/usr/bin/env python3
 """Runs two copies of the built server on an exchange larger than any real one, with a real SMTP
-relay, and kills one copy while the notices go out. Then it plans many overlapping maintenances, and
-cancels one and extends another while their notices go out. Set MEMBERS and OVERLAPS to try other
-sizes."""
+relay, and kills one copy while the notices go out. Then it plans many overlapping maintenances,
+cancels one and extends another while their notices go out, and renames the switches. Set MEMBERS and
+OVERLAPS to try other sizes."""
 import collections
 import datetime
 import json
@@ -11,6 +11,7 @@ import socketserver
 import subprocess
 import threading
 import time
+import urllib.error
 import urllib.request
 
 MEMBERS = int(os.environ.get("MEMBERS", 3000))
@@ -54,10 +55,10 @@ class RelayServer(socketserver.ThreadingTCPServer):
     request_queue_size = 128
 
 
-def call(port, path, body=None):
+def call(port, path, body=None, method=None):
     headers = {"authorization": f"Bearer {TOKEN}", "content-type": "application/json"}
     data = None if body is None else json.dumps(body).encode()
-    request = urllib.request.Request(f"http://127.0.0.1:{port}{path}", data, headers)
+    request = urllib.request.Request(f"http://127.0.0.1:{port}{path}", data, headers, method=method)
     with urllib.request.urlopen(request, timeout=60) as reply:
         return json.load(reply)
 
@@ -144,12 +145,12 @@ def check():
     assert list(statuses.values()).count("unconfirmed") <= 8
 
 
-def plan(title, first_second, seconds, switch_id):
+def plan(title, first_second, seconds, switch_id, filter_id=2):
     night = datetime.datetime(2999, 1, 1, 2, tzinfo=datetime.timezone.utc)
     starts_at, ends_at = (night + datetime.timedelta(seconds=first_second + n) for n in (0, seconds))
     return call(PORT + 1, "/maintenances", {
         "title": title, "starts_at": starts_at.isoformat(), "ends_at": ends_at.isoformat(),
-        "switch_ids": [switch_id], "filter_id": 2,
+        "switch_ids": [switch_id], "filter_id": filter_id,
     })["id"]
 
 
@@ -220,6 +221,20 @@ def check_extending():
     assert waiting_after["04:01:00"]
 
 
+def check_renaming():
+    """Each of these has a filter of its own, which picks the members on switch 2."""
+    filters = [{"name": f"on b {n}", "expression": f'ports.any(switch in ("b", "c{n}"))'} for n in range(OVERLAPS)]
+    ids = [plan("By name", 0, 60, 2, call(PORT, "/filters", filter)["id"]) for filter in filters]
+    timed("renaming", lambda: call(PORT, "/switches/1", {"name": "new a", "city": "Oslo"}, "PUT"))
+    began = time.monotonic()
+    try:
+        call(PORT, "/switches/2", {"name": "new b", "city": "Oslo"}, "PUT")
+        assert False, "it was renamed"
+    except urllib.error.HTTPError as refusal:
+        print(f"refusing a rename: {time.monotonic() - began:.2f} s")
+        assert refusal.code == 409 and json.load(refusal)["error"].startswith(f"maintenance {ids[0]} ")
+
+
 servers = []
 relay = RelayServer(("127.0.0.1", PORT + 2), Relay)
 threading.Thread(target=relay.serve_forever, daemon=True).start()
@@ -228,6 +243,7 @@ try:
     check_overlaps()
     check_cancelling()
     check_extending()
+    check_renaming()
 finally:
     for server in servers:
         server.kill()
