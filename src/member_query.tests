@@ -1,7 +1,10 @@
 import keys
 import unicode
+import server/db { Schema }
 import server/scenarios
 import server/test_db
+import ./database
+import ./main
 import ./model { DrawnMember, DrawnPort }
 import ./scene { test_keys, with_server }
 
@@ -111,4 +114,69 @@ test "each comparison of a city picks the members that a plain model does" {
       }
     }
   })
+}
+
+// The nth city's switch has the only port of member n.
+fn record_cities(cities: [Text]) {
+  for at, city in cities {
+    line_card_id = scene.add_line_card(scene.add_switch("s{at}", city), 0)
+    _ = scene.add_port(scene.add_member("m{at}", at + 1), scene.PortBody {
+      line_card_id,
+      number: 1,
+    })
+  }
+}
+
+fn cities_where(condition: Str, cities: [Text]) -> List<Text> {
+  found = db.snapshot(tx => picked(edit tx, "ports.any({condition})", none))
+  found.map(member => copy cities[member.asn - 1])
+}
+
+const turkish_and_swiss: List<Text> = ["Istanbul", "İstanbul", "İzmir", "Aydın", "Zürich"]
+
+fn check_turkish_cities() {
+  with db.Pool = db.new_pool(), db.Db = test_db.of_scene() {
+    for (condition, expected) in [
+      (`city like "_stanbul"`, "Istanbul İstanbul"),
+      (`city = "istanbul"`, "Istanbul İstanbul"),
+      (`city = "İSTANBUL"`, "Istanbul İstanbul"),
+      (`city = "İZMİR"`, "İzmir"),
+      (`city starts_with "iz"`, "İzmir"),
+      (`city = "AYDIN"`, "Aydın"),
+      (`city in ("aydin")`, "Aydın"),
+      (`city like "__stanbul"`, ""),
+      (`city = "Zurich"`, ""),
+      (`city = "Zürich"`, "Zürich"),
+    ] {
+      expect (condition, cities_where(condition, turkish_and_swiss).join(" "))
+        == (condition, expected)
+    }
+  }
+}
+
+test "a Turkish city is found however its i's are written" {
+  with_server(() => {
+    record_cities(turkish_and_swiss)
+    check_turkish_cities()
+  })
+}
+
+// These keys have a combining dot after each i that was an İ.
+const cities_before_upgrade: Sql = """
+  insert into switch (name, city, city_key) values
+    ('s0', 'Istanbul', 'istanbul'), ('s1', 'İstanbul', 'i\u{307}stanbul'),
+    ('s2', 'İzmir', 'i\u{307}zmir'), ('s3', 'Aydın', 'aydın'), ('s4', 'Zürich', 'zürich');
+  insert into line_card select id, id, 0 from switch;
+  insert into member select id, 'm' || id, id, id || '@example.net' from switch;
+  insert into port select id, id, id, 1, 100000 from switch
+  """
+
+test "a Turkish city that was recorded before the upgrade is found too" {
+  test_db.run(
+    main.main,
+    database.Migrations.steps[..35],
+    settings: ["SMTP={scenarios.mail_relay_address("smtp")}", "MAIL_FROM=noc@ix.example"],
+    inserts: [cities_before_upgrade],
+    () => check_turkish_cities(),
+  )
 }
