@@ -77,10 +77,17 @@ fn texts_of(characters: [Str], max_size: Int) -> List<Text> {
   [Text("")] + characters.flat_map(first => shorter.map(rest => "{first}{rest}"))
 }
 
+// One spelling for each letter. An accent may have been typed as a character of its own.
+fn plain_letters(text: Str) -> Text {
+  var plain = Text(text)
+  for spelling in ["I\u{307}", "I", "İ", "ı"] { plain = plain.replace(spelling, "i") }
+  unicode.lower(plain.replace("i\u{301}", "í"))
+}
+
 // Conditions on a port, each with whether it's true of one in this city. Case never counts, and nor
 // do the spaces around a whole name. Those in a part of a name do.
 fn city_conditions(city: Str, text: Str) -> List<(Text, Bool)> {
-  (name, part) = (unicode.lower(city.trim()), unicode.lower(text))
+  (name, part) = (plain_letters(city.trim()), plain_letters(text))
   [
     ("city = '{text}'", name == part.trim()),
     ("city != '{text}'", name != part.trim()),
@@ -90,30 +97,9 @@ fn city_conditions(city: Str, text: Str) -> List<(Text, Bool)> {
     ("city starts_with '{text}'", name.starts_with(part)),
     ("city like '{text}'", name == part),
     ("city like '%{text}'", name.ends_with(part)),
+    ("city like '_{text}'", name.ends_with(part) and name.char_count() == part.char_count() + 1),
+    ("city < '{text}'", name < part),
   ]
-}
-
-test "each comparison of a city picks the members that a plain model does" {
-  with_server(() => {
-    cities = texts_of(["a", "Ü", " "], 3).filter(city => not city.is_blank())
-    for at, city in cities {
-      line_card_id = scene.add_line_card(scene.add_switch("s{at}", city), 0)
-      _ = scene.add_port(scene.add_member("m{at}", at + 1), scene.PortBody {
-        line_card_id,
-        number: 1,
-      })
-    }
-
-    with db.Pool = db.new_pool(), db.Db = test_db.of_scene() {
-      for text in texts_of(["A", "ü", " "], 3) {
-        for at, (condition, _) in city_conditions("", text) {
-          found = db.snapshot(tx => picked(edit tx, "ports.any({condition})", none))
-          expect (condition, found.map(member => copy cities[member.asn - 1]))
-            == (condition, cities.filter(city => city_conditions(city, text)[at].1))
-        }
-      }
-    }
-  })
 }
 
 // The nth city's switch has the only port of member n.
@@ -130,6 +116,30 @@ fn record_cities(cities: [Text]) {
 fn cities_where(condition: Str, cities: [Text]) -> List<Text> {
   found = db.snapshot(tx => picked(edit tx, "ports.any({condition})", none))
   found.map(member => copy cities[member.asn - 1])
+}
+
+fn check_every_comparison(cities: [Text], texts: [Text]) {
+  with_server(() => {
+    record_cities(cities)
+    with db.Pool = db.new_pool(), db.Db = test_db.of_scene() {
+      for text in texts {
+        for at, (condition, _) in city_conditions("", text) {
+          expect (condition, cities_where(condition, cities))
+            == (condition, cities.filter(city => city_conditions(city, text)[at].1))
+        }
+      }
+    }
+  })
+}
+
+test "each comparison of a city picks the members that a plain model does" {
+  cities = texts_of(["a", "Ü", " "], 3).filter(city => not city.is_blank())
+  check_every_comparison(cities, texts_of(["A", "ü", " "], 3))
+}
+
+test "each comparison of a city takes every i as one letter, unless it has another accent" {
+  texts = texts_of(["I", "İ", "ı", "i", "I\u{307}", "Í", "ı\u{301}"], 2)
+  check_every_comparison(texts.filter(city => not city.is_blank()), texts)
 }
 
 const turkish_and_swiss: List<Text> = ["Istanbul", "İstanbul", "İzmir", "Aydın", "Zürich"]
