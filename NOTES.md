@@ -40,7 +40,7 @@
 - A refusal that may be the relay's own policy or limit, such as `554 5.7.1`, leaves a notice `waiting`, and it's tried about once a minute. Only one that blames the address or the message makes it `refused`.
 - Once the relay will take them, waiting notices start to go out within 90 seconds, and then at the usual speed, whatever it answered before and however often. A copy makes at most eight tries at once, and a deferred address holds up no other.
 - A route server is plugged into one line card, and goes down with it.
-- Filters ignore the case of a city, but not its accents, so neither "Zurich" nor "istanbul" finds Zürich or İstanbul. A ß counts as ss. Spaces around a whole city are ignored, but those in a part of one count, as in `starts_with "San "`. With `=`, other text has to match exactly.
+- Filters ignore the case of a city, but not its accents, so "Zurich" doesn't find Zürich. I, İ, ı and i are all one letter, so "istanbul" finds İstanbul. A ß counts as ss. Spaces around a whole city are ignored, but those in a part of one count, as in `starts_with "San "`. With `=`, other text has to match exactly.
 - A filter can have up to 500 comparisons, a request's body up to 64 KiB, and a name or a title is one line of up to 200 characters.
 - These are unique: the name of a switch, a route server or a filter; a bundle's name within its member; an AS number; a slot in a switch; a port's number on its line card; and an address among a route server's sessions. A clash gets 409.
 - Members who share an email address each get their own notice there.

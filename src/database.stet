@@ -305,5 +305,22 @@ pub Migrations is db.Schema {
       "new.ends_at = old.ends_at or not exists (select 1 from closed_maintenance where id = old.id)",
       message: "its gear or a mailed member may have been deleted since it ended, so plan a new maintenance",
     ),
+
+    // See `gear.city_match`. An older build still compares by `city_key`, so that stays as it was,
+    // and a trigger covers the switches that such a build records.
+    db.step(
+      "add_switch_city_match",
+      """
+        alter table switch add column city_match text not null default '';
+        create function set_city_match() returns trigger language plpgsql as $$
+        begin
+          new.city_match := normalize(replace(replace(new.city_key, 'ı', 'i'), 'i\u{307}', 'i'));
+          return new;
+        end $$;
+        create trigger set_city_match before insert or update on switch
+          for each row execute function set_city_match();
+        update switch set city_key = city_key
+        """,
+    ),
   ]
 }

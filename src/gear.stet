@@ -42,8 +42,14 @@ pub Switch is row_ids.Table {
 
 data SwitchInput is Json { name: Name, city: Name }
 
-// Filters compare cities by this, so that a switch in "ZÜRICH" isn't missed by one for "Zürich".
-pub fn city_key(city: Str) -> Text { unicode.name_key(city) }
+// "ZÜRICH" and "Zürich" have the same key.
+fn city_key(city: Str) -> Text { unicode.name_key(city) }
+
+// Filters compare cities by this, in which I, İ, ı and i are one letter too. A key has İ as an i
+// with a combining dot. For a switch, the trigger `set_city_match` takes the same steps.
+pub fn city_match(city: Str) -> Text {
+  unicode.nfc(city_key(city).replace("ı", "i").replace("i\u{307}", "i"))
+}
 
 fn list_switches(_: Operator, paging: Paging) -> Page<Switch> {
   db.page<Switch>(Switch.rows(), "id", paging.page())

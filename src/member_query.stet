@@ -39,14 +39,14 @@ pub data LocatedPort is Row {
   switch_id: Int,
   switch: Text,
   city: Text,
-  city_key: Text,
+  city_match: Text,
 }
 
 pub fn located_ports() -> sql.Rows<LocatedPort> {
   """
     select port.id, port.member_id, port.bundle_id, port.speed_mbps, port.number,
       port.line_card_id, line_card.slot, line_card.switch_id,
-      switch.name as switch, switch.city, switch.city_key
+      switch.name as switch, switch.city, switch.city_match
     from {Port.rows()}
       join {LineCard.rows()} on line_card.id = port.line_card_id
       join {Switch.rows()} on switch.id = line_card.switch_id
@@ -109,7 +109,7 @@ fn table_for(name: Str, only_id: Int?) -> db_query.Table {
         column("number", :int),
         column("slot", :int),
         column("switch", :text),
-        column<LocatedPort>("city", :text).compared_by(column("city_key", :text), city_key_of),
+        column<LocatedPort>("city", :text).compared_by(column("city_match", :text), city_match_of),
       ],
       rule: filters.everything(),
     )
@@ -132,10 +132,10 @@ fn table_for(name: Str, only_id: Int?) -> db_query.Table {
 
 // The text may be just a part of a name, so the spaces at its ends are kept: "San " doesn't start
 // "Santiago".
-fn city_key_of(value: Value) -> Value {
+fn city_match_of(value: Value) -> Value {
   :text(text) = value else return value
   words = unicode.trim(text)
-  if words.is_empty() { value } else { :text(text.replace(words, gear.city_key(words))) }
+  if words.is_empty() { value } else { :text(text.replace(words, gear.city_match(words))) }
 }
 
 // A switch's city is compared without any spaces around it, so a whole name in a filter is too.
