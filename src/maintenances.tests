@@ -383,3 +383,25 @@ test "a maintenance that ended before the upgrade can be extended, unless it may
     },
   )
 }
+
+// ## The first and last years
+
+test "an end after the year 9999 is refused, and its last second is mailed as it is" {
+  with_acme(() => {
+    scene.plan_first()
+    too_late = PlanBody { ends_at: "9999-12-31T23:59:59-12:00", switch_ids: [1] }
+    expect scene.extend_to(1, too_late.ends_at).status() == 400
+    expect operator().post("/maintenances", json.encode(too_late)).status() == 400
+
+    expect scene.extend_to(1, "9999-12-31T23:59:59Z").status() == 200
+    expect mail_about(1).lines().has("Until: Fri, 31 Dec 9999 23:59:59 GMT")
+  })
+}
+
+// Sends the maintenance, and returns the text of its one mail.
+fn mail_about(id: Int) -> Text {
+  since = scenarios.checkpoint()
+  expect operator().post("/maintenances/{id}/send", "").int_at("queued") == 1
+  expect scenarios.becomes_true(10s, () => since.outgoing_calls("MAIL").size == 1)
+  since.outgoing_calls("MAIL")[0].body
+}
