@@ -405,3 +405,39 @@ fn mail_about(id: Int) -> Text {
   expect scenarios.becomes_true(10s, () => since.outgoing_calls("MAIL").size == 1)
   since.outgoing_calls("MAIL")[0].body
 }
+
+type TimeInput = start | end | new_end
+
+test "a time is refused just if it's outside the years 0 to 9999, and is otherwise mailed as shown" {
+  input = each(TimeInput.all)
+  (edge, outward) = if input is :start {
+    ("0000-01-01T00:00:00", "+")
+  } else {
+    ("9999-12-31T23:59:59", "-")
+  }
+
+  zone = each("Z", ".999999Z", "+00:01", "-00:01", "+23:59", "-23:59")
+  given = "{edge}{zone}"
+  with_acme(() => {
+    scene.plan_first()
+    usual = PlanBody { switch_ids: [1] }
+    reply = match input {
+      :start =>
+        operator().post("/maintenances", json.encode(PlanBody { ..usual, starts_at: given }))
+      :end => operator().post("/maintenances", json.encode(PlanBody { ..usual, ends_at: given }))
+      :new_end => scene.extend_to(1, given)
+    }
+
+    if reply.status() != 400 {
+      text = mail_about(reply.int_at("id"))
+      for (label, field) in [("From:  ", "starts_at"), ("Until: ", "ends_at")] {
+        mailed = text.lines()
+          .filter_map(line => time.parse_http(try line.strip_prefix(label), Clock.now()))
+        expect mailed.map(moment => Text("{moment}".first_bytes(19)))
+          == [reply.text_at(field).first_bytes(19)]
+      }
+    }
+
+    expect (reply.status() == 400) == zone.starts_with(outward)
+  })
+}
