@@ -35,6 +35,7 @@
 - Its gear and its mailed members can be deleted as soon as it has ended. It's closed to extensions if, since then, gear that it names has been deleted, or a member whose notice for it was `sent` or `unconfirmed`. That 409 comes after all of an extension's other refusals.
 - A rename after a maintenance has ended doesn't close it to extensions. Its audience then goes by the new name.
 - Deletions from before there were extensions weren't recorded. So one that had ended by that upgrade is closed if it names gear that's gone, or if the members' ids have a gap, as any deletion leaves.
+- A maintenance that an older build gave a time outside the years 0 to 9999 keeps it. Its mail gives the nearest time within them.
 - A cancellation can't be undone, and repeating it answers 200 even after the end. It withdraws the waiting notices at once. One whose mail the relay has yet to answer for is settled by that answer, but is withdrawn if it's deferred.
 - For a deletion, a rename, an extension, a cancellation, an overlap and the list of outdated notices, a maintenance ends by the database's clock. For a send, it ends by that or the server's, whichever is ahead.
 - A refusal that may be the relay's own policy or limit, such as `554 5.7.1`, leaves a notice `waiting`, and it's tried about once a minute. Only one that blames the address or the message makes it `refused`.

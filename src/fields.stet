@@ -1,4 +1,5 @@
 // The kinds of input that several routes take.
+import time
 import unicode
 import server/owned
 
@@ -17,6 +18,13 @@ pub type Prose = Text where is_prose(it), "can't have control characters"
 fn is_prose(text: Str) -> Bool {
   text.char_list().all(c => c is '\n' | '\r' | '\t' or not c.is_unsafe_to_print())
 }
+
+// A mail's dates have four digits for the year.
+pub type Time = Moment
+  where first_moment <= it < end_of_9999, "must be in the years 0 to 9999, in UTC"
+
+const first_moment = time.Date { year: 0, month: 1, day: 1 }.start_of_day()
+const end_of_9999 = time.Date { year: 9999, month: 12, day: 31 }.start_of_day() + 24h
 
 // Reads a list's `after` and `limit` from the query string.
 pub type Paging = owned.Wanted<500>

@@ -9,7 +9,7 @@ import server/row_ids { Id }
 import server/tables
 import server/verbs { Verbs }
 import ./access { Operator }
-import ./fields { Name, Paging, Prose }
+import ./fields { Name, Paging, Prose, Time }
 import ./gear { LineCard, Switch }
 import ./impact { Gear }
 import ./notices
@@ -111,8 +111,8 @@ pub fn check_none_depends(edit tx: Tx, depends: sql.Where<Maintenance>) {
 data Plan is Json {
   title: Name,
   details: Prose = "",
-  starts_at: Moment,
-  ends_at: Moment,
+  starts_at: Time,
+  ends_at: Time,
   switch_ids: List<Int> = [],
   line_card_ids: List<Int> = [],
   filter_id: Int,
@@ -162,7 +162,7 @@ fn show_maintenance(_: Operator, id: Int) -> Maintenance {
   error.found(db.find<Maintenance>(Maintenance.rows(), id))
 }
 
-data Extension is Json { ends_at: Moment }
+data Extension is Json { ends_at: Time }
 
 // One of the database's rules also refuses this with 409, if gear or a mailed member that it needs
 // has been deleted since it ended.
