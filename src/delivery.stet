@@ -150,10 +150,15 @@ fn Mailer.deliver(self, job: Job, shutdown: tasks.Notify) {
   // The relay's answer is never dropped, unless the server is stopping.
   claim after Mailer.hand_over returned _ { was_saved(job) or http.is_stopping returned true }
 
+  // Nor is the job reported as done if its mail has yet to go.
+  claim if succeeds {
+    every Mailer.hand_over returned verdict { verdict is not :retry(_) | :busy(_) }
+  }
+
   notice_id = job.value.notice_id
   draft = db.transaction(tx => letter_to_send(edit tx, notice_id)) else return
 
-  // An attempt that began now could have missed the wake.
+  // `shutdown` may have been woken already, and then nothing would cancel the mail.
   if http.is_stopping() { fail error.unavailable("the server is stopping") }
 
   attempt = "{uuid.v4(Random.bytes(16))}"
@@ -216,8 +221,8 @@ fn Mailer.hand_over(self, notice_id: Int, attempt: Str, draft: Letter) -> error.
         and last reserve_if_unchanged(_, notice_id, attempt, draft) returned true
     }
 
-    // If the database keeps the relay waiting, it may hang up, and that would look like a lost
-    // answer.
+    // A relay that's kept waiting may hang up, which after the last line would look like a lost
+    // answer. So a reservation that's this slow breaks the mail off.
     tasks.limit_waits(15s, () => {
       db.transaction(tx => reserve_if_unchanged(edit tx, notice_id, attempt, draft))
         and not tasks.is_canceled()

@@ -82,6 +82,16 @@ test "an answer that comes 20 seconds into an outage is saved, however long that
   })
 }
 
+test "a deferral is saved after an outage that's longer than a try may take" {
+  set_time_limit(120s)
+  with_members(1, () => {
+    lose_database_at_last_line("451 4.3.0 try later", 1s)
+    for _ in 0..4 { wait(10m) }
+    set_peer("sql", :ok)
+    expect becomes_true(2m, () => mailed().size == 1) and becomes_idle(5s) and statuses() == "sent"
+  })
+}
+
 test "a deferral is saved at SIGTERM, if the database is back within five seconds" {
   set_time_limit(120s)
   with_members(1, () => {
