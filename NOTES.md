@@ -1,8 +1,5 @@
 # Notes
 
-## Open questions
-- **Should a try give up sooner on a relay that has a mail's last line, and neither answers nor hangs up?** It waits ten minutes, as SMTP asks. If all of a copy's tries are stuck like that, its other notices wait too, even past the 90 seconds below. Giving up sooner would miss a late `451`, and leave that member unwarned for good.
-
 ## Rules that must always hold
 1. A bundle is affected only when every one of its links is, at one moment. With some of its links affected, its member only loses redundancy.
 2. A mail says "loss of service" exactly when, as things then stand, all of its member's ports and sessions will be down at one moment of the maintenance. So nobody is told that while one of them stays up.
@@ -39,7 +36,7 @@
 - A cancellation can't be undone, and repeating it answers 200 even after the end. It withdraws the waiting notices at once. One whose mail the relay has yet to answer for is settled by that answer, but is withdrawn if it's deferred.
 - For a deletion, a rename, an extension, a cancellation, an overlap and the list of outdated notices, a maintenance ends by the database's clock. For a send, it ends by that or the server's, whichever is ahead.
 - A refusal that may be the relay's own policy or limit, such as `554 5.7.1`, leaves a notice `waiting`, and it's tried about once a minute. Only one that blames the address or the message makes it `refused`.
-- Once the relay will take them, waiting notices start to go out within 90 seconds, and then at the usual speed, whatever it answered before and however often. A copy makes at most eight tries at once, and a deferred address holds up no other.
+- Once the relay will take them, waiting notices start to go out within 90 seconds, and then at the usual speed, whatever it answered before and however often. The limit is that a try waits ten minutes for a relay that has a mail's last line and stays silent, so if all of a copy's tries are stuck like that, its other notices wait too. A copy makes at most eight tries at once, and a deferred address holds up no other.
 - A route server is plugged into one line card, and goes down with it.
 - Filters ignore the case of a city, but not its accents, so "Zurich" doesn't find Zürich. I, İ, ı and i are all one letter, so "istanbul" finds İstanbul. A ß counts as ss. Spaces around a whole city are ignored, but those in a part of one count, as in `starts_with "San "`. With `=`, other text has to match exactly.
 - A filter can have up to 500 comparisons, a request's body up to 64 KiB, and a name or a title is one line of up to 200 characters.
