@@ -5,6 +5,7 @@ import server/scenarios { anonymous, as_user }
 import server/test_db
 import server/two_worlds
 import ./database
+import ./mails { notices_of }
 import ./main
 import ./scene { PlanBody, operator, test_keys, with_sample_exchange, with_server }
 
@@ -32,7 +33,7 @@ test "without the operators' token, only the health check answers" {
     }
 
     expect operator().get("/members").int_at("items.size") == 5
-    expect operator().get("/maintenances/1/notices").int_at("items.size") == 0
+    expect notices_of(1).int_at("items.size") == 0
   })
 }
 

@@ -1,16 +1,14 @@
 import keys
 import server/scenarios { Reply }
-import server/test_db
+import ./mails { becomes_idle, send, try_send }
 import ./model { DrawnMember }
 import ./scene {
-  PlanBody, SessionBody, each_of, operator, taking, test_keys, with_sample_exchange, with_server,
-  with_three_switches,
+  PlanBody, SessionBody, audience_of, each_of, operator, taking, test_keys, with_sample_exchange,
+  with_server, with_three_switches,
 }
 
 with scenarios
 with Keys, keys.KeyChecks = test_keys()
-
-fn audience_of(id: Int) -> Reply { operator().get("/maintenances/{id}/audience") }
 
 // The plan is deleted again, so that it doesn't overlap the next.
 fn audience_for(body: PlanBody) -> Reply {
@@ -37,7 +35,7 @@ test "the audience is split by what each member loses" {
     expect names(audience_for(PlanBody { line_card_ids: [4] })) == ("echo", "acme bolt")
     both = PlanBody { switch_ids: [2], line_card_ids: [1] }
     expect names(audience_for(both)) == ("acme dune", "bolt cirrus")
-    expect operator().get("/maintenances/9/audience").status() == 404
+    expect audience_of(9).status() == 404
   })
 }
 
@@ -129,7 +127,7 @@ test "another maintenance counts whatever its filter, and sessions are judged wi
     expect parts(audience_of(1), "loses_service.0") == expected
 
     since = scenarios.checkpoint()
-    expect operator().post("/maintenances/2/send", "").int_at("queued") == 1
+    expect send(2) == 1
     expect scenarios.becomes_true(
       10s,
       () => since.outgoing_calls("MAIL Core@example.net").size == 1,
@@ -300,12 +298,12 @@ test "each member gets just the mails that a plain model says" (
     var expected = List<(Text, model.Loss)>()
     for one in planned {
       (id, losses) = (one.maintenance.id, one.losses(planned))
-      expect operator().post("/maintenances/{id}/send", "").int_at("queued") == losses.size
-      expect operator().post("/maintenances/{id}/send", "").int_at("queued") == 0
+      expect send(id) == losses.size
+      expect send(id) == 0
       expected += losses.map(loss => (copy one.title, loss))
     }
 
-    expect scenarios.becomes_true(1m, () => test_db.rows("select id from st_jobs").is_empty())
+    expect becomes_idle(1m)
     expect since.outgoing_calls("MAIL").size == expected.size
     for (title, loss) in expected {
       subject =
@@ -341,8 +339,8 @@ test "the outdated notices are those that a plain model says" (
     for at, plan in plans.filter(plan => plan.gear.names_any()) {
       planned.push(plan_for(plan, recorded, "work {at}"))
       told.push(planned[at].losses(planned))
-      expect operator().post("/maintenances/{at + 1}/send", "").status() == 202
-      expect scenarios.becomes_true(1m, () => test_db.rows("select id from st_jobs").is_empty())
+      expect try_send(at + 1).status() == 202
+      expect becomes_idle(1m)
     }
 
     for at in 0..planned.size { planned[at].extend(extra[at]) }

@@ -5,6 +5,10 @@ import server/scenarios {
   Checkpoint, becomes_true, checkpoint, consistently, kill, set_peer, start, wait,
 }
 import server/test_db
+import ./mails {
+  becomes_idle, mails_to, notices_of, problems, recipients, send, send_while_relay_is_down,
+  statuses, try_send,
+}
 import ./scene {
   PlanBody, each_of, in_2035, is_held_by, operator, test_keys, with_acme, with_sample_exchange,
   with_three_switches, with_two_switches,
@@ -27,29 +31,12 @@ fn with_maintenance(steps: fn(Checkpoint)) {
   })
 }
 
-fn send() -> Int { operator().post("/maintenances/1/send", "").int_at("queued") }
-
-// In order of member.
-fn statuses() -> Text {
-  each_of(operator().get("/maintenances/1/notices"), "items", "status")
-}
-
-fn mails_to(since: Checkpoint, name: Str) -> List<scenarios.OutgoingCall> {
-  since.outgoing_calls("MAIL {name}@example.net")
-}
-
-// Each recipient's name, once for every mail that the relay got for them.
-fn recipients(since: Checkpoint) -> Text {
-  names: List<Text> = ["acme", "bolt", "cirrus", "dune", "echo"]
-  names.flat_map(name => mails_to(since, name).map(_ => copy name)).join(" ")
-}
-
 test "each affected member in the filter gets one notice, and nobody else gets any" {
   with_maintenance(since => {
     expect consistently(2s, () => recipients(since) == "")
-    expect send() == 2
-    expect becomes_true(10s, () => statuses() == "sent sent")
-    expect send() == 0
+    expect send(1) == 2
+    expect becomes_true(10s, () => statuses(1) == "sent sent")
+    expect send(1) == 0
     expect consistently(5s, () => recipients(since) == "acme bolt")
 
     expect mails_to(since, "acme")[0].header("subject").contains("loss of redundancy")
@@ -67,14 +54,11 @@ test "each affected member in the filter gets one notice, and nobody else gets a
 
 test "a second maintenance has notices of its own" {
   with_maintenance(since => {
-    _ = send()
-    expect operator()
-        .post("/maintenances/{scene.plan(PlanBody { switch_ids: [2] })}/send", "")
-        .status()
-      == 202
+    _ = send(1)
+    expect try_send(scene.plan(PlanBody { switch_ids: [2] })).status() == 202
     expect becomes_true(10s, () => recipients(since) == "acme acme bolt dune")
-    expect each_of(operator().get("/maintenances/1/notices"), "items", "member_id") == "1 2"
-    expect each_of(operator().get("/maintenances/2/notices"), "items", "member_id") == "1 4"
+    expect each_of(notices_of(1), "items", "member_id") == "1 2"
+    expect each_of(notices_of(2), "items", "member_id") == "1 4"
   })
 }
 
@@ -88,8 +72,8 @@ test "a filter for cities that start with 'San ' doesn't mail a member in Santia
     })
 
     since = checkpoint()
-    _ = send()
-    expect becomes_true(10s, () => not statuses().contains("waiting"))
+    _ = send(1)
+    expect becomes_true(10s, () => not statuses(1).contains("waiting"))
     expect consistently(2s, () => not recipients(since).contains("cirrus"))
     expect recipients(since) == "acme dune"
   })
@@ -98,9 +82,9 @@ test "a filter for cities that start with 'San ' doesn't mail a member in Santia
 test "a maintenance that's over or unknown can't be sent" {
   with_maintenance(_ => {
     scenarios.move_clock(24h)
-    expect operator().post("/maintenances/1/send", "").status() == 409
-    expect operator().post("/maintenances/9/send", "").status() == 404
-    expect operator().get("/maintenances/9/notices").status() == 404
+    expect try_send(1).status() == 409
+    expect try_send(9).status() == 404
+    expect notices_of(9).status() == 404
   })
 }
 
@@ -117,8 +101,8 @@ test "the longest and oddest text that's accepted can be mailed" {
     })
 
     since = checkpoint()
-    expect send() == 1
-    expect becomes_true(10s, () => statuses() == "sent")
+    expect send(1) == 1
+    expect becomes_true(10s, () => statuses(1) == "sent")
     expect recipients(since) == "dune" and mails_to(since, "dune")[0].contains("the end")
   })
 }
@@ -133,8 +117,8 @@ test "a filter with as many terms as are allowed can be sent" {
       filter_id: scene.add_filter("long", terms[..500].join(" or ")),
     })
 
-    expect send() == 1
-    expect becomes_true(10s, () => statuses() == "sent")
+    expect send(1) == 1
+    expect becomes_true(10s, () => statuses(1) == "sent")
   })
 }
 
@@ -149,8 +133,8 @@ test "a mail follows the joint judgment, and gives the other maintenance's whole
     _ = scene.plan(PlanBody { ..scene.taking(1, "02:00", "04:00"), details: "Call us." })
     _ = scene.plan(PlanBody { ..scene.taking(2, "03:00", "05:00"), title: "Move", details: "Hush" })
     since = checkpoint()
-    expect send() == 2
-    expect becomes_true(10s, () => statuses() == "sent sent")
+    expect send(1) == 2
+    expect becomes_true(10s, () => statuses(1) == "sent sent")
     expect since.outgoing_calls("MAIL").size == 2
     expect mails_to(since, "Acme")[0].header("subject").contains("loss of service")
     expect mails_to(since, "Bolt")[0].header("subject").contains("loss of redundancy")
@@ -174,8 +158,8 @@ test "a mail says nothing of a maintenance that begins as its own ends" {
     scene.plan_first()
     _ = scene.plan(scene.taking(2, "04:00", "05:00"))
     since = checkpoint()
-    expect send() == 2
-    expect becomes_true(10s, () => statuses() == "sent sent")
+    expect send(1) == 2
+    expect becomes_true(10s, () => statuses(1) == "sent sent")
     for at, name in ["Acme", "Bolt"] {
       expect text_to(since, name) == """
         To {name} (AS{64501 + at}),
@@ -201,15 +185,15 @@ test "a mail says nothing of a maintenance that begins as its own ends" {
 test "notices wait for a relay that's down, even across a restart" {
   with_maintenance(since => {
     set_peer("smtp", :down)
-    _ = send()
+    _ = send(1)
     wait(10s)
-    expect statuses() == "waiting waiting"
-    expect operator().get("/maintenances/1/notices").contains("problem")
+    expect statuses(1) == "waiting waiting"
+    expect notices_of(1).contains("problem")
 
     kill()
     set_peer("smtp", :ok)
     start([])
-    expect becomes_true(5m, () => statuses() == "sent sent")
+    expect becomes_true(5m, () => statuses(1) == "sent sent")
     expect recipients(since) == "acme bolt"
   })
 }
@@ -223,7 +207,7 @@ test "notices outlast a relay that's down for days" {
       filter_id: scene.add_filter("all", "true"),
     })
 
-    expect send_while_relay_is_down() == 2
+    expect send_while_relay_is_down(1) == 2
     for _ in 0..14 {
       scenarios.move_clock(12h)
       wait(2m, jumps: 4)
@@ -231,57 +215,57 @@ test "notices outlast a relay that's down for days" {
 
     set_peer("smtp", :ok)
     wait(30m, jumps: 30)
-    expect statuses() == "sent sent"
+    expect statuses(1) == "sent sent"
   })
 }
 
 test "a mail that the relay took but never confirmed isn't sent again" {
   with_maintenance(since => {
     set_peer("smtp", each(:drop, :stall))
-    _ = send()
+    _ = send(1)
     expect becomes_true(10s, () => recipients(since) == "acme bolt")
     set_peer("smtp", :ok)
     wait(20m, jumps: 20)
-    expect send() == 0
+    expect send(1) == 0
     expect consistently(5s, () => recipients(since) == "acme bolt")
-    expect statuses() == "unconfirmed unconfirmed"
+    expect statuses(1) == "unconfirmed unconfirmed"
   })
 }
 
 test "a crash while the relay has the mail doesn't lead to a second copy" {
   with_maintenance(since => {
     set_peer("smtp", :slow(5s))
-    _ = send()
-    expect becomes_true(1m, () => statuses() == "unconfirmed unconfirmed")
+    _ = send(1)
+    expect becomes_true(1m, () => statuses(1) == "unconfirmed unconfirmed")
     wait(1s)
     kill()
     set_peer("smtp", :ok)
     start([])
     wait(2m)
-    expect recipients(since) == "acme bolt" and statuses() == "unconfirmed unconfirmed"
+    expect recipients(since) == "acme bolt" and statuses(1) == "unconfirmed unconfirmed"
   })
 }
 
 test "a deferred mail is tried again" {
   with_maintenance(since => {
     set_peer("smtp", :status(451))
-    _ = send()
+    _ = send(1)
     wait(10s)
-    expect statuses() == "waiting waiting"
+    expect statuses(1) == "waiting waiting"
 
     set_peer("smtp", :ok)
     wait(10m, jumps: 20)
-    expect statuses() == "sent sent" and recipients(since) == "acme bolt"
+    expect statuses(1) == "sent sent" and recipients(since) == "acme bolt"
   })
 }
 
 test "a mail that the relay refuses is listed" {
   with_maintenance(since => {
     set_peer("smtp", :status(550))
-    _ = send()
+    _ = send(1)
     wait(10s)
-    expect statuses() == "refused refused" and recipients(since) == ""
-    expect operator().get("/maintenances/1/notices").text_at("items.0.problem").contains("550")
+    expect statuses(1) == "refused refused" and recipients(since) == ""
+    expect notices_of(1).text_at("items.0.problem").contains("550")
   })
 }
 
@@ -297,71 +281,64 @@ fn change_port(id: Int, port: scene.PortBody) {
   expect operator().put("/ports/{id}", json.encode(port)).status() == 200
 }
 
-fn send_while_relay_is_down() -> Int {
-  set_peer("smtp", :down)
-  queued = send()
-  wait(2s)
-  queued
-}
-
 test "sending again reaches only those who have joined the audience" {
   with_maintenance(since => {
-    _ = send()
-    expect becomes_true(10s, () => statuses() == "sent sent")
+    _ = send(1)
+    expect becomes_true(10s, () => statuses(1) == "sent sent")
 
     change_port(5, scene.PortBody { line_card_id: 1, number: 3, speed_mbps: 100_000 })
     change_port(4, scene.PortBody { line_card_id: 2, number: 2 })
     change_email(1, "acme", "echo@example.net")
-    expect send() == 1
-    expect becomes_true(10s, () => statuses() == "sent sent sent")
+    expect send(1) == 1
+    expect becomes_true(10s, () => statuses(1) == "sent sent sent")
     expect recipients(since) == "acme bolt cirrus"
   })
 }
 
 test "a member who's deleted after the maintenance takes only its own notice with it" {
   with_maintenance(since => {
-    _ = send()
-    expect becomes_true(10s, () => statuses() == "sent sent")
+    _ = send(1)
+    expect becomes_true(10s, () => statuses(1) == "sent sent")
     scenarios.move_clock(24h)
     expect operator().delete("/members/1").status() == 204
-    expect statuses() == "sent" and recipients(since) == "acme bolt"
+    expect statuses(1) == "sent" and recipients(since) == "acme bolt"
   })
 }
 
 test "a refused notice can be sent again, to a corrected address" {
   with_maintenance(since => {
     set_peer("smtp", :status(550))
-    _ = send()
-    expect becomes_true(10s, () => statuses() == "refused refused")
+    _ = send(1)
+    expect becomes_true(10s, () => statuses(1) == "refused refused")
 
     set_peer("smtp", :ok)
     change_email(1, "acme", "noc@example.net")
-    expect send() == 2
-    expect becomes_true(1m, () => statuses() == "sent sent")
+    expect send(1) == 2
+    expect becomes_true(1m, () => statuses(1) == "sent sent")
     expect recipients(since) == "bolt" and mails_to(since, "noc").size == 1
   })
 }
 
 test "a refused notice shows the address that was refused, and not the one it was queued with" {
   with_maintenance(_ => {
-    expect send_while_relay_is_down() == 2
+    expect send_while_relay_is_down(1) == 2
     change_email(1, "acme", "typo@example.net")
 
     set_peer("smtp", :status(550))
-    expect becomes_true(5m, () => statuses() == "refused refused")
-    expect operator().get("/maintenances/1/notices").text_at("items.0.email") == "typo@example.net"
+    expect becomes_true(5m, () => statuses(1) == "refused refused")
+    expect notices_of(1).text_at("items.0.email") == "typo@example.net"
   })
 }
 
 test "whatever the relay does, a notice shows the address and impact of the mail last tried" {
   with_maintenance(_ => {
-    expect send_while_relay_is_down() == 2
+    expect send_while_relay_is_down(1) == 2
     change_email(2, "bolt", "noc@example.net")
     change_port(4, scene.PortBody { line_card_id: 2, number: 2 })
 
     set_peer("smtp", each(:ok, :down, :drop, :status(451), :status(550)))
     wait(2m, jumps: 12)
-    listed = operator().get("/maintenances/1/notices")
+    listed = notices_of(1)
     expect each_of(listed, "items", "email") == "acme@example.net noc@example.net"
     expect each_of(listed, "items", "impact") == "loses_redundancy loses_redundancy"
   })
@@ -369,53 +346,53 @@ test "whatever the relay does, a notice shows the address and impact of the mail
 
 test "a notice that has waited says what's true when it's mailed" {
   with_maintenance(since => {
-    expect send_while_relay_is_down() == 2
+    expect send_while_relay_is_down(1) == 2
     change_port(4, scene.PortBody { line_card_id: 2, number: 2 })
     expect operator().delete("/members/1").status() == 204
 
     set_peer("smtp", :ok)
-    expect becomes_true(5m, () => statuses() == "sent")
+    expect becomes_true(5m, () => statuses(1) == "sent")
     expect recipients(since) == "bolt"
     expect mails_to(since, "bolt")[0].header("subject").contains("loss of redundancy")
-    expect operator().get("/maintenances/1/notices").text_at("items.0.impact") == "loses_redundancy"
+    expect notices_of(1).text_at("items.0.impact") == "loses_redundancy"
   })
 }
 
 test "a member who leaves the filter while its notice waits isn't mailed until it's back" {
   with_maintenance(since => {
     change_port(5, scene.PortBody { line_card_id: 1, number: 3, speed_mbps: 100_000 })
-    expect send_while_relay_is_down() == 3
+    expect send_while_relay_is_down(1) == 3
     change_port(5, scene.PortBody { line_card_id: 1, number: 3, speed_mbps: 10_000 })
 
     set_peer("smtp", :ok)
-    expect becomes_true(5m, () => statuses() == "sent sent withdrawn")
-    expect send() == 0 and recipients(since) == "acme bolt"
+    expect becomes_true(5m, () => statuses(1) == "sent sent withdrawn")
+    expect send(1) == 0 and recipients(since) == "acme bolt"
 
     change_port(5, scene.PortBody { line_card_id: 1, number: 3, speed_mbps: 100_000 })
-    expect send() == 1
+    expect send(1) == 1
     expect becomes_true(10s, () => recipients(since) == "acme bolt cirrus")
   })
 }
 
 test "withdrawing one notice leaves the others to be mailed" {
   with_maintenance(since => {
-    expect send_while_relay_is_down() == 2
+    expect send_while_relay_is_down(1) == 2
     expect operator().delete("/sessions/1").status() == 204
     expect operator().delete("/ports/1").status() == 204
-    expect becomes_true(5m, () => statuses() == "withdrawn waiting")
+    expect becomes_true(5m, () => statuses(1) == "withdrawn waiting")
 
     set_peer("smtp", :ok)
-    expect becomes_true(5m, () => statuses() == "withdrawn sent")
+    expect becomes_true(5m, () => statuses(1) == "withdrawn sent")
     expect recipients(since) == "bolt"
   })
 }
 
 test "a notice that's still waiting when the maintenance ends is withdrawn" {
   with_maintenance(since => {
-    expect send_while_relay_is_down() == 2
+    expect send_while_relay_is_down(1) == 2
     scenarios.move_clock(24h)
     set_peer("smtp", :ok)
-    expect becomes_true(5m, () => statuses() == "withdrawn withdrawn")
+    expect becomes_true(5m, () => statuses(1) == "withdrawn withdrawn")
     expect recipients(since) == ""
   })
 }
@@ -433,13 +410,13 @@ test "a member who may have its notice can't be deleted, so it isn't mailed agai
     _ = scene.plan(PlanBody { ..in_2035, switch_ids: [1] })
     since = checkpoint()
     set_peer("smtp", relay)
-    expect send() == 1
-    expect becomes_true(10s, () => statuses() == status and recipients(since) == "acme")
+    expect send(1) == 1
+    expect becomes_true(10s, () => statuses(1) == status and recipients(since) == "acme")
 
     expect is_held_by(operator().delete("/members/1"), 1)
     expect operator().get("/members/1/ports").int_at("items.size") == 1
-    expect statuses() == status
-    expect operator().post("/maintenances/1/send", "").body == `{"queued":0}`
+    expect statuses(1) == status
+    expect try_send(1).body == `{"queued":0}`
     expect consistently(2s, () => recipients(since) == "acme")
   })
 }
@@ -449,14 +426,14 @@ test "a member whose notice was refused can be deleted, and gets one mail once i
     _ = scene.plan(PlanBody { ..in_2035, switch_ids: [1] })
     since = checkpoint()
     set_peer("smtp", :status(550))
-    expect send() == 1
-    expect becomes_true(10s, () => statuses() == "refused")
+    expect send(1) == 1
+    expect becomes_true(10s, () => statuses(1) == "refused")
     expect operator().delete("/members/1").status() == 204
 
     set_peer("smtp", :ok)
     record_acme_again("noc@example.net")
-    expect send() == 1
-    expect becomes_true(1m, () => statuses() == "sent")
+    expect send(1) == 1
+    expect becomes_true(1m, () => statuses(1) == "sent")
     expect since.outgoing_calls("MAIL").size == 1 and mails_to(since, "noc").size == 1
   })
 }
@@ -469,8 +446,8 @@ test "once a maintenance has ended, its members and its gear can be deleted" {
       line_card_ids: [1],
     })
 
-    expect send() == 1
-    expect becomes_true(3s, () => statuses() == "sent")
+    expect send(1) == 1
+    expect becomes_true(3s, () => statuses(1) == "sent")
     expect is_held_by(operator().delete("/members/1"), 1)
 
     wait(5s)
@@ -523,7 +500,7 @@ test "however often a member is recorded again, it gets no second notice" (round
       )
 
       for at, is_sent in round.sends {
-        if is_sent { _ = operator().post("/maintenances/{at + 1}/send", "") }
+        if is_sent { _ = try_send(at + 1) }
       }
 
       wait(1s)
@@ -533,9 +510,9 @@ test "however often a member is recorded again, it gets no second notice" (round
     }
 
     set_peer("smtp", :ok)
-    for id in 1..3 { _ = operator().post("/maintenances/{id}/send", "") }
+    for id in 1..3 { _ = try_send(id) }
     scenarios.move_clock(10m)
-    expect becomes_true(10m, () => test_db.rows("select id from st_jobs").is_empty())
+    expect becomes_idle(10m)
     expect acme_mails_about(since, "short") <= 1 and acme_mails_about(since, "long") == 1
   })
 }
@@ -547,14 +524,14 @@ test "a member who's recorded again while its notice goes out gets one mail" {
     since = checkpoint()
     simulate(only: [], () => {
       _ = tasks.map_index(2, at => {
-        _ = send()
+        _ = send(1)
         if at == 0 { try_to_replace_acme() }
       })
     })
 
-    _ = send()
-    expect becomes_true(10m, () => test_db.rows("select id from st_jobs").is_empty())
-    expect statuses() == "sent" and recipients(since) == "acme"
+    _ = send(1)
+    expect becomes_idle(10m)
+    expect statuses(1) == "sent" and recipients(since) == "acme"
   })
 }
 
@@ -562,8 +539,8 @@ test "a copy whose clock is behind doesn't mail a member who was recorded again 
   with_acme(() => {
     _ = scene.plan(PlanBody { switch_ids: [1] })
     since = checkpoint()
-    _ = send()
-    expect becomes_true(10s, () => statuses() == "sent")
+    _ = send(1)
+    expect becomes_true(10s, () => statuses(1) == "sent")
     scenarios.move_clock(24h)
     expect operator().delete("/members/1").status() == 204
     record_acme_again("acme@example.net")
@@ -591,7 +568,7 @@ fn with_mail_under_way(to: Str = "acme", steps: fn(Checkpoint)) {
     kill()
     scenarios.listen_at("relay", 2525)
     start(["SMTP=127.0.0.1:2525", "SMTP_TLS=false"])
-    expect send() == 1
+    expect send(1) == 1
     expect answer("220 relay").starts_with("EHLO") and answer("250 relay").starts_with("MAIL")
     expect answer("250 ok").starts_with("RCPT") and answer("250 ok").starts_with("DATA")
     steps(checkpoint())
@@ -615,7 +592,7 @@ test "a mail is broken off if its member leaves the filter at the last moment" {
   with_mail_under_way(_ => {
     change_email(1, "renamed", "acme@example.net")
     expect not completes_mail()
-    expect statuses() == "withdrawn"
+    expect statuses(1) == "withdrawn"
   })
 }
 
@@ -624,9 +601,9 @@ test "a mail is broken off and written again if its address changes at the last 
     change_email(1, "acme", "noc@example.net")
     expect not completes_mail()
     restart_with_working_relay()
-    expect becomes_true(10m, () => statuses() == "sent")
+    expect becomes_true(10m, () => statuses(1) == "sent")
     expect recipients(since) == "" and mails_to(since, "noc").size == 1
-    expect operator().get("/maintenances/1/notices").text_at("items.0.email") == "noc@example.net"
+    expect notices_of(1).text_at("items.0.email") == "noc@example.net"
   })
 }
 
@@ -634,7 +611,7 @@ test "a mail is broken off and written again if its address changes at the last 
 fn rewritten_mail(since: Checkpoint, name: Str) -> scenarios.OutgoingCall {
   expect not completes_mail()
   restart_with_working_relay()
-  expect becomes_true(10m, () => statuses() == "sent")
+  expect becomes_true(10m, () => statuses(1) == "sent")
   expect recipients(since) == name
   mails_to(since, name)[0]
 }
@@ -643,7 +620,7 @@ test "a member who gains a working port at the last moment isn't told that it'll
   with_mail_under_way("bolt", since => {
     _ = scene.add_port(2, scene.PortBody { line_card_id: 2, number: 9 })
     expect rewritten_mail(since, "bolt").header("subject").contains("loss of redundancy")
-    expect operator().get("/maintenances/1/notices").text_at("items.0.impact") == "loses_redundancy"
+    expect notices_of(1).text_at("items.0.impact") == "loses_redundancy"
   })
 }
 
@@ -674,7 +651,7 @@ test "a mail is broken off if its member moves off the gear at the last moment" 
   with_mail_under_way("cirrus", _ => {
     change_port(5, scene.PortBody { line_card_id: 2, number: 3 })
     expect not completes_mail()
-    expect statuses() == "withdrawn"
+    expect statuses(1) == "withdrawn"
   })
 }
 
@@ -690,18 +667,18 @@ test "a member can't be deleted while the relay is yet to answer for its mail" {
     expect completes_mail()
     expect is_held_by(operator().delete("/members/1"), 1)
     _ = answer("250 ok")
-    expect becomes_true(5s, () => statuses() == "sent")
+    expect becomes_true(5s, () => statuses(1) == "sent")
   })
 }
 
 test "a mail that's deferred after its last line is tried again" {
   with_mail_under_way(since => {
-    expect completes_mail() and statuses() == "unconfirmed"
+    expect completes_mail() and statuses(1) == "unconfirmed"
     _ = answer("451 try later")
-    expect becomes_true(5s, () => statuses() == "waiting")
+    expect becomes_true(5s, () => statuses(1) == "waiting")
     restart_with_working_relay()
     wait(10m, jumps: 20)
-    expect statuses() == "sent" and recipients(since) == "acme"
+    expect statuses(1) == "sent" and recipients(since) == "acme"
   })
 }
 
@@ -716,7 +693,7 @@ test "a mail that's deferred after its last line, while the database is away, is
     wait(10s)
     restart_with_working_relay()
     wait(10m, jumps: 20)
-    expect statuses() == "sent" and recipients(since) == "acme"
+    expect statuses(1) == "sent" and recipients(since) == "acme"
   })
 }
 
@@ -734,7 +711,7 @@ test "each answer of the relay's is acted on, even if the database is away when 
     wait(30s)
     restart_with_working_relay()
     wait(10m, jumps: 20)
-    expect (statuses(), mails_to(since, "acme").size) == (status, mails)
+    expect (statuses(1), mails_to(since, "acme").size) == (status, mails)
   })
 }
 
@@ -742,10 +719,10 @@ test "a mail that's refused after its last line can be sent again" {
   with_mail_under_way(since => {
     expect completes_mail()
     _ = answer("552 5.3.4 too large")
-    expect becomes_true(5s, () => statuses() == "refused")
+    expect becomes_true(5s, () => statuses(1) == "refused")
     restart_with_working_relay()
-    expect send() == 1
-    expect becomes_true(1m, () => statuses() == "sent")
+    expect send(1) == 1
+    expect becomes_true(1m, () => statuses(1) == "sent")
     expect recipients(since) == "acme"
   })
 }
@@ -754,7 +731,7 @@ test "a crash before the mail's last line doesn't lose the notice" {
   with_mail_under_way(since => {
     kill()
     start(["SMTP={scenarios.mail_relay_address("smtp")}", "SMTP_TLS=true"])
-    expect becomes_true(5m, () => statuses() == "sent")
+    expect becomes_true(5m, () => statuses(1) == "sent")
     expect recipients(since) == "acme"
   })
 }
@@ -770,33 +747,25 @@ test "an attempt leaves alone a notice that another has reserved" {
     }
 
     expect not completes_mail()
-    expect consistently(5s, () => statuses() == "unconfirmed")
+    expect consistently(5s, () => statuses(1) == "unconfirmed")
   })
 }
 
 // ## When the maintenance is cancelled
-
-fn problems() -> Text {
-  each_of(operator().get("/maintenances/1/notices"), "items", "problem")
-}
-
-fn becomes_idle() -> Bool {
-  becomes_true(10m, () => test_db.rows("select id from st_jobs").is_empty())
-}
 
 test "a cancellation withdraws its own waiting notices at once, and they're never mailed" {
   with_three_switches(() => {
     scene.plan_first()
     _ = scene.plan(PlanBody { ..scene.taking(3, "02:00", "04:00"), title: "Other" })
     since = checkpoint()
-    expect send_while_relay_is_down() == 2
-    expect operator().post("/maintenances/2/send", "").int_at("queued") == 1
+    expect send_while_relay_is_down(1) == 2
+    expect send(2) == 1
     expect scene.cancel(1).status() == 200
-    expect statuses() == "withdrawn withdrawn"
-    expect problems() == "the maintenance was cancelled the maintenance was cancelled"
+    expect statuses(1) == "withdrawn withdrawn"
+    expect problems(1) == "the maintenance was cancelled the maintenance was cancelled"
 
     set_peer("smtp", :ok)
-    expect becomes_idle() and statuses() == "withdrawn withdrawn"
+    expect becomes_idle(10m) and statuses(1) == "withdrawn withdrawn"
     expect since.outgoing_calls("MAIL").map(mail => Text(mail.header("subject")))
       == ["Maintenance, loss of redundancy: Other"]
   })
@@ -807,13 +776,13 @@ test "a cancellation leaves other notices as they are, and mails nobody" {
     each((scenarios.PeerResponse.ok, "sent"), (:drop, "unconfirmed"), (:status(550), "refused"))
   with_maintenance(_ => {
     set_peer("smtp", relay)
-    _ = send()
-    expect becomes_idle() and statuses() == "{status} {status}"
+    _ = send(1)
+    expect becomes_idle(10m) and statuses(1) == "{status} {status}"
 
-    (before, since) = (operator().get("/maintenances/1/notices").body, checkpoint())
+    (before, since) = (notices_of(1).body, checkpoint())
     expect scene.cancel(1).status() == 200
     expect consistently(2s, () => recipients(since) == "")
-    expect operator().get("/maintenances/1/notices").body == before
+    expect notices_of(1).body == before
   })
 }
 
@@ -822,8 +791,8 @@ test "a cancellation frees a mailed member, who isn't mailed again if it's recor
   with_acme(() => {
     for _ in 0..2 { _ = scene.plan(PlanBody { ..in_2035, switch_ids: [1] }) }
     set_peer("smtp", relay)
-    for id in 1..3 { _ = operator().post("/maintenances/{id}/send", "") }
-    expect becomes_idle() and statuses() == status
+    for id in 1..3 { _ = try_send(id) }
+    expect becomes_idle(10m) and statuses(1) == status
 
     since = checkpoint()
     for id in 1..3 {
@@ -833,7 +802,7 @@ test "a cancellation frees a mailed member, who isn't mailed again if it's recor
 
     expect operator().delete("/members/1").status() == 204
     record_acme_again("acme@example.net")
-    expect operator().post("/maintenances/1/send", "").status() == 409
+    expect try_send(1).status() == 409
     expect consistently(2s, () => recipients(since) == "")
   })
 }
@@ -842,8 +811,8 @@ test "a mail is broken off if its maintenance is cancelled at the last moment" {
   with_mail_under_way(_ => {
     expect scene.cancel(1).status() == 200
     expect not completes_mail()
-    expect becomes_idle()
-    expect statuses() == "withdrawn" and problems().contains("cancelled")
+    expect becomes_idle(10m)
+    expect statuses(1) == "withdrawn" and problems(1).contains("cancelled")
   })
 }
 
@@ -853,7 +822,7 @@ test "a mail that the relay has yet to answer for is settled, but never tried ag
     each(("250 ok", "sent"), ("451 later", "withdrawn"), ("552 5.3.4 too large", "refused"))
   with_mail_under_way(since => {
     expect completes_mail()
-    expect scene.cancel(1).status() == 200 and statuses() == "unconfirmed"
+    expect scene.cancel(1).status() == 200 and statuses(1) == "unconfirmed"
 
     is_database_away = each(false, true)
     if is_database_away { set_peer("sql", :down) }
@@ -863,12 +832,12 @@ test "a mail that the relay has yet to answer for is settled, but never tried ag
       set_peer("sql", :ok)
     }
 
-    expect becomes_true(1m, () => statuses() != "unconfirmed")
-    expect statuses() == status
-    if status == "withdrawn" { expect problems().contains("cancelled") }
+    expect becomes_true(1m, () => statuses(1) != "unconfirmed")
+    expect statuses(1) == status
+    if status == "withdrawn" { expect problems(1).contains("cancelled") }
 
     restart_with_working_relay()
-    expect becomes_idle() and statuses() == status and recipients(since) == ""
+    expect becomes_idle(10m) and statuses(1) == status and recipients(since) == ""
   })
 }
 
@@ -877,23 +846,23 @@ test "however a send races a cancellation, only mail that was already handed ove
   with_maintenance(since => {
     is_sent_first = each(false, true)
     answered = simulate(only: [], () => {
-      if is_sent_first { _ = send() }
+      if is_sent_first { _ = send(1) }
       tasks.map_index(3, at => {
         if at == 0 {
-          expect operator().post("/maintenances/1/send", "").status() is 202 | 409
+          expect try_send(1).status() is 202 | 409
           return ""
         }
 
         expect scene.cancel(1).status() == 200
-        statuses()
+        statuses(1)
       })
     })
 
-    expect becomes_idle()
-    for listed in answered[1..] { expect listed.replace("unconfirmed", "sent") == statuses() }
+    expect becomes_idle(10m)
+    for listed in answered[1..] { expect listed.replace("unconfirmed", "sent") == statuses(1) }
 
-    expect statuses().words().all(status => status == "sent" or status == "withdrawn")
-    expect since.outgoing_calls("MAIL").size == statuses().count("sent")
+    expect statuses(1).words().all(status => status == "sent" or status == "withdrawn")
+    expect since.outgoing_calls("MAIL").size == statuses(1).count("sent")
   })
 }
 
@@ -910,9 +879,9 @@ test "an extension mails nobody, and a send then gives the latest end" {
     scene.plan_first()
     since = checkpoint()
     for end in ["05:00", "05:00", "05:30"] { expect scene.extend(1, end).status() == 200 }
-    expect consistently(2s, () => ends_mailed(since) == "") and statuses() == ""
+    expect consistently(2s, () => ends_mailed(since) == "") and statuses(1) == ""
 
-    expect send() == 2 and becomes_idle()
+    expect send(1) == 2 and becomes_idle(10m)
     expect ends_mailed(since) == "05:30:00 GMT, 05:30:00 GMT"
   })
 }
@@ -921,11 +890,11 @@ test "notices that wait through an extension are mailed with the new end" {
   with_two_switches(() => {
     scene.plan_first()
     since = checkpoint()
-    expect send_while_relay_is_down() == 2
-    expect scene.extend(1, "05:00").status() == 200 and statuses() == "waiting waiting"
+    expect send_while_relay_is_down(1) == 2
+    expect scene.extend(1, "05:00").status() == 200 and statuses(1) == "waiting waiting"
 
     set_peer("smtp", :ok)
-    expect becomes_idle() and ends_mailed(since) == "05:00:00 GMT, 05:00:00 GMT"
+    expect becomes_idle(10m) and ends_mailed(since) == "05:00:00 GMT, 05:00:00 GMT"
   })
 }
 
@@ -934,14 +903,14 @@ test "an extension leaves notices as they are" {
     each((scenarios.PeerResponse.ok, "sent"), (:drop, "unconfirmed"), (:status(550), "refused"))
   with_maintenance(_ => {
     set_peer("smtp", relay)
-    _ = send()
-    expect becomes_idle() and statuses() == "{status} {status}"
+    _ = send(1)
+    expect becomes_idle(10m) and statuses(1) == "{status} {status}"
 
-    (before, since) = (operator().get("/maintenances/1/notices").body, checkpoint())
+    (before, since) = (notices_of(1).body, checkpoint())
     set_peer("smtp", :ok)
     expect scene.extend(1, "05:00").status() == 200
     expect consistently(2s, () => recipients(since) == "")
-    expect operator().get("/maintenances/1/notices").body == before
+    expect notices_of(1).body == before
   })
 }
 
@@ -956,11 +925,11 @@ test "a mail is broken off and written again if its maintenance is extended at t
 test "a mail that was handed over before an extension has the new end if it's tried again" {
   with_mail_under_way(since => {
     expect completes_mail()
-    expect scene.extend(1, "05:00").status() == 200 and statuses() == "unconfirmed"
+    expect scene.extend(1, "05:00").status() == 200 and statuses(1) == "unconfirmed"
     _ = answer("451 try later")
-    expect becomes_true(5s, () => statuses() == "waiting")
+    expect becomes_true(5s, () => statuses(1) == "waiting")
     restart_with_working_relay()
-    expect becomes_idle() and ends_mailed(since) == "05:00:00 GMT"
+    expect becomes_idle(10m) and ends_mailed(since) == "05:00:00 GMT"
   })
 }
 
@@ -980,7 +949,7 @@ test "an attempt that read the old end can't reserve its notice once an extensio
       seen = simulate(only: [], () => tasks.map_index(2, at => {
         if at == 0 {
           expect scene.extend(extended_id, "06:00").status() == 200
-          return statuses()
+          return statuses(1)
         }
 
         db.transaction(tx => {
@@ -1003,12 +972,12 @@ test "once a maintenance that has ended is extended, it can be sent and cancelle
     _ = scene.plan(PlanBody { starts_at: "{Clock.now() - 1m}", ends_at, switch_ids: [1] })
     since = checkpoint()
     wait(5s)
-    expect operator().post("/maintenances/1/send", "").status() == 409
+    expect try_send(1).status() == 409
     expect scene.extend_to(1, ends_at).status() == 400
 
     expect scene.extend(1, "05:00").status() == 200
-    expect operator().post("/maintenances/1/send", "").body == `{"queued":2}`
-    expect becomes_idle() and ends_mailed(since) == "05:00:00 GMT, 05:00:00 GMT"
+    expect try_send(1).body == `{"queued":2}`
+    expect becomes_idle(10m) and ends_mailed(since) == "05:00:00 GMT, 05:00:00 GMT"
     expect is_held_by(operator().delete("/members/1"), 1)
     expect scene.cancel(1).status() == 200
   })
@@ -1016,14 +985,14 @@ test "once a maintenance that has ended is extended, it can be sent and cancelle
 
 test "a notice that was withdrawn at the end goes out at the first send after an extension" {
   with_maintenance(since => {
-    expect send_while_relay_is_down() == 2
+    expect send_while_relay_is_down(1) == 2
     scenarios.move_clock(24h)
     set_peer("smtp", :ok)
-    expect becomes_idle() and statuses() == "withdrawn withdrawn"
+    expect becomes_idle(10m) and statuses(1) == "withdrawn withdrawn"
 
     expect scene.extend(1, "05:00").status() == 200
-    expect consistently(2s, () => recipients(since) == "") and statuses() == "withdrawn withdrawn"
-    expect send() == 2 and becomes_idle()
+    expect consistently(2s, () => recipients(since) == "") and statuses(1) == "withdrawn withdrawn"
+    expect send(1) == 2 and becomes_idle(10m)
     expect ends_mailed(since) == "05:00:00 GMT, 05:00:00 GMT"
   })
 }
@@ -1042,7 +1011,7 @@ test "a member who's recorded again after the end gets no second notice by an ex
 
     since = checkpoint()
     set_peer("smtp", relay)
-    _ = send()
+    _ = send(1)
     wait(2s)
     scenarios.move_clock(24h)
     expect operator().delete("/members/1").status() == 204
@@ -1051,15 +1020,15 @@ test "a member who's recorded again after the end gets no second notice by an ex
     set_peer("smtp", :ok)
     expect scene.extend(1, "05:00").status() == if may_have_it { 409 } else { 200 }
     expect scene.extend(2, "05:00").status() == 200
-    _ = operator().post("/maintenances/1/send", "")
-    expect becomes_idle() and acme_mails_about(since, "work 1") == 1
+    _ = try_send(1)
+    expect becomes_idle(10m) and acme_mails_about(since, "work 1") == 1
   })
 }
 
 test "of an extension and a deletion of its mailed member at the same time, exactly one is saved" {
   with_acme(() => {
     _ = scene.plan(PlanBody { switch_ids: [1] })
-    expect send() == 1 and becomes_idle()
+    expect send(1) == 1 and becomes_idle(10m)
     scenarios.move_clock(24h)
     replies = simulate(only: [], () => tasks.map_index(2, at => {
       if at == 0 { scene.extend(1, "05:00") } else { operator().delete("/members/1") }
@@ -1082,7 +1051,7 @@ fn with_relay_greeted(settings: [Text], steps: fn()) {
     kill()
     scenarios.listen_at("relay", 2525)
     start(settings + ["SMTP=127.0.0.1:2525"])
-    expect send() == 1
+    expect send(1) == 1
     expect answer("220 relay").starts_with("EHLO")
     steps()
   })
@@ -1092,9 +1061,9 @@ test "a relay with no TLS is given no mail unless SMTP_TLS is false" {
   settings: List<Text> = each([], [Text("SMTP_TLS=true")])
   with_relay_greeted(settings, () => {
     expect answer("250 relay") == ""
-    expect becomes_true(10s, () => operator().get("/maintenances/1/notices").contains("problem"))
-    expect statuses() == "waiting"
-    expect operator().get("/maintenances/1/notices").text_at("items.0.problem").contains("TLS")
+    expect becomes_true(10s, () => notices_of(1).contains("problem"))
+    expect statuses(1) == "waiting"
+    expect notices_of(1).text_at("items.0.problem").contains("TLS")
   })
 }
 
@@ -1108,7 +1077,7 @@ test "with SMTP_LOGIN, the server signs in to the relay once it has TLS" {
     expect answer("250 ok").starts_with("RCPT") and answer("250 ok").starts_with("DATA")
     expect completes_mail()
     _ = answer("250 ok")
-    expect becomes_true(5s, () => statuses() == "sent")
+    expect becomes_true(5s, () => statuses(1) == "sent")
   })
 }
 
@@ -1126,9 +1095,9 @@ test "the server won't start with a login that would be sent without TLS" {
 
 test "operators who send at the same time queue each notice once" {
   with_maintenance(since => {
-    queued = simulate(only: [], () => tasks.map_index(3, _ => send()))
+    queued = simulate(only: [], () => tasks.map_index(3, _ => send(1)))
     expect queued.sum() == 2
-    expect becomes_true(1m, () => statuses() == "sent sent")
+    expect becomes_true(1m, () => statuses(1) == "sent sent")
     expect consistently(2s, () => recipients(since) == "acme bolt")
   })
 }
@@ -1137,15 +1106,15 @@ test "whatever fails, nobody gets two notices, and a missing one is listed as un
   set_time_limit(5m)
   with_maintenance(since => {
     simulate(() => {
-      _ = operator().post("/maintenances/1/send", "")
+      _ = try_send(1)
       wait(1s)
     })
 
     // The first request may have been lost.
-    expect becomes_true(1m, () => operator().post("/maintenances/1/send", "").end is :status(202))
-    expect becomes_true(30m, () => test_db.rows("select id from st_jobs").is_empty())
+    expect becomes_true(1m, () => try_send(1).end is :status(202))
+    expect becomes_idle(30m)
 
-    listed = operator().get("/maintenances/1/notices")
+    listed = notices_of(1)
     expect each_of(listed, "items", "email") == "acme@example.net bolt@example.net"
     for at, name in ["acme", "bolt"] {
       (status, mails) = (listed.text_at("items.{at}.status"), mails_to(since, name).size)

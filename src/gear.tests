@@ -5,10 +5,12 @@ import server/db { Schema }
 import server/scenarios { anonymous, becomes_true, checkpoint, consistently }
 import server/test_db
 import ./database
+import ./mails { becomes_idle, send, send_while_relay_is_down, statuses, try_send }
 import ./main
 import ./model
 import ./scene {
-  PlanBody, PortBody, in_2035, is_held_by, operator, test_keys, with_acme, with_server,
+  PlanBody, PortBody, audience_of, cancel, extend, in_2035, is_held_by, operator, test_keys,
+  warned_by, with_acme, with_server,
 }
 
 with scenarios
@@ -86,7 +88,7 @@ test "a line card that maintenances name can't be deleted, so a port put back on
 
     _ = scene.add_port(1, PortBody { line_card_id: 1, number: 1 })
     since = checkpoint()
-    expect operator().post("/maintenances/1/send", "").int_at("queued") == 1
+    expect send(1) == 1
     expect becomes_true(10s, () => since.outgoing_calls("MAIL").size == 1)
     expect consistently(2s, () => since.outgoing_calls("MAIL").size == 1)
     to_acme = since.outgoing_calls("MAIL acme@example.net")[0]
@@ -110,17 +112,14 @@ test "cancelling a maintenance whose notices are waiting frees the switch that i
     expect is_held_by(operator().delete("/switches/4"), 1)
 
     since = checkpoint()
-    scenarios.set_peer("smtp", :down)
-    expect operator().post("/maintenances/1/send", "").int_at("queued") == 2
-    scenarios.wait(2s)
+    expect send_while_relay_is_down(1) == 2
     expect scene.cancel(1).status() == 200
-    expect scene.each_of(operator().get("/maintenances/1/notices"), "items", "status")
-      == "withdrawn withdrawn"
+    expect statuses(1) == "withdrawn withdrawn"
     expect operator().get("/notices/outdated").int_at("items.size") == 0
     expect operator().delete("/switches/4").status() == 204
 
     scenarios.set_peer("smtp", :ok)
-    expect becomes_true(10m, () => test_db.rows("select id from st_jobs").is_empty())
+    expect becomes_idle(10m)
     expect since.outgoing_calls("MAIL").is_empty()
   })
 }
@@ -132,7 +131,7 @@ test "a line card can be swapped if only its switch is named, and its members ar
     expect operator().delete("/line-cards/1").status() == 204
 
     _ = scene.add_port(1, PortBody { line_card_id: scene.add_line_card(1, 0), number: 1 })
-    listing = operator().get("/maintenances/1/audience")
+    listing = audience_of(1)
     expect scene.each_of(listing, "loses_service", "member.name") == "acme"
   })
 }
@@ -231,7 +230,7 @@ test "gear stays on record for just as long as a maintenance that names it is go
           expect (reply.status() == 200) == (is_planned[at] and has_its_gear)
           if reply.status() == 200 { last_hours[at] = last_hour }
         }
-        :send(at) => _ = operator().post("/maintenances/{at + 1}/send", "")
+        :send(at) => _ = try_send(at + 1)
         :hour_passes => {
           scenarios.move_clock(1h)
           hour += 1
@@ -287,7 +286,7 @@ test "a maintenance from before the rule may name deleted gear, and stays as it 
       expect operator().delete("/line-cards/8").status() == 404
       shown = operator().get("/maintenances/1")
       expect shown.json_at("switch_ids") == "[7]" and shown.json_at("line_card_ids") == "[8]"
-      expect operator().post("/maintenances/1/send", "").int_at("queued") == 0
+      expect send(1) == 0
     },
   )
 }
@@ -311,13 +310,6 @@ fn plan_for(expression: Str) {
   })
 }
 
-fn audience_of(id: Int) -> Set<Text> {
-  listing = operator().get("/maintenances/{id}/audience")
-  names =
-    ["loses_service", "loses_redundancy"].map(list => scene.each_of(listing, list, "member.name"))
-  Set.of(names.join(" ").words().map(name => Text(name)))
-}
-
 test "a switch that a filter needs can't be renamed until the maintenance is cancelled" {
   with_acme(() => {
     plan_for(`ports.any(switch = "ams-1")`)
@@ -325,7 +317,7 @@ test "a switch that a filter needs can't be renamed until the maintenance is can
     expect is_held_by(put_switch(1, "ams-01", "Haarlem"), 1)
     expect operator().get("/switches").body == before
 
-    expect operator().post("/maintenances/1/send", "").body == `{"queued":1}`
+    expect try_send(1).body == `{"queued":1}`
     expect is_held_by(put_switch(1, "ams-01"), 1)
     expect scene.cancel(1).status() == 200 and put_switch(1, "ams-01").status() == 200
   })
@@ -345,7 +337,7 @@ test "a route server that a filter needs can't be renamed until the maintenance 
     expect is_held_by(put_route_server(1, "rs01", scene.add_line_card(1, 1)), 1)
     expect operator().get("/route-servers").body == before
 
-    expect operator().post("/maintenances/1/send", "").body == `{"queued":1}`
+    expect try_send(1).body == `{"queued":1}`
     expect scene.cancel(1).status() == 200 and put_route_server(1, "rs01", 1).status() == 200
   })
 }
@@ -358,7 +350,7 @@ test "a switch can be renamed if that alone takes nobody out of an audience" {
   )
   with_acme(() => {
     plan_for(expression)
-    expect put_switch(1, name, city).status() == 200 and audience_of(1).size == members
+    expect put_switch(1, name, city).status() == 200 and warned_by(1).size == members
   })
 }
 
@@ -411,9 +403,7 @@ fn FilteredPlan.record(self, id: Int) {
     filter_id: scene.add_filter("f{id}", if @is_negated { "not {uses_it}" } else { uses_it }),
   })
 
-  if @fate is :is_sent {
-    expect operator().post("/maintenances/{id}/send", "").status() == 202
-  }
+  if @fate is :is_sent { expect try_send(id).status() == 202 }
 
   if @fate is :is_cancelled { expect scene.cancel(id).status() == 200 }
 }
@@ -464,7 +454,7 @@ test "a rename is refused just when it would take a member out of an audience" (
 
     for at, plan in plans {
       warned = recorded.filter(member => plan.warns(member, renamed)).map(member => member.name)
-      if plan.fate is not :ends { expect audience_of(at + 1) == Set.of(warned) }
+      if plan.fate is not :ends { expect warned_by(at + 1) == Set.of(warned) }
     }
   })
 }
@@ -475,7 +465,7 @@ test "a rename that races a plan and its send can't take away a member who was q
     replies = simulate(only: [], () => tasks.map_index(2, at => {
       if at == 0 { return put_switch(1, "ams-01") }
       id = scene.plan(PlanBody { ..in_2035, switch_ids: [1], filter_id })
-      operator().post("/maintenances/{id}/send", "")
+      try_send(id)
     }))
 
     expect (replies[0].status(), replies[1].int_at("queued")) is (200, 0) | (409, 1)
@@ -486,7 +476,6 @@ test "of two renames at once that each leave a member in the audience, only one 
   scene.with_two_switches(() => {
     plan_for(`name = "Acme" and ports.any(switch starts_with "ams")`)
     replies = simulate(only: [], () => tasks.map_index(2, at => put_switch(at + 1, "haa-{at}")))
-    expect replies.map(reply => reply.status()).sorted() == [200, 409]
-      and audience_of(1).has("Acme")
+    expect replies.map(reply => reply.status()).sorted() == [200, 409] and warned_by(1).has("Acme")
   })
 }

@@ -5,6 +5,7 @@ import sql
 import server/db { Schema }
 import server/scenarios
 import server/test_db
+import ./mails { statuses }
 import ./scene { PlanBody, PortBody, SessionBody, operator, test_keys, with_server }
 
 with scenarios
@@ -75,8 +76,7 @@ test "notices from before the database had its rules are kept as they were" {
     settings: ["SMTP={scenarios.mail_relay_address("smtp")}", "MAIL_FROM=noc@ix.example"],
     inserts: [notice_of_each_status],
     () => {
-      expect scene.each_of(operator().get("/maintenances/1/notices"), "items", "status")
-        == "waiting unconfirmed sent refused withdrawn"
+      expect statuses(1) == "waiting unconfirmed sent refused withdrawn"
       expect test_db.rows("select id from notice where declined_attempt is null").size == 5
     },
   )

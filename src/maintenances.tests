@@ -6,9 +6,10 @@ import server/db { Schema }
 import server/scenarios
 import server/test_db
 import ./database
+import ./mails { send, try_send }
 import ./main
 import ./scene {
-  PlanBody, filter_body, with_acme, operator, test_keys, with_sample_exchange, with_two_switches,
+  PlanBody, filter_body, operator, test_keys, with_acme, with_sample_exchange, with_two_switches,
 }
 
 with scenarios
@@ -96,10 +97,10 @@ test "a cancellation changes one field of one maintenance, and can be repeated e
 test "a cancelled maintenance can't be sent, but can be deleted if it has no notices" {
   with_acme(() => {
     for _ in 0..2 { _ = scene.plan(PlanBody { switch_ids: [1] }) }
-    expect operator().post("/maintenances/2/send", "").int_at("queued") == 1
+    expect send(2) == 1
     for id in 1..3 {
       expect scene.cancel(id).status() == 200
-      expect operator().post("/maintenances/{id}/send", "").status() == 409
+      expect try_send(id).status() == 409
     }
 
     expect operator().delete("/maintenances/1").status() == 204
@@ -227,14 +228,14 @@ test "of extensions and a cancellation at the same time, the latest end that's a
   with_two_switches(() => {
     scene.plan_first()
     is_cancelled = each(false, true)
-    statuses = simulate(only: [], () => tasks.map_index(3, at => {
+    answers = simulate(only: [], () => tasks.map_index(3, at => {
       if at == 2 and is_cancelled { return scene.cancel(1).status() }
       scene.extend(1, "0{7 - at}:00").status()
     }))
 
-    expect statuses.all(status => status is 200 | 400 or (status == 409 and is_cancelled))
-    expect statuses[if is_cancelled { 2 } else { 0 }] == 200
-    hour = if statuses[0] == 200 { 7 } else if statuses[1] == 200 { 6 } else { 4 }
+    expect answers.all(status => status is 200 | 400 or (status == 409 and is_cancelled))
+    expect answers[if is_cancelled { 2 } else { 0 }] == 200
+    hour = if answers[0] == 200 { 7 } else if answers[1] == 200 { 6 } else { 4 }
     expect end_of(1) == "2035-03-02T0{hour}:00:00.000Z"
     expect operator().get("/maintenances/1").json_at("cancelled") == "{is_cancelled}"
   })
@@ -378,8 +379,8 @@ test "a maintenance that ended before the upgrade can be extended, unless it may
       [from_before_extensions]
     },
     () => {
-      statuses = List.filled_by(4, at => scene.extend(at + 1, "05:00").status())
-      expect statuses == [if is_member_deleted { 409 } else { 200 }, 409, 409, 200]
+      answers = List.filled_by(4, at => scene.extend(at + 1, "05:00").status())
+      expect answers == [if is_member_deleted { 409 } else { 200 }, 409, 409, 200]
     },
   )
 }
@@ -401,7 +402,7 @@ test "an end after the year 9999 is refused, and its last second is mailed as it
 // Sends the maintenance, and returns the text of its one mail.
 fn mail_about(id: Int) -> Text {
   since = scenarios.checkpoint()
-  expect operator().post("/maintenances/{id}/send", "").int_at("queued") == 1
+  expect send(id) == 1
   expect scenarios.becomes_true(10s, () => since.outgoing_calls("MAIL").size == 1)
   since.outgoing_calls("MAIL")[0].body
 }

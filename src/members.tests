@@ -3,6 +3,7 @@ import server/db { Schema }
 import server/scenarios
 import server/test_db
 import ./database
+import ./mails { notices_of, try_send }
 import ./main
 import ./scene { is_held_by, member_body, operator, test_keys, with_server }
 
@@ -94,11 +95,8 @@ test "a member who's held can still be edited, and lose its sessions, ports and 
       filter_id: scene.add_filter("acme", "id = 1"),
     })
 
-    _ = operator().post("/maintenances/1/send", "")
-    expect scenarios.becomes_true(
-      10s,
-      () => operator().get("/maintenances/1/notices").contains(`"sent"`),
-    )
+    _ = try_send(1)
+    expect scenarios.becomes_true(10s, () => notices_of(1).contains(`"sent"`))
 
     expect operator().put("/members/1", member_body("Acme", 1, "noc@acme.example")).status() == 200
     for path in ["/sessions/1", "/ports/1", "/ports/2", "/bundles/1"] {

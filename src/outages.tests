@@ -6,6 +6,7 @@ import server/scenarios { becomes_true, set_peer, start, wait }
 import server/test_db
 import ./database
 import ./fake_relay { FakeRelay, Relay, Step, Trouble }
+import ./mails { becomes_idle, send, statuses, try_send }
 import ./main
 import ./scene { operator, test_keys }
 
@@ -37,20 +38,12 @@ fn with_members(count: Int, steps: fn()) {
 
 fn send_into(trouble: Trouble) {
   Relay.set_trouble(trouble)
-  expect operator().post("/maintenances/1/send", "").status() == 202
-}
-
-fn statuses() -> Text {
-  scene.each_of(operator().get("/maintenances/1/notices"), "items", "status")
+  expect try_send(1).status() == 202
 }
 
 // The address of each mail that the relay has accepted.
 fn mailed() -> List<Text> {
   Relay.mails().filter(mail => mail.is_accepted).map(mail => mail.to)
-}
-
-fn becomes_idle(time: Duration) -> Bool {
-  becomes_true(time, () => test_db.rows("select id from st_jobs").is_empty())
 }
 
 // ## When the database is away
@@ -77,8 +70,8 @@ test "an answer that comes 20 seconds into an outage is saved, however long that
     set_peer("sql", :ok)
 
     wait(2m)
-    expect (statuses(), Relay.mails().size) == (status, tries)
-    expect mailed().size == statuses().count("sent") and becomes_idle(1s)
+    expect (statuses(1), Relay.mails().size) == (status, tries)
+    expect mailed().size == statuses(1).count("sent") and becomes_idle(1s)
   })
 }
 
@@ -88,7 +81,7 @@ test "a deferral is saved after an outage that's longer than a try may take" {
     lose_database_at_last_line("451 4.3.0 try later", 1s)
     for _ in 0..4 { wait(10m) }
     set_peer("sql", :ok)
-    expect becomes_true(2m, () => mailed().size == 1) and becomes_idle(5s) and statuses() == "sent"
+    expect becomes_true(2m, () => mailed().size == 1) and becomes_idle(5s) and statuses(1) == "sent"
   })
 }
 
@@ -107,7 +100,7 @@ test "a deferral is saved at SIGTERM, if the database is back within five second
     )
 
     start([])
-    expect becomes_true(2m, () => statuses() == "sent")
+    expect becomes_true(2m, () => statuses(1) == "sent")
     expect mailed() == ["m1@example.net"]
   })
 }
@@ -144,7 +137,7 @@ fn check_outage(outage: Outage, begins_after: Duration, lasts: Duration, trouble
     set_peer("sql", :ok)
     Relay.set_trouble(none)
 
-    expect becomes_true(10m, () => statuses() == "sent ".repeat(10).trim()) and becomes_idle(10m)
+    expect becomes_true(10m, () => statuses(1) == "sent ".repeat(10).trim()) and becomes_idle(10m)
     expect mailed().size == 10 and Set.of(mailed()).size == 10
   })
 }
@@ -198,11 +191,11 @@ test "an address that was turned down for an hour is mailed soon after it's corr
   with_members(1, () => {
     send_into(Trouble { step: :recipient, reply: "554 5.7.1 not allowed", to: "m1@" })
     wait(1h, jumps: 20)
-    expect statuses() == "waiting"
+    expect statuses(1) == "waiting"
 
     corrected = scene.member_body("m1", 1, "noc@example.net")
     expect operator().put("/members/1", corrected).status() == 200
-    expect becomes_true(90s, () => statuses() == "sent") and mailed() == ["noc@example.net"]
+    expect becomes_true(90s, () => statuses(1) == "sent") and mailed() == ["noc@example.net"]
   })
 }
 
@@ -232,8 +225,8 @@ test "whatever the relay answered, no notice still waits 90 seconds after it rec
     wait(Duration.from_seconds(lasts))
     Relay.set_trouble(none)
 
-    expect becomes_idle(90s) and not statuses().contains("waiting")
-    expect mailed().size == statuses().count("sent") and Set.of(mailed()).size == mailed().size
+    expect becomes_idle(90s) and not statuses(1).contains("waiting")
+    expect mailed().size == statuses(1).count("sent") and Set.of(mailed()).size == mailed().size
   })
 }
 
@@ -261,7 +254,7 @@ test "a copy makes at most eight tries at once, even for two maintenances or wit
   with_members(10, () => {
     scene.plan_first()
     send_into(Trouble { step: :last_line, reply: "250 ok", delay: 90s })
-    expect operator().post("/maintenances/2/send", "").int_at("queued") == 10
+    expect send(2) == 10
     wait(5s)
     Relay.set_trouble(none)
     set_peer("sql", :down)

@@ -4,18 +4,15 @@ import server/db { Schema }
 import server/scenarios { becomes_true, checkpoint, consistently, set_peer }
 import server/test_db
 import ./database
+import ./mails { notices_of, send, statuses, try_send }
 import ./main
-import ./scene { PlanBody, PortBody, each_of, operator, test_keys, with_three_switches }
+import ./scene { PlanBody, audience_of, each_of, operator, test_keys, with_three_switches }
 
 with scenarios
 with Keys, keys.KeyChecks = test_keys()
 
-fn statuses(id: Int) -> Text {
-  each_of(operator().get("/maintenances/{id}/notices"), "items", "status")
-}
-
 fn send_first(expected: Str = "sent sent") {
-  expect operator().post("/maintenances/1/send", "").int_at("queued") == 2
+  expect send(1) == 2
   expect becomes_true(10s, () => statuses(1) == expected)
 }
 
@@ -36,10 +33,10 @@ test "a notice is outdated while a later plan makes things worse" {
 
     scene.plan_second()
     expect outdated() == ["1 loses_redundancy loses_service"]
-    shown = operator().get("/maintenances/1/notices").json_at("items.0")
+    shown = notices_of(1).json_at("items.0")
     expect operator().get("/notices/outdated").json_at("items.0")
       == shown.trim_suffix("}") + `,"impact_now":"loses_service"}`
-    expect operator().post("/maintenances/1/send", "").body == `{"queued":0}`
+    expect try_send(1).body == `{"queued":0}`
 
     expect scene.cancel(2).status() == 200
     expect outdated() == []
@@ -62,9 +59,8 @@ test "notices are outdated when another maintenance is cancelled, or their own i
 
     expect statuses(1) == "sent sent"
     expect outdated() == ["1 loses_service unaffected", "2 loses_redundancy unaffected"]
-    expect operator().get("/maintenances/1/audience").body
-      == `{"loses_service":[],"loses_redundancy":[]}`
-    expect operator().post("/maintenances/1/send", "").status() == 409
+    expect audience_of(1).body == `{"loses_service":[],"loses_redundancy":[]}`
+    expect try_send(1).status() == 409
     expect operator().delete("/members/1").status() == 204
     expect consistently(2s, () => since.outgoing_calls("MAIL").size == 2)
   })
@@ -76,7 +72,7 @@ test "an extension into another maintenance outdates just the notices whose impa
     _ = scene.plan(scene.taking(2, "04:00", "06:00"))
     since = checkpoint()
     send_first()
-    expect operator().post("/maintenances/2/send", "").int_at("queued") == 1
+    expect send(2) == 1
     expect becomes_true(10s, () => statuses(2) == "sent")
     for (name, loss, count) in [("Acme", "redundancy", 2), ("Core", "service", 1)] {
       mails = since.outgoing_calls("MAIL {name}@example.net")
@@ -87,13 +83,13 @@ test "an extension into another maintenance outdates just the notices whose impa
 
     expect scene.extend(1, "04:30").status() == 200
     for (id, overlaps) in [(1, "[2]"), (2, "[1]")] {
-      listing = operator().get("/maintenances/{id}/audience")
+      listing = audience_of(id)
       expect listing.text_at("loses_service.0.member.name") == "Acme"
       expect listing.json_at("loses_service.0.overlaps") == overlaps
     }
 
     expect outdated() == ["1 loses_redundancy loses_service", "1 loses_redundancy loses_service"]
-    expect operator().post("/maintenances/1/send", "").body == `{"queued":0}`
+    expect try_send(1).body == `{"queued":0}`
     expect consistently(2s, () => since.outgoing_calls("MAIL").size == 3)
   })
 }

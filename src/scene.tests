@@ -4,7 +4,7 @@ import json
 import keys { FakeKeys }
 import sql
 import server/db { Schema }
-import server/scenarios { TestClient, as_user }
+import server/scenarios { Reply, TestClient, as_user }
 import server/test_db
 import ./database
 import ./main
@@ -89,7 +89,7 @@ pub fn add_filter(name: Str, expression: Str) -> Int {
 }
 
 // The text `field` of each item in the reply's list `path`, with spaces between them.
-pub fn each_of(reply: scenarios.Reply, path: Str, field: Str) -> Text {
+pub fn each_of(reply: Reply, path: Str, field: Str) -> Text {
   List.filled_by(reply.int_at("{path}.size"), at => reply.text_at("{path}.{at}.{field}")).join(" ")
 }
 
@@ -207,14 +207,23 @@ pub fn taking(switch_id: Int, start: Str, end: Str) -> PlanBody {
   }
 }
 
-pub fn cancel(id: Int) -> scenarios.Reply { operator().post("/maintenances/{id}/cancel", "") }
+pub fn audience_of(id: Int) -> Reply { operator().get("/maintenances/{id}/audience") }
 
-pub fn extend_to(id: Int, ends_at: Str) -> scenarios.Reply {
+// The names of the members in its audience, whatever they lose.
+pub fn warned_by(id: Int) -> Set<Text> {
+  listing = audience_of(id)
+  names = ["loses_service", "loses_redundancy"].map(list => each_of(listing, list, "member.name"))
+  Set.of(names.join(" ").words().map(name => Text(name)))
+}
+
+pub fn cancel(id: Int) -> Reply { operator().post("/maintenances/{id}/cancel", "") }
+
+pub fn extend_to(id: Int, ends_at: Str) -> Reply {
   operator().post("/maintenances/{id}/extend", json.object().put("ends_at", ends_at).finish())
 }
 
 // Extends it to a time on 2 March 2035.
-pub fn extend(id: Int, end: Str) -> scenarios.Reply { extend_to(id, "2035-03-02T{end}:00Z") }
+pub fn extend(id: Int, end: Str) -> Reply { extend_to(id, "2035-03-02T{end}:00Z") }
 
 pub fn plan_first() { _ = plan(taking(1, "02:00", "04:00")) }
 
@@ -222,7 +231,7 @@ pub fn plan_first() { _ = plan(taking(1, "02:00", "04:00")) }
 pub fn plan_second() { _ = plan(taking(2, "03:00", "05:00")) }
 
 // Whether a DELETE was refused because this maintenance is in the way.
-pub fn is_held_by(reply: scenarios.Reply, maintenance_id: Int) -> Bool {
+pub fn is_held_by(reply: Reply, maintenance_id: Int) -> Bool {
   reply.status() == 409 and reply.text_at("error").starts_with("maintenance {maintenance_id} ")
 }
 
