@@ -5,9 +5,10 @@ import server/scenarios { anonymous, as_user }
 import server/test_db
 import server/two_worlds
 import ./database
+import ./exchanges { with_sample_exchange }
 import ./mails { notices_of }
 import ./main
-import ./scene { PlanBody, operator, test_keys, with_sample_exchange, with_server }
+import ./scene { PlanBody, operator, test_keys, with_server }
 
 with scenarios
 with Keys, keys.KeyChecks = test_keys()

@@ -1,10 +1,10 @@
 import keys
 import server/scenarios { Reply }
+import ./exchanges { large_in_amsterdam, with_sample_exchange, with_three_switches }
 import ./mails { becomes_idle, send, try_send }
 import ./model { DrawnMember }
 import ./scene {
-  PlanBody, SessionBody, audience_of, each_of, operator, taking, test_keys, with_sample_exchange,
-  with_server, with_three_switches,
+  PlanBody, SessionBody, audience_of, each_of, operator, taking, test_keys, with_server,
 }
 
 with scenarios
@@ -56,7 +56,7 @@ test "an entry names the parts that are affected" {
 
 test "the filter picks members, who are then judged on all of their ports" {
   with_sample_exchange(() => {
-    filter_id = scene.add_filter("large", scene.large_in_amsterdam)
+    filter_id = scene.add_filter("large", large_in_amsterdam)
     expect names(audience_for(PlanBody { switch_ids: [1], filter_id })) == ("bolt", "acme")
 
     // The only port of cirrus's that matches is down, but its other one isn't.

@@ -5,31 +5,21 @@ import server/scenarios {
   Checkpoint, becomes_true, checkpoint, consistently, kill, set_peer, start, wait,
 }
 import server/test_db
+import ./exchanges {
+  record_acme_again, with_acme, with_maintenance, with_sample_exchange, with_three_switches,
+  with_two_switches,
+}
 import ./mails {
-  becomes_idle, mails_to, notices_of, problems, recipients, send, send_while_relay_is_down,
+  acme_mails_about, becomes_idle, mails_to, notices_of, recipients, send, send_while_relay_is_down,
   statuses, try_send,
 }
-import ./scene {
-  PlanBody, each_of, in_2035, is_held_by, operator, test_keys, with_acme, with_sample_exchange,
-  with_three_switches, with_two_switches,
+import ./scene { PlanBody, each_of, in_2035, is_held_by, operator, test_keys }
+import ./scripted_relay {
+  answer, completes_mail, restart_with_working_relay, rewritten_mail, with_mail_under_way,
 }
 
 with scenarios
 with Keys, keys.KeyChecks = test_keys()
-
-// Maintenance 1 takes down switch 1, for the members with large ports in Amsterdam. That leaves
-// acme degraded and bolt without service. The filter leaves out cirrus and echo, who are affected
-// too, and dune passes it but isn't affected.
-fn with_maintenance(steps: fn(Checkpoint)) {
-  with_sample_exchange(() => {
-    _ = scene.plan(PlanBody {
-      switch_ids: [1],
-      filter_id: scene.add_filter("large", scene.large_in_amsterdam),
-    })
-
-    steps(checkpoint())
-  })
-}
 
 test "each affected member in the filter gets one notice, and nobody else gets any" {
   with_maintenance(since => {
@@ -399,11 +389,6 @@ test "a notice that's still waiting when the maintenance ends is withdrawn" {
 
 // ## When a member is deleted
 
-fn record_acme_again(email: Str) {
-  member_id = scene.create("/members", scene.member_body("acme", 64501, email))
-  _ = scene.add_port(member_id, scene.PortBody { line_card_id: 1, number: 1 })
-}
-
 test "a member who may have its notice can't be deleted, so it isn't mailed again" {
   (relay, status) = each((scenarios.PeerResponse.ok, "sent"), (:drop, "unconfirmed"))
   with_acme(() => {
@@ -464,10 +449,6 @@ fn try_to_replace_acme() {
   } else {
     expect reply.status() == 409
   }
-}
-
-fn acme_mails_about(since: Checkpoint, title: Str) -> Int {
-  mails_to(since, "acme").count(mail => mail.header("subject").ends_with(title))
 }
 
 type Mood = accepts | never_answers | defers | refuses | is_down
@@ -560,34 +541,6 @@ test "a copy whose clock is behind doesn't mail a member who was recorded again 
 
 // ## In the middle of a mail
 
-// Only the member `to` is in the audience, and the test plays the relay. `steps` begins once the
-// server has asked to send the mail's text.
-fn with_mail_under_way(to: Str = "acme", steps: fn(Checkpoint)) {
-  with_sample_exchange(() => {
-    _ = scene.plan(PlanBody { switch_ids: [1], filter_id: scene.add_filter("f", "name = '{to}'") })
-    kill()
-    scenarios.listen_at("relay", 2525)
-    start(["SMTP=127.0.0.1:2525", "SMTP_TLS=false"])
-    expect send(1) == 1
-    expect answer("220 relay").starts_with("EHLO") and answer("250 relay").starts_with("MAIL")
-    expect answer("250 ok").starts_with("RCPT") and answer("250 ok").starts_with("DATA")
-    steps(checkpoint())
-  })
-}
-
-// Sends a line as the relay, and returns what the server sends next.
-fn answer(line: Str) -> Text {
-  scenarios.write_bytes("relay", "{line}\r\n", 5s).bytes().utf8_lossy()
-}
-
-fn completes_mail() -> Bool { answer("354 go on").ends_with("\r\n.\r\n") }
-
-fn restart_with_working_relay() {
-  scenarios.close("relay")
-  scenarios.send_sigterm()
-  start(["SMTP={scenarios.mail_relay_address("smtp")}", "SMTP_TLS=true"])
-}
-
 test "a mail is broken off if its member leaves the filter at the last moment" {
   with_mail_under_way(_ => {
     change_email(1, "renamed", "acme@example.net")
@@ -605,15 +558,6 @@ test "a mail is broken off and written again if its address changes at the last 
     expect recipients(since) == "" and mails_to(since, "noc").size == 1
     expect notices_of(1).text_at("items.0.email") == "noc@example.net"
   })
-}
-
-// Expects the mail that's under way to be broken off, and returns the one that's sent in its place.
-fn rewritten_mail(since: Checkpoint, name: Str) -> scenarios.OutgoingCall {
-  expect not completes_mail()
-  restart_with_working_relay()
-  expect becomes_true(10m, () => statuses(1) == "sent")
-  expect recipients(since) == name
-  mails_to(since, name)[0]
 }
 
 test "a member who gains a working port at the last moment isn't told that it'll lose service" {
@@ -748,121 +692,6 @@ test "an attempt leaves alone a notice that another has reserved" {
 
     expect not completes_mail()
     expect consistently(5s, () => statuses(1) == "unconfirmed")
-  })
-}
-
-// ## When the maintenance is cancelled
-
-test "a cancellation withdraws its own waiting notices at once, and they're never mailed" {
-  with_three_switches(() => {
-    scene.plan_first()
-    _ = scene.plan(PlanBody { ..scene.taking(3, "02:00", "04:00"), title: "Other" })
-    since = checkpoint()
-    expect send_while_relay_is_down(1) == 2
-    expect send(2) == 1
-    expect scene.cancel(1).status() == 200
-    expect statuses(1) == "withdrawn withdrawn"
-    expect problems(1) == "the maintenance was cancelled the maintenance was cancelled"
-
-    set_peer("smtp", :ok)
-    expect becomes_idle(10m) and statuses(1) == "withdrawn withdrawn"
-    expect since.outgoing_calls("MAIL").map(mail => Text(mail.header("subject")))
-      == ["Maintenance, loss of redundancy: Other"]
-  })
-}
-
-test "a cancellation leaves other notices as they are, and mails nobody" {
-  (relay, status) =
-    each((scenarios.PeerResponse.ok, "sent"), (:drop, "unconfirmed"), (:status(550), "refused"))
-  with_maintenance(_ => {
-    set_peer("smtp", relay)
-    _ = send(1)
-    expect becomes_idle(10m) and statuses(1) == "{status} {status}"
-
-    (before, since) = (notices_of(1).body, checkpoint())
-    expect scene.cancel(1).status() == 200
-    expect consistently(2s, () => recipients(since) == "")
-    expect notices_of(1).body == before
-  })
-}
-
-test "a cancellation frees a mailed member, who isn't mailed again if it's recorded again" {
-  (relay, status) = each((scenarios.PeerResponse.ok, "sent"), (:drop, "unconfirmed"))
-  with_acme(() => {
-    for _ in 0..2 { _ = scene.plan(PlanBody { ..in_2035, switch_ids: [1] }) }
-    set_peer("smtp", relay)
-    for id in 1..3 { _ = try_send(id) }
-    expect becomes_idle(10m) and statuses(1) == status
-
-    since = checkpoint()
-    for id in 1..3 {
-      expect is_held_by(operator().delete("/members/1"), id)
-      expect scene.cancel(id).status() == 200
-    }
-
-    expect operator().delete("/members/1").status() == 204
-    record_acme_again("acme@example.net")
-    expect try_send(1).status() == 409
-    expect consistently(2s, () => recipients(since) == "")
-  })
-}
-
-test "a mail is broken off if its maintenance is cancelled at the last moment" {
-  with_mail_under_way(_ => {
-    expect scene.cancel(1).status() == 200
-    expect not completes_mail()
-    expect becomes_idle(10m)
-    expect statuses(1) == "withdrawn" and problems(1).contains("cancelled")
-  })
-}
-
-test "a mail that the relay has yet to answer for is settled, but never tried again" {
-  set_time_limit(120s)
-  (reply, status) =
-    each(("250 ok", "sent"), ("451 later", "withdrawn"), ("552 5.3.4 too large", "refused"))
-  with_mail_under_way(since => {
-    expect completes_mail()
-    expect scene.cancel(1).status() == 200 and statuses(1) == "unconfirmed"
-
-    is_database_away = each(false, true)
-    if is_database_away { set_peer("sql", :down) }
-    _ = answer(reply)
-    if is_database_away {
-      wait(3s)
-      set_peer("sql", :ok)
-    }
-
-    expect becomes_true(1m, () => statuses(1) != "unconfirmed")
-    expect statuses(1) == status
-    if status == "withdrawn" { expect problems(1).contains("cancelled") }
-
-    restart_with_working_relay()
-    expect becomes_idle(10m) and statuses(1) == status and recipients(since) == ""
-  })
-}
-
-test "however a send races a cancellation, only mail that was already handed over goes out" {
-  set_time_limit(120s)
-  with_maintenance(since => {
-    is_sent_first = each(false, true)
-    answered = simulate(only: [], () => {
-      if is_sent_first { _ = send(1) }
-      tasks.map_index(3, at => {
-        if at == 0 {
-          expect try_send(1).status() is 202 | 409
-          return ""
-        }
-
-        expect scene.cancel(1).status() == 200
-        statuses(1)
-      })
-    })
-
-    expect becomes_idle(10m)
-    for listed in answered[1..] { expect listed.replace("unconfirmed", "sent") == statuses(1) }
-
-    expect statuses(1).words().all(status => status == "sent" or status == "withdrawn")
-    expect since.outgoing_calls("MAIL").size == statuses(1).count("sent")
   })
 }
 

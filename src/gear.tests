@@ -5,12 +5,13 @@ import server/db { Schema }
 import server/scenarios { anonymous, becomes_true, checkpoint, consistently }
 import server/test_db
 import ./database
+import ./exchanges { with_acme, with_three_switches, with_two_switches }
 import ./mails { becomes_idle, send, send_while_relay_is_down, statuses, try_send }
 import ./main
 import ./model
 import ./scene {
   PlanBody, PortBody, audience_of, cancel, extend, in_2035, is_held_by, operator, test_keys,
-  warned_by, with_acme, with_server,
+  warned_by, with_server,
 }
 
 with scenarios
@@ -106,7 +107,7 @@ test "a switch that a maintenance names can only be deleted once the maintenance
 }
 
 test "cancelling a maintenance whose notices are waiting frees the switch that it names" {
-  scene.with_three_switches(() => {
+  with_three_switches(() => {
     _ = scene.plan(PlanBody { ..in_2035, switch_ids: [1, scene.add_switch("ams-4", "Amsterdam")] })
     scene.plan_second()
     expect is_held_by(operator().delete("/switches/4"), 1)
@@ -473,7 +474,7 @@ test "a rename that races a plan and its send can't take away a member who was q
 }
 
 test "of two renames at once that each leave a member in the audience, only one is saved" {
-  scene.with_two_switches(() => {
+  with_two_switches(() => {
     plan_for(`name = "Acme" and ports.any(switch starts_with "ams")`)
     replies = simulate(only: [], () => tasks.map_index(2, at => put_switch(at + 1, "haa-{at}")))
     expect replies.map(reply => reply.status()).sorted() == [200, 409] and warned_by(1).has("Acme")

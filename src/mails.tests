@@ -37,3 +37,7 @@ pub fn recipients(since: Checkpoint) -> Text {
   names: List<Text> = ["acme", "bolt", "cirrus", "dune", "echo"]
   names.flat_map(name => mails_to(since, name).map(_ => copy name)).join(" ")
 }
+
+pub fn acme_mails_about(since: Checkpoint, title: Str) -> Int {
+  mails_to(since, "acme").count(mail => mail.header("subject").ends_with(title))
+}

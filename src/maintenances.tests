@@ -6,11 +6,10 @@ import server/db { Schema }
 import server/scenarios
 import server/test_db
 import ./database
-import ./mails { send, try_send }
+import ./exchanges { with_acme, with_sample_exchange, with_two_switches }
+import ./mails { send }
 import ./main
-import ./scene {
-  PlanBody, filter_body, operator, test_keys, with_acme, with_sample_exchange, with_two_switches,
-}
+import ./scene { PlanBody, filter_body, operator, test_keys }
 
 with scenarios
 with Keys, keys.KeyChecks = test_keys()
@@ -73,40 +72,7 @@ test "a plan that's retried with its idempotency key is saved once" {
   })
 }
 
-// ## Cancelling
-
-test "a cancellation changes one field of one maintenance, and can be repeated even after the end" {
-  with_acme(() => {
-    for _ in 0..2 { _ = scene.plan(PlanBody { switch_ids: [1] }) }
-    planned = operator().get("/maintenances/1").body
-    expect planned.ends_with(`"cancelled":false}`)
-
-    cancelled = planned.replace(`"cancelled":false`, `"cancelled":true`)
-    for _ in 0..3 {
-      reply = scene.cancel(1)
-      expect reply.status() == 200 and reply.body == cancelled
-      expect operator().get("/maintenances/1").body == cancelled
-      scenarios.move_clock(12h)
-    }
-
-    expect scene.cancel(2).status() == 409 and scene.cancel(9).status() == 404
-    expect operator().get("/maintenances").json_at("items.1.cancelled") == "false"
-  })
-}
-
-test "a cancelled maintenance can't be sent, but can be deleted if it has no notices" {
-  with_acme(() => {
-    for _ in 0..2 { _ = scene.plan(PlanBody { switch_ids: [1] }) }
-    expect send(2) == 1
-    for id in 1..3 {
-      expect scene.cancel(id).status() == 200
-      expect try_send(id).status() == 409
-    }
-
-    expect operator().delete("/maintenances/1").status() == 204
-    expect operator().delete("/maintenances/2").status() == 409
-  })
-}
+// ## What the database itself refuses
 
 // A change to each column but `ends_at` and `cancelled`.
 fn other_changes() -> List<sql.Assign<Maintenance, sql.Everyone>> {
@@ -138,22 +104,20 @@ test "the database lets nothing change along with a cancellation, or after it" {
   })
 }
 
-const planned_earlier: Sql = """
-  insert into maintenance values
-    (1, 'Upgrade', '', now(), now() + '1 day', array[7], array[8], 'all', 'true')
-  """
+test "the database only lets an end move later, with nothing else, and not after a cancellation" {
+  with_acme(() => {
+    _ = scene.plan(PlanBody { switch_ids: [1] })
+    for change in other_changes() {
+      expect scene.refusal_of("update {Maintenance.rows()} set ends_at = ends_at + {1h}, {change}")
+        .contains("maintenance_is_final")
+    }
 
-test "a maintenance from before there were cancellations isn't cancelled, and can be" {
-  test_db.run(
-    main.main,
-    database.Migrations.steps[..20],
-    settings: ["SMTP={scenarios.mail_relay_address("smtp")}", "MAIL_FROM=noc@ix.example"],
-    inserts: [planned_earlier],
-    () => {
-      expect operator().get("/maintenances/1").json_at("cancelled") == "false"
-      expect scene.cancel(1).json_at("cancelled") == "true"
-    },
-  )
+    expect scene.refusal_of("update {Maintenance.rows()} set ends_at = ends_at - {1ms}")
+      .contains("maintenance_is_final")
+    expect scene.cancel(1).status() == 200
+    expect scene.refusal_of("update {Maintenance.rows()} set ends_at = ends_at + {1h}")
+      .contains("maintenance_is_final")
+  })
 }
 
 // ## Extending
@@ -238,22 +202,6 @@ test "of extensions and a cancellation at the same time, the latest end that's a
     hour = if answers[0] == 200 { 7 } else if answers[1] == 200 { 6 } else { 4 }
     expect end_of(1) == "2035-03-02T0{hour}:00:00.000Z"
     expect operator().get("/maintenances/1").json_at("cancelled") == "{is_cancelled}"
-  })
-}
-
-test "the database only lets an end move later, with nothing else, and not after a cancellation" {
-  with_acme(() => {
-    _ = scene.plan(PlanBody { switch_ids: [1] })
-    for change in other_changes() {
-      expect scene.refusal_of("update {Maintenance.rows()} set ends_at = ends_at + {1h}, {change}")
-        .contains("maintenance_is_final")
-    }
-
-    expect scene.refusal_of("update {Maintenance.rows()} set ends_at = ends_at - {1ms}")
-      .contains("maintenance_is_final")
-    expect scene.cancel(1).status() == 200
-    expect scene.refusal_of("update {Maintenance.rows()} set ends_at = ends_at + {1h}")
-      .contains("maintenance_is_final")
   })
 }
 

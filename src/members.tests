@@ -3,6 +3,7 @@ import server/db { Schema }
 import server/scenarios
 import server/test_db
 import ./database
+import ./exchanges { with_sample_exchange }
 import ./mails { notices_of, try_send }
 import ./main
 import ./scene { is_held_by, member_body, operator, test_keys, with_server }
@@ -89,7 +90,7 @@ test "a member is held by just the notices that it may have, until their mainten
 }
 
 test "a member who's held can still be edited, and lose its sessions, ports and bundles" {
-  scene.with_sample_exchange(() => {
+  with_sample_exchange(() => {
     _ = scene.plan(scene.PlanBody {
       switch_ids: [1],
       filter_id: scene.add_filter("acme", "id = 1"),

@@ -4,9 +4,10 @@ import server/db { Schema }
 import server/scenarios { becomes_true, checkpoint, consistently, set_peer }
 import server/test_db
 import ./database
+import ./exchanges { with_three_switches, with_two_switches }
 import ./mails { notices_of, send, statuses, try_send }
 import ./main
-import ./scene { PlanBody, audience_of, each_of, operator, test_keys, with_three_switches }
+import ./scene { PlanBody, audience_of, each_of, operator, test_keys }
 
 with scenarios
 with Keys, keys.KeyChecks = test_keys()
@@ -67,7 +68,7 @@ test "notices are outdated when another maintenance is cancelled, or their own i
 }
 
 test "an extension into another maintenance outdates just the notices whose impact changes" {
-  scene.with_two_switches(() => {
+  with_two_switches(() => {
     scene.plan_first()
     _ = scene.plan(scene.taking(2, "04:00", "06:00"))
     since = checkpoint()

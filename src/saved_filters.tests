@@ -1,6 +1,7 @@
 import keys
 import server/scenarios
-import ./scene { each_of, filter_body, operator, test_keys, with_sample_exchange, with_server }
+import ./exchanges { large_in_amsterdam, with_sample_exchange }
+import ./scene { each_of, filter_body, operator, test_keys, with_server }
 
 with scenarios
 with Keys, keys.KeyChecks = test_keys()
@@ -9,7 +10,7 @@ test "a filter lists each matching member once" {
   with_sample_exchange(() => {
     id = scene.add_filter("all", "true")
     for (expression, names) in [
-      (scene.large_in_amsterdam, "acme bolt dune"),
+      (large_in_amsterdam, "acme bolt dune"),
       ("true", "acme bolt cirrus dune echo"),
       ("false", ""),
       (`ports.city = "ZÜRICH"`, "cirrus"),
