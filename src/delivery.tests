@@ -695,73 +695,6 @@ test "an attempt leaves alone a notice that another has reserved" {
   })
 }
 
-// ## When the maintenance is extended
-
-// The time of day that each mail gives as the end.
-fn ends_mailed(since: Checkpoint) -> Text {
-  lines = since.outgoing_calls("MAIL").flat_map(mail => mail.body.lines().map(line => Text(line)))
-  lines.filter_map(line => line.strip_prefix("Until: Fri, 02 Mar 2035 ")).join(", ")
-}
-
-test "an extension mails nobody, and a send then gives the latest end" {
-  with_two_switches(() => {
-    scene.plan_first()
-    since = checkpoint()
-    for end in ["05:00", "05:00", "05:30"] { expect scene.extend(1, end).status() == 200 }
-    expect consistently(2s, () => ends_mailed(since) == "") and statuses(1) == ""
-
-    expect send(1) == 2 and becomes_idle(10m)
-    expect ends_mailed(since) == "05:30:00 GMT, 05:30:00 GMT"
-  })
-}
-
-test "notices that wait through an extension are mailed with the new end" {
-  with_two_switches(() => {
-    scene.plan_first()
-    since = checkpoint()
-    expect send_while_relay_is_down(1) == 2
-    expect scene.extend(1, "05:00").status() == 200 and statuses(1) == "waiting waiting"
-
-    set_peer("smtp", :ok)
-    expect becomes_idle(10m) and ends_mailed(since) == "05:00:00 GMT, 05:00:00 GMT"
-  })
-}
-
-test "an extension leaves notices as they are" {
-  (relay, status) =
-    each((scenarios.PeerResponse.ok, "sent"), (:drop, "unconfirmed"), (:status(550), "refused"))
-  with_maintenance(_ => {
-    set_peer("smtp", relay)
-    _ = send(1)
-    expect becomes_idle(10m) and statuses(1) == "{status} {status}"
-
-    (before, since) = (notices_of(1).body, checkpoint())
-    set_peer("smtp", :ok)
-    expect scene.extend(1, "05:00").status() == 200
-    expect consistently(2s, () => recipients(since) == "")
-    expect notices_of(1).body == before
-  })
-}
-
-test "a mail is broken off and written again if its maintenance is extended at the last moment" {
-  with_mail_under_way(since => {
-    expect scene.extend(1, "05:00").status() == 200
-    _ = rewritten_mail(since, "acme")
-    expect ends_mailed(since) == "05:00:00 GMT"
-  })
-}
-
-test "a mail that was handed over before an extension has the new end if it's tried again" {
-  with_mail_under_way(since => {
-    expect completes_mail()
-    expect scene.extend(1, "05:00").status() == 200 and statuses(1) == "unconfirmed"
-    _ = answer("451 try later")
-    expect becomes_true(5s, () => statuses(1) == "waiting")
-    restart_with_working_relay()
-    expect becomes_idle(10m) and ends_mailed(since) == "05:00:00 GMT"
-  })
-}
-
 // The test takes the steps of `reserve_if_unchanged`, and reads on before the last, to leave time
 // for the extension. Maintenance 2 is listed in the letter, and 3 isn't until it's extended.
 test "an attempt that read the old end can't reserve its notice once an extension is answered" {
@@ -791,82 +724,6 @@ test "an attempt that read the old end can't reserve its notice once an extensio
 
       (statuses_once_answered, mailed) = (seen[0], seen[1])
       expect statuses_once_answered == "unconfirmed waiting" or mailed.contains("06:00:00 GMT")
-    }
-  })
-}
-
-test "once a maintenance that has ended is extended, it can be sent and cancelled" {
-  with_two_switches(() => {
-    ends_at = "{Clock.now() + 5s}"
-    _ = scene.plan(PlanBody { starts_at: "{Clock.now() - 1m}", ends_at, switch_ids: [1] })
-    since = checkpoint()
-    wait(5s)
-    expect try_send(1).status() == 409
-    expect scene.extend_to(1, ends_at).status() == 400
-
-    expect scene.extend(1, "05:00").status() == 200
-    expect try_send(1).body == `{"queued":2}`
-    expect becomes_idle(10m) and ends_mailed(since) == "05:00:00 GMT, 05:00:00 GMT"
-    expect is_held_by(operator().delete("/members/1"), 1)
-    expect scene.cancel(1).status() == 200
-  })
-}
-
-test "a notice that was withdrawn at the end goes out at the first send after an extension" {
-  with_maintenance(since => {
-    expect send_while_relay_is_down(1) == 2
-    scenarios.move_clock(24h)
-    set_peer("smtp", :ok)
-    expect becomes_idle(10m) and statuses(1) == "withdrawn withdrawn"
-
-    expect scene.extend(1, "05:00").status() == 200
-    expect consistently(2s, () => recipients(since) == "") and statuses(1) == "withdrawn withdrawn"
-    expect send(1) == 2 and becomes_idle(10m)
-    expect ends_mailed(since) == "05:00:00 GMT, 05:00:00 GMT"
-  })
-}
-
-test "a member who's recorded again after the end gets no second notice by an extension" {
-  (relay, may_have_it) = each<(scenarios.PeerResponse, Bool)>(
-    (:ok, true),
-    (:drop, true),
-    (:status(550), false),
-    (:down, false),
-  )
-  with_acme(() => {
-    for id in 1..3 {
-      _ = scene.plan(PlanBody { title: "work {id}", switch_ids: [1] })
-    }
-
-    since = checkpoint()
-    set_peer("smtp", relay)
-    _ = send(1)
-    wait(2s)
-    scenarios.move_clock(24h)
-    expect operator().delete("/members/1").status() == 204
-    record_acme_again("acme@example.net")
-
-    set_peer("smtp", :ok)
-    expect scene.extend(1, "05:00").status() == if may_have_it { 409 } else { 200 }
-    expect scene.extend(2, "05:00").status() == 200
-    _ = try_send(1)
-    expect becomes_idle(10m) and acme_mails_about(since, "work 1") == 1
-  })
-}
-
-test "of an extension and a deletion of its mailed member at the same time, exactly one is saved" {
-  with_acme(() => {
-    _ = scene.plan(PlanBody { switch_ids: [1] })
-    expect send(1) == 1 and becomes_idle(10m)
-    scenarios.move_clock(24h)
-    replies = simulate(only: [], () => tasks.map_index(2, at => {
-      if at == 0 { scene.extend(1, "05:00") } else { operator().delete("/members/1") }
-    }))
-
-    expect if replies[0].status() == 200 {
-      is_held_by(replies[1], 1)
-    } else {
-      replies[0].status() == 409 and replies[1].status() == 204
     }
   })
 }

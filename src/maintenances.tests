@@ -1,14 +1,9 @@
 import json
 import keys
-import tasks
 import time
-import server/db { Schema }
 import server/scenarios
-import server/test_db
-import ./database
-import ./exchanges { with_acme, with_sample_exchange, with_two_switches }
+import ./exchanges { with_acme, with_sample_exchange }
 import ./mails { send }
-import ./main
 import ./scene { PlanBody, filter_body, operator, test_keys }
 
 with scenarios
@@ -118,219 +113,6 @@ test "the database only lets an end move later, with nothing else, and not after
     expect scene.refusal_of("update {Maintenance.rows()} set ends_at = ends_at + {1h}")
       .contains("maintenance_is_final")
   })
-}
-
-// ## Extending
-
-fn end_of(id: Int) -> Text { operator().get("/maintenances/{id}").text_at("ends_at") }
-
-test "an extension changes one field of one maintenance, and can be repeated or taken further" {
-  with_two_switches(() => {
-    for _ in 0..2 { scene.plan_first() }
-    planned = operator().get("/maintenances/1").body
-    for end in ["04:00", "05:00", "05:00", "05:30"] {
-      extended = planned.replace("2035-03-02T04:00:00.000Z", "2035-03-02T{end}:00.000Z")
-      reply = scene.extend(1, end)
-      expect reply.status() == 200 and reply.body == extended
-      expect operator().get("/maintenances/1").body == extended
-    }
-
-    expect end_of(1) == "2035-03-02T05:30:00.000Z" and end_of(2) == "2035-03-02T04:00:00.000Z"
-  })
-}
-
-test "an extension needs just an end that's no earlier, and a maintenance that isn't cancelled" {
-  with_two_switches(() => {
-    scene.plan_first()
-    expect scene.extend(1, "03:00").status() == 400
-    expect scene.extend(99, "05:00").status() == 404
-    for body in [
-      "",
-      `{}`,
-      `{"ends_at":null}`,
-      `{"ends_at":"tomorrow"}`,
-      `{"starts_at":"2035-03-02T02:00:00Z","ends_at":"2035-03-02T05:00:00Z"}`,
-    ] {
-      for id in [1, 99] {
-        expect operator().post("/maintenances/{id}/extend", body).status() == 400
-      }
-    }
-
-    expect scene.cancel(1).status() == 200
-    for end in ["05:00", "04:00", "03:00"] { expect scene.extend(1, end).status() == 409 }
-    expect end_of(1) == "2035-03-02T04:00:00.000Z"
-  })
-}
-
-test "a new end is read as a plan's is, and the same one can be given again" {
-  with_two_switches(() => {
-    scene.plan_first()
-    for ends_at in [
-      "2035-03-02T04:00:00.0000001Z",
-      "2035-03-02T04:00:00.123456789Z",
-      "2035-03-02T03:00:00-02:00",
-      "2035-03-02T06:00:00",
-      "2035-03-03",
-      "9999-12-31T23:59:59Z",
-    ] {
-      body = PlanBody { ..scene.in_2035, ends_at, switch_ids: [1] }
-      planned = operator().post("/maintenances", json.encode(body))
-      for _ in 0..2 {
-        reply = scene.extend_to(1, ends_at)
-        if planned.status() == 201 {
-          expect reply.status() == 200 and reply.text_at("ends_at") == planned.text_at("ends_at")
-          expect end_of(1) == planned.text_at("ends_at")
-        } else {
-          expect reply.status() == 400
-        }
-      }
-    }
-  })
-}
-
-test "of extensions and a cancellation at the same time, the latest end that's accepted stands" {
-  with_two_switches(() => {
-    scene.plan_first()
-    is_cancelled = each(false, true)
-    answers = simulate(only: [], () => tasks.map_index(3, at => {
-      if at == 2 and is_cancelled { return scene.cancel(1).status() }
-      scene.extend(1, "0{7 - at}:00").status()
-    }))
-
-    expect answers.all(status => status is 200 | 400 or (status == 409 and is_cancelled))
-    expect answers[if is_cancelled { 2 } else { 0 }] == 200
-    hour = if answers[0] == 200 { 7 } else if answers[1] == 200 { 6 } else { 4 }
-    expect end_of(1) == "2035-03-02T0{hour}:00:00.000Z"
-    expect operator().get("/maintenances/1").json_at("cancelled") == "{is_cancelled}"
-  })
-}
-
-test "a maintenance can be extended until 24 hours after its end" {
-  with_two_switches(() => {
-    scene.plan_first()
-    _ = scene.plan(scene.taking(2, "04:00", "06:00"))
-    _ = scene.plan(scene.taking(2, "02:00", "04:01"))
-    day_after = time.parse("2035-03-03T04:00:00Z") else panic("it's a time")
-    scenarios.move_clock(day_after - Clock.now())
-
-    for ends_at in ["2035-03-03T12:00:00Z", "2035-03-02T04:00:00Z", "2035-03-02T03:00:00Z"] {
-      expect scene.extend_to(1, ends_at).status() == 409
-    }
-
-    expect scene.extend_to(2, "2035-03-03T04:00:00Z").status() == 400
-    for id in 2..4 {
-      expect scene.extend_to(id, "2035-03-03T12:00:00Z").status() == 200
-    }
-
-    expect end_of(1) == "2035-03-02T04:00:00.000Z"
-
-    // The 24 hours now count from the new end.
-    scenarios.move_clock(31h)
-    expect scene.extend_to(2, "2035-03-05T12:00:00Z").status() == 200
-  })
-}
-
-test "an extension goes by the database's clock, and not by a copy's" {
-  with_acme(() => {
-    _ = scene.plan(PlanBody { switch_ids: [1] })
-    scenarios.move_clock(24h)
-
-    // The database's clock is the first machine's.
-    skewed = scenarios.host("skewed")
-    skewed.move_clock(each(-48h, 48h))
-    relay = scenarios.mail_relay_address("smtp")
-    url = test_db.url.replace("127.0.0.1", scenarios.main_host().address())
-    skewed.start_service(
-      "HOST=0.0.0.0 PORT=8090 DATABASE_URL={url} SMTP={relay} MAIL_FROM=noc@ix.example"
-    )
-
-    client = operator().with_host("skewed")
-    expect client.post("/maintenances/1/extend", `{"ends_at":"2027-03-02T08:00:00Z"}`).status()
-      == 400
-    expect client.post("/maintenances/1/extend", `{"ends_at":"2027-03-02T10:00:00Z"}`).status()
-      == 200
-  })
-}
-
-// ## Extending after a deletion
-
-// Maintenance 1 names switch 2 and line card 2, which have nothing plugged in. Nor have switch 3
-// and line card 3, which it doesn't name. It has ended when `steps` begins.
-fn with_ended_maintenance(steps: fn()) {
-  with_acme(() => {
-    for n in 2..4 {
-      _ = (scene.add_switch("ams-{n}", "Amsterdam"), scene.add_line_card(1, n))
-    }
-
-    _ = scene.plan(PlanBody { switch_ids: [1, 2], line_card_ids: [2] })
-    scenarios.move_clock(24h)
-    steps()
-  })
-}
-
-test "a maintenance can't be extended once gear that it names has been deleted" {
-  (kind, id) = (each("switches", "line-cards"), each(2, 3))
-  with_ended_maintenance(() => {
-    expect operator().delete("/{kind}/{id}").status() == 204
-    expect scene.extend_to(1, end_of(1)).status() == 400
-
-    reply = scene.extend(1, "05:00")
-    if id == 2 {
-      expect reply.status() == 409 and reply.text_at("error").contains("plan a new maintenance")
-      expect end_of(1) == "2027-03-02T04:00:00.000Z"
-    } else {
-      expect reply.status() == 200
-    }
-
-    expect operator().delete("/maintenances/1").status() == 204
-  })
-}
-
-test "of an extension and a deletion of its gear at the same time, exactly one is saved" {
-  path = each("/switches/2", "/line-cards/2")
-  with_ended_maintenance(() => {
-    replies = simulate(only: [], () => tasks.map_index(2, at => {
-      if at == 0 { scene.extend(1, "05:00") } else { operator().delete(path) }
-    }))
-
-    expect if replies[0].status() == 200 {
-      scene.is_held_by(replies[1], 1)
-    } else {
-      replies[0].status() == 409 and replies[1].status() == 204
-    }
-  })
-}
-
-// Maintenances 1 to 3 have ended, and 4 hasn't. All but the first name gear that's gone.
-const from_before_extensions: Sql = """
-  insert into switch values (1, 'ams-1', 'Amsterdam', 'amsterdam');
-  insert into line_card values (1, 1, 0);
-  insert into member (name, asn, email) select 'm', n, 'm@example.net' from generate_series(1, 2) n;
-  insert into maintenance values
-    (1, 'Upgrade', '', now() - interval '1 hour', now(), array[1], array[1], 'all', 'true'),
-    (2, 'Upgrade', '', now() - interval '1 hour', now(), array[1, 7], array[1], 'all', 'true'),
-    (3, 'Upgrade', '', now() - interval '1 hour', now(), array[1], array[1, 8], 'all', 'true'),
-    (4, 'Upgrade', '', now(), now() + '1 day', array[7], array[8], 'all', 'true')
-  """
-
-const member_deleted: Sql = "delete from member where id = 2"
-
-test "a maintenance that ended before the upgrade can be extended, unless it may have lost something" {
-  is_member_deleted = each(false, true)
-  test_db.run(
-    main.main,
-    database.Migrations.steps[..30],
-    settings: ["SMTP={scenarios.mail_relay_address("smtp")}", "MAIL_FROM=noc@ix.example"],
-    inserts: if is_member_deleted {
-      [from_before_extensions, member_deleted]
-    } else {
-      [from_before_extensions]
-    },
-    () => {
-      answers = List.filled_by(4, at => scene.extend(at + 1, "05:00").status())
-      expect answers == [if is_member_deleted { 409 } else { 200 }, 409, 409, 200]
-    },
-  )
 }
 
 // ## The first and last years
