@@ -1,7 +1,7 @@
 import keys
-import server/scenarios { Reply }
+import server/scenarios { Reply, becomes_true, checkpoint }
 import ./exchanges { large_in_amsterdam, with_sample_exchange, with_three_switches }
-import ./mails { becomes_idle, send, try_send }
+import ./mails { becomes_idle, mails_to, send, statuses, text_to, try_send }
 import ./model { DrawnMember }
 import ./scene {
   PlanBody, SessionBody, audience_of, each_of, operator, taking, test_keys, with_server,
@@ -165,6 +165,58 @@ test "a cancelled maintenance has no audience, and doesn't count in another's" {
     expect audience_of(2).body == `{"loses_service":[],"loses_redundancy":[]}`
     expect names(audience_of(1)) == ("", "Acme Bolt")
     expect parts(audience_of(1), "loses_redundancy.0") == `["ams-1 0/1"] [] ["lag"] [] []`
+  })
+}
+
+test "a mail follows the joint judgment, and gives the other maintenance's whole window" {
+  with_three_switches(() => {
+    _ = scene.plan(PlanBody { ..scene.taking(1, "02:00", "04:00"), details: "Call us." })
+    _ = scene.plan(PlanBody { ..scene.taking(2, "03:00", "05:00"), title: "Move", details: "Hush" })
+    since = checkpoint()
+    expect send(1) == 2
+    expect becomes_true(10s, () => statuses(1) == "sent sent")
+    expect since.outgoing_calls("MAIL").size == 2
+    expect mails_to(since, "Acme")[0].header("subject").contains("loss of service")
+    expect mails_to(since, "Bolt")[0].header("subject").contains("loss of redundancy")
+
+    for name in ["Acme", "Bolt"] {
+      expect text_to(since, name).ends_with("""
+        - lag
+
+        Other maintenances that affect you at the same time:
+        - Maintenance 2, from Fri, 02 Mar 2035 03:00:00 GMT until Fri, 02 Mar 2035 05:00:00 GMT
+
+        Call us.
+        """)
+      expect ["Move", "Hush"].all(word => not mails_to(since, name)[0].contains(word))
+    }
+  })
+}
+
+test "a mail says nothing of a maintenance that begins as its own ends" {
+  with_three_switches(() => {
+    scene.plan_first()
+    _ = scene.plan(scene.taking(2, "04:00", "05:00"))
+    since = checkpoint()
+    expect send(1) == 2
+    expect becomes_true(10s, () => statuses(1) == "sent sent")
+    for at, name in ["Acme", "Bolt"] {
+      expect text_to(since, name) == """
+        To {name} (AS{64501 + at}),
+
+        Maintenance 1: Firmware upgrade
+        From:  Fri, 02 Mar 2035 02:00:00 GMT
+        Until: Fri, 02 Mar 2035 04:00:00 GMT
+
+        You will lose redundancy: some of your ports or sessions will be down.
+
+        Ports that will be down:
+        - ams-1 0/{at + 1}
+
+        Bundles that will stay up on fewer links:
+        - lag
+        """
+    }
   })
 }
 

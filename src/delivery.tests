@@ -1,17 +1,12 @@
 import codec
 import keys
 import tasks
-import server/scenarios {
-  Checkpoint, becomes_true, checkpoint, consistently, kill, set_peer, start, wait,
-}
+import server/scenarios { becomes_true, checkpoint, consistently, kill, set_peer, start, wait }
 import server/test_db
-import ./exchanges {
-  record_acme_again, with_acme, with_maintenance, with_sample_exchange, with_three_switches,
-  with_two_switches,
-}
+import ./exchanges { with_acme, with_maintenance, with_sample_exchange, with_two_switches }
 import ./mails {
-  acme_mails_about, becomes_idle, mails_to, notices_of, recipients, send, send_while_relay_is_down,
-  statuses, try_send,
+  becomes_idle, mails_to, notices_of, recipients, send, send_while_relay_is_down, statuses,
+  try_send,
 }
 import ./scene { PlanBody, each_of, in_2035, is_held_by, operator, test_keys }
 import ./scripted_relay {
@@ -52,23 +47,6 @@ test "a second maintenance has notices of its own" {
   })
 }
 
-test "a filter for cities that start with 'San ' doesn't mail a member in Santiago" {
-  with_sample_exchange(() => {
-    expect operator().put("/switches/2", `{"name":"sjc-1","city":"San Jose"}`).status() == 200
-    expect operator().put("/switches/3", `{"name":"scl-1","city":"Santiago"}`).status() == 200
-    _ = scene.plan(PlanBody {
-      switch_ids: [2, 3],
-      filter_id: scene.add_filter("San", `ports.city starts_with "San "`),
-    })
-
-    since = checkpoint()
-    _ = send(1)
-    expect becomes_true(10s, () => not statuses(1).contains("waiting"))
-    expect consistently(2s, () => not recipients(since).contains("cirrus"))
-    expect recipients(since) == "acme dune"
-  })
-}
-
 test "a maintenance that's over or unknown can't be sent" {
   with_maintenance(_ => {
     scenarios.move_clock(24h)
@@ -94,79 +72,6 @@ test "the longest and oddest text that's accepted can be mailed" {
     expect send(1) == 1
     expect becomes_true(10s, () => statuses(1) == "sent")
     expect recipients(since) == "dune" and mails_to(since, "dune")[0].contains("the end")
-  })
-}
-
-test "a filter with as many terms as are allowed can be sent" {
-  with_sample_exchange(() => {
-    terms = List.filled_by(501, at => "asn = {64504 + 2 * at}")
-    too_long = scene.filter_body("long", terms.join(" or "))
-    expect operator().post("/filters", too_long).status() == 400
-    _ = scene.plan(PlanBody {
-      switch_ids: [2],
-      filter_id: scene.add_filter("long", terms[..500].join(" or ")),
-    })
-
-    expect send(1) == 1
-    expect becomes_true(10s, () => statuses(1) == "sent")
-  })
-}
-
-// ## When maintenances overlap
-
-fn text_to(since: Checkpoint, name: Str) -> Text {
-  mails_to(since, name)[0].body.lines().join("\n")
-}
-
-test "a mail follows the joint judgment, and gives the other maintenance's whole window" {
-  with_three_switches(() => {
-    _ = scene.plan(PlanBody { ..scene.taking(1, "02:00", "04:00"), details: "Call us." })
-    _ = scene.plan(PlanBody { ..scene.taking(2, "03:00", "05:00"), title: "Move", details: "Hush" })
-    since = checkpoint()
-    expect send(1) == 2
-    expect becomes_true(10s, () => statuses(1) == "sent sent")
-    expect since.outgoing_calls("MAIL").size == 2
-    expect mails_to(since, "Acme")[0].header("subject").contains("loss of service")
-    expect mails_to(since, "Bolt")[0].header("subject").contains("loss of redundancy")
-
-    for name in ["Acme", "Bolt"] {
-      expect text_to(since, name).ends_with("""
-        - lag
-
-        Other maintenances that affect you at the same time:
-        - Maintenance 2, from Fri, 02 Mar 2035 03:00:00 GMT until Fri, 02 Mar 2035 05:00:00 GMT
-
-        Call us.
-        """)
-      expect ["Move", "Hush"].all(word => not mails_to(since, name)[0].contains(word))
-    }
-  })
-}
-
-test "a mail says nothing of a maintenance that begins as its own ends" {
-  with_three_switches(() => {
-    scene.plan_first()
-    _ = scene.plan(scene.taking(2, "04:00", "05:00"))
-    since = checkpoint()
-    expect send(1) == 2
-    expect becomes_true(10s, () => statuses(1) == "sent sent")
-    for at, name in ["Acme", "Bolt"] {
-      expect text_to(since, name) == """
-        To {name} (AS{64501 + at}),
-
-        Maintenance 1: Firmware upgrade
-        From:  Fri, 02 Mar 2035 02:00:00 GMT
-        Until: Fri, 02 Mar 2035 04:00:00 GMT
-
-        You will lose redundancy: some of your ports or sessions will be down.
-
-        Ports that will be down:
-        - ams-1 0/{at + 1}
-
-        Bundles that will stay up on fewer links:
-        - lag
-        """
-    }
   })
 }
 
@@ -285,16 +190,6 @@ test "sending again reaches only those who have joined the audience" {
   })
 }
 
-test "a member who's deleted after the maintenance takes only its own notice with it" {
-  with_maintenance(since => {
-    _ = send(1)
-    expect becomes_true(10s, () => statuses(1) == "sent sent")
-    scenarios.move_clock(24h)
-    expect operator().delete("/members/1").status() == 204
-    expect statuses(1) == "sent" and recipients(since) == "acme bolt"
-  })
-}
-
 test "a refused notice can be sent again, to a corrected address" {
   with_maintenance(since => {
     set_peer("smtp", :status(550))
@@ -384,158 +279,6 @@ test "a notice that's still waiting when the maintenance ends is withdrawn" {
     set_peer("smtp", :ok)
     expect becomes_true(5m, () => statuses(1) == "withdrawn withdrawn")
     expect recipients(since) == ""
-  })
-}
-
-// ## When a member is deleted
-
-test "a member who may have its notice can't be deleted, so it isn't mailed again" {
-  (relay, status) = each((scenarios.PeerResponse.ok, "sent"), (:drop, "unconfirmed"))
-  with_acme(() => {
-    _ = scene.plan(PlanBody { ..in_2035, switch_ids: [1] })
-    since = checkpoint()
-    set_peer("smtp", relay)
-    expect send(1) == 1
-    expect becomes_true(10s, () => statuses(1) == status and recipients(since) == "acme")
-
-    expect is_held_by(operator().delete("/members/1"), 1)
-    expect operator().get("/members/1/ports").int_at("items.size") == 1
-    expect statuses(1) == status
-    expect try_send(1).body == `{"queued":0}`
-    expect consistently(2s, () => recipients(since) == "acme")
-  })
-}
-
-test "a member whose notice was refused can be deleted, and gets one mail once it's back" {
-  with_acme(() => {
-    _ = scene.plan(PlanBody { ..in_2035, switch_ids: [1] })
-    since = checkpoint()
-    set_peer("smtp", :status(550))
-    expect send(1) == 1
-    expect becomes_true(10s, () => statuses(1) == "refused")
-    expect operator().delete("/members/1").status() == 204
-
-    set_peer("smtp", :ok)
-    record_acme_again("noc@example.net")
-    expect send(1) == 1
-    expect becomes_true(1m, () => statuses(1) == "sent")
-    expect since.outgoing_calls("MAIL").size == 1 and mails_to(since, "noc").size == 1
-  })
-}
-
-test "once a maintenance has ended, its members and its gear can be deleted" {
-  with_acme(() => {
-    _ = scene.plan(PlanBody {
-      starts_at: "2027-03-01T08:00:00Z",
-      ends_at: "{Clock.now() + 5s}",
-      line_card_ids: [1],
-    })
-
-    expect send(1) == 1
-    expect becomes_true(3s, () => statuses(1) == "sent")
-    expect is_held_by(operator().delete("/members/1"), 1)
-
-    wait(5s)
-    expect operator().delete("/members/1").status() == 204
-    expect operator().delete("/line-cards/1").status() == 204
-  })
-}
-
-// Deletes acme and records it again, unless a maintenance holds it.
-fn try_to_replace_acme() {
-  reply = operator().delete("/members/{operator().get("/members").int_at("items.0.id")}")
-  if reply.status() == 204 {
-    record_acme_again("acme@example.net")
-  } else {
-    expect reply.status() == 409
-  }
-}
-
-type Mood = accepts | never_answers | defers | refuses | is_down
-data Round { mood: Mood, sends: [Bool; 2], is_replaced: Bool, hour_passes: Bool, is_extended: Bool }
-
-test "however often a member is recorded again, it gets no second notice" (rounds: [Round; 4]) {
-  set_time_limit(120s)
-  with_acme(() => {
-    _ = scene.plan(PlanBody {
-      title: "short",
-      starts_at: "2027-03-01T09:00:00Z",
-      ends_at: "2027-03-01T10:30:00Z",
-      switch_ids: [1],
-    })
-
-    _ = scene.plan(PlanBody { ..in_2035, title: "long", switch_ids: [1] })
-
-    since = checkpoint()
-    for round in rounds {
-      set_peer(
-        "smtp",
-        response: match round.mood {
-          :accepts => :ok
-          :never_answers => :drop
-          :defers => :status(451)
-          :refuses => :status(550)
-          :is_down => :down
-        },
-        optional: true,
-      )
-
-      for at, is_sent in round.sends {
-        if is_sent { _ = try_send(at + 1) }
-      }
-
-      wait(1s)
-      if round.hour_passes { scenarios.move_clock(1h) }
-      if round.is_replaced { try_to_replace_acme() }
-      if round.is_extended { _ = scene.extend_to(1, "{Clock.now() + 30m}") }
-    }
-
-    set_peer("smtp", :ok)
-    for id in 1..3 { _ = try_send(id) }
-    scenarios.move_clock(10m)
-    expect becomes_idle(10m)
-    expect acme_mails_about(since, "short") <= 1 and acme_mails_about(since, "long") == 1
-  })
-}
-
-test "a member who's recorded again while its notice goes out gets one mail" {
-  set_time_limit(120s)
-  with_acme(() => {
-    _ = scene.plan(PlanBody { ..in_2035, switch_ids: [1] })
-    since = checkpoint()
-    simulate(only: [], () => {
-      _ = tasks.map_index(2, at => {
-        _ = send(1)
-        if at == 0 { try_to_replace_acme() }
-      })
-    })
-
-    _ = send(1)
-    expect becomes_idle(10m)
-    expect statuses(1) == "sent" and recipients(since) == "acme"
-  })
-}
-
-test "a copy whose clock is behind doesn't mail a member who was recorded again after the end" {
-  with_acme(() => {
-    _ = scene.plan(PlanBody { switch_ids: [1] })
-    since = checkpoint()
-    _ = send(1)
-    expect becomes_true(10s, () => statuses(1) == "sent")
-    scenarios.move_clock(24h)
-    expect operator().delete("/members/1").status() == 204
-    record_acme_again("acme@example.net")
-
-    // The database's clock is the first machine's.
-    behind = scenarios.host("behind")
-    behind.move_clock(-24h)
-    relay = scenarios.mail_relay_address("smtp")
-    url = test_db.url.replace("127.0.0.1", scenarios.main_host().address())
-    behind.start_service(
-      "HOST=0.0.0.0 PORT=8090 DATABASE_URL={url} SMTP={relay} MAIL_FROM=noc@ix.example"
-    )
-    expect operator().with_host("behind").post("/maintenances/1/send", "").status() == 409
-    expect consistently(2s, () => recipients(since) == "acme")
   })
 }
 

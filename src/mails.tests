@@ -41,3 +41,7 @@ pub fn recipients(since: Checkpoint) -> Text {
 pub fn acme_mails_about(since: Checkpoint, title: Str) -> Int {
   mails_to(since, "acme").count(mail => mail.header("subject").ends_with(title))
 }
+
+pub fn text_to(since: Checkpoint, name: Str) -> Text {
+  mails_to(since, name)[0].body.lines().join("\n")
+}

@@ -1,12 +1,15 @@
 import keys
+import tasks
 import server/db { Schema }
-import server/scenarios
+import server/scenarios { becomes_true, checkpoint, consistently, set_peer, wait }
 import server/test_db
 import ./database
-import ./exchanges { with_sample_exchange }
-import ./mails { notices_of, try_send }
+import ./exchanges { record_acme_again, with_acme, with_maintenance, with_sample_exchange }
+import ./mails {
+  acme_mails_about, becomes_idle, mails_to, notices_of, recipients, send, statuses, try_send,
+}
 import ./main
-import ./scene { is_held_by, member_body, operator, test_keys, with_server }
+import ./scene { PlanBody, in_2035, is_held_by, member_body, operator, test_keys, with_server }
 
 with scenarios
 with Keys, keys.KeyChecks = test_keys()
@@ -105,5 +108,167 @@ test "a member who's held can still be edited, and lose its sessions, ports and 
     }
 
     expect is_held_by(operator().delete("/members/1"), 1)
+  })
+}
+
+test "a member who's deleted after the maintenance takes only its own notice with it" {
+  with_maintenance(since => {
+    _ = send(1)
+    expect becomes_true(10s, () => statuses(1) == "sent sent")
+    scenarios.move_clock(24h)
+    expect operator().delete("/members/1").status() == 204
+    expect statuses(1) == "sent" and recipients(since) == "acme bolt"
+  })
+}
+
+// ## Deleting a member and recording it again
+
+test "a member who may have its notice can't be deleted, so it isn't mailed again" {
+  (relay, status) = each((scenarios.PeerResponse.ok, "sent"), (:drop, "unconfirmed"))
+  with_acme(() => {
+    _ = scene.plan(PlanBody { ..in_2035, switch_ids: [1] })
+    since = checkpoint()
+    set_peer("smtp", relay)
+    expect send(1) == 1
+    expect becomes_true(10s, () => statuses(1) == status and recipients(since) == "acme")
+
+    expect is_held_by(operator().delete("/members/1"), 1)
+    expect operator().get("/members/1/ports").int_at("items.size") == 1
+    expect statuses(1) == status
+    expect try_send(1).body == `{"queued":0}`
+    expect consistently(2s, () => recipients(since) == "acme")
+  })
+}
+
+test "a member whose notice was refused can be deleted, and gets one mail once it's back" {
+  with_acme(() => {
+    _ = scene.plan(PlanBody { ..in_2035, switch_ids: [1] })
+    since = checkpoint()
+    set_peer("smtp", :status(550))
+    expect send(1) == 1
+    expect becomes_true(10s, () => statuses(1) == "refused")
+    expect operator().delete("/members/1").status() == 204
+
+    set_peer("smtp", :ok)
+    record_acme_again("noc@example.net")
+    expect send(1) == 1
+    expect becomes_true(1m, () => statuses(1) == "sent")
+    expect since.outgoing_calls("MAIL").size == 1 and mails_to(since, "noc").size == 1
+  })
+}
+
+test "once a maintenance has ended, its members and its gear can be deleted" {
+  with_acme(() => {
+    _ = scene.plan(PlanBody {
+      starts_at: "2027-03-01T08:00:00Z",
+      ends_at: "{Clock.now() + 5s}",
+      line_card_ids: [1],
+    })
+
+    expect send(1) == 1
+    expect becomes_true(3s, () => statuses(1) == "sent")
+    expect is_held_by(operator().delete("/members/1"), 1)
+
+    wait(5s)
+    expect operator().delete("/members/1").status() == 204
+    expect operator().delete("/line-cards/1").status() == 204
+  })
+}
+
+// Deletes acme and records it again, unless a maintenance holds it.
+fn try_to_replace_acme() {
+  reply = operator().delete("/members/{operator().get("/members").int_at("items.0.id")}")
+  if reply.status() == 204 {
+    record_acme_again("acme@example.net")
+  } else {
+    expect reply.status() == 409
+  }
+}
+
+type Mood = accepts | never_answers | defers | refuses | is_down
+data Round { mood: Mood, sends: [Bool; 2], is_replaced: Bool, hour_passes: Bool, is_extended: Bool }
+
+test "however often a member is recorded again, it gets no second notice" (rounds: [Round; 4]) {
+  set_time_limit(120s)
+  with_acme(() => {
+    _ = scene.plan(PlanBody {
+      title: "short",
+      starts_at: "2027-03-01T09:00:00Z",
+      ends_at: "2027-03-01T10:30:00Z",
+      switch_ids: [1],
+    })
+
+    _ = scene.plan(PlanBody { ..in_2035, title: "long", switch_ids: [1] })
+
+    since = checkpoint()
+    for round in rounds {
+      set_peer(
+        "smtp",
+        response: match round.mood {
+          :accepts => :ok
+          :never_answers => :drop
+          :defers => :status(451)
+          :refuses => :status(550)
+          :is_down => :down
+        },
+        optional: true,
+      )
+
+      for at, is_sent in round.sends {
+        if is_sent { _ = try_send(at + 1) }
+      }
+
+      wait(1s)
+      if round.hour_passes { scenarios.move_clock(1h) }
+      if round.is_replaced { try_to_replace_acme() }
+      if round.is_extended { _ = scene.extend_to(1, "{Clock.now() + 30m}") }
+    }
+
+    set_peer("smtp", :ok)
+    for id in 1..3 { _ = try_send(id) }
+    scenarios.move_clock(10m)
+    expect becomes_idle(10m)
+    expect acme_mails_about(since, "short") <= 1 and acme_mails_about(since, "long") == 1
+  })
+}
+
+test "a member who's recorded again while its notice goes out gets one mail" {
+  set_time_limit(120s)
+  with_acme(() => {
+    _ = scene.plan(PlanBody { ..in_2035, switch_ids: [1] })
+    since = checkpoint()
+    simulate(only: [], () => {
+      _ = tasks.map_index(2, at => {
+        _ = send(1)
+        if at == 0 { try_to_replace_acme() }
+      })
+    })
+
+    _ = send(1)
+    expect becomes_idle(10m)
+    expect statuses(1) == "sent" and recipients(since) == "acme"
+  })
+}
+
+test "a copy whose clock is behind doesn't mail a member who was recorded again after the end" {
+  with_acme(() => {
+    _ = scene.plan(PlanBody { switch_ids: [1] })
+    since = checkpoint()
+    _ = send(1)
+    expect becomes_true(10s, () => statuses(1) == "sent")
+    scenarios.move_clock(24h)
+    expect operator().delete("/members/1").status() == 204
+    record_acme_again("acme@example.net")
+
+    // The database's clock is the first machine's.
+    behind = scenarios.host("behind")
+    behind.move_clock(-24h)
+    relay = scenarios.mail_relay_address("smtp")
+    url = test_db.url.replace("127.0.0.1", scenarios.main_host().address())
+    behind.start_service(
+      "HOST=0.0.0.0 PORT=8090 DATABASE_URL={url} SMTP={relay} MAIL_FROM=noc@ix.example"
+    )
+    expect operator().with_host("behind").post("/maintenances/1/send", "").status() == 409
+    expect consistently(2s, () => recipients(since) == "acme")
   })
 }

@@ -1,7 +1,8 @@
 import keys
-import server/scenarios
+import server/scenarios { becomes_true, checkpoint, consistently }
 import ./exchanges { large_in_amsterdam, with_sample_exchange }
-import ./scene { each_of, filter_body, operator, test_keys, with_server }
+import ./mails { recipients, send, statuses }
+import ./scene { PlanBody, each_of, filter_body, operator, test_keys, with_server }
 
 with scenarios
 with Keys, keys.KeyChecks = test_keys()
@@ -61,5 +62,37 @@ test "a filter that can't be run isn't saved" {
     expect each_of(operator().get("/filters"), "items", "expression") == "true"
     expect operator().delete("/filters/{id}").status() == 204
     expect operator().get("/filters/{id}/members").status() == 404
+  })
+}
+
+test "a filter for cities that start with 'San ' doesn't mail a member in Santiago" {
+  with_sample_exchange(() => {
+    expect operator().put("/switches/2", `{"name":"sjc-1","city":"San Jose"}`).status() == 200
+    expect operator().put("/switches/3", `{"name":"scl-1","city":"Santiago"}`).status() == 200
+    _ = scene.plan(PlanBody {
+      switch_ids: [2, 3],
+      filter_id: scene.add_filter("San", `ports.city starts_with "San "`),
+    })
+
+    since = checkpoint()
+    _ = send(1)
+    expect becomes_true(10s, () => not statuses(1).contains("waiting"))
+    expect consistently(2s, () => not recipients(since).contains("cirrus"))
+    expect recipients(since) == "acme dune"
+  })
+}
+
+test "a filter with as many terms as are allowed can be sent" {
+  with_sample_exchange(() => {
+    terms = List.filled_by(501, at => "asn = {64504 + 2 * at}")
+    too_long = scene.filter_body("long", terms.join(" or "))
+    expect operator().post("/filters", too_long).status() == 400
+    _ = scene.plan(PlanBody {
+      switch_ids: [2],
+      filter_id: scene.add_filter("long", terms[..500].join(" or ")),
+    })
+
+    expect send(1) == 1
+    expect becomes_true(10s, () => statuses(1) == "sent")
   })
 }
