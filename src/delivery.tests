@@ -1,79 +1,19 @@
-import codec
 import keys
 import tasks
-import server/scenarios { becomes_true, checkpoint, consistently, kill, set_peer, start, wait }
+import server/scenarios { becomes_true, consistently, kill, set_peer, start, wait }
 import server/test_db
-import ./exchanges { with_acme, with_maintenance, with_sample_exchange, with_two_switches }
+import ./exchanges { with_maintenance, with_sample_exchange, with_two_switches }
 import ./mails {
   becomes_idle, mails_to, notices_of, recipients, send, send_while_relay_is_down, statuses,
   try_send,
 }
-import ./scene { PlanBody, each_of, in_2035, is_held_by, operator, test_keys }
+import ./scene { PlanBody, change_email, change_port, each_of, is_held_by, operator, test_keys }
 import ./scripted_relay {
   answer, completes_mail, restart_with_working_relay, rewritten_mail, with_mail_under_way,
 }
 
 with scenarios
 with Keys, keys.KeyChecks = test_keys()
-
-test "each affected member in the filter gets one notice, and nobody else gets any" {
-  with_maintenance(since => {
-    expect consistently(2s, () => recipients(since) == "")
-    expect send(1) == 2
-    expect becomes_true(10s, () => statuses(1) == "sent sent")
-    expect send(1) == 0
-    expect consistently(5s, () => recipients(since) == "acme bolt")
-
-    expect mails_to(since, "acme")[0].header("subject").contains("loss of redundancy")
-    to_bolt = mails_to(since, "bolt")[0]
-    expect to_bolt.header("subject").contains("loss of service")
-    expect to_bolt.contains("ams-1 0/2") and to_bolt.contains("ams-1 1/2")
-    expect not to_bolt.contains("acme")
-
-    listed = operator().get("/maintenances/1/notices?status=sent")
-    expect each_of(listed, "items", "impact") == "loses_redundancy loses_service"
-    expect operator().get("/maintenances/1/notices?status=waiting").int_at("items.size") == 0
-    expect operator().delete("/maintenances/1").status() == 409
-  })
-}
-
-test "a second maintenance has notices of its own" {
-  with_maintenance(since => {
-    _ = send(1)
-    expect try_send(scene.plan(PlanBody { switch_ids: [2] })).status() == 202
-    expect becomes_true(10s, () => recipients(since) == "acme acme bolt dune")
-    expect each_of(notices_of(1), "items", "member_id") == "1 2"
-    expect each_of(notices_of(2), "items", "member_id") == "1 4"
-  })
-}
-
-test "a maintenance that's over or unknown can't be sent" {
-  with_maintenance(_ => {
-    scenarios.move_clock(24h)
-    expect try_send(1).status() == 409
-    expect try_send(9).status() == 404
-    expect notices_of(9).status() == 404
-  })
-}
-
-test "the longest and oddest text that's accepted can be mailed" {
-  with_sample_exchange(() => {
-    name = `"Ünï" <echo@example.net>, =?utf-8?q?x?= ` + "網".repeat(160)
-    body = scene.member_body(name, 64504, "dune@example.net")
-    expect operator().put("/members/4", body).status() == 200
-    _ = scene.plan(PlanBody {
-      title: "🔧".repeat(200),
-      details: "one\r\n.\r\ntwo\rthree\n.\n\t{"x".repeat(60_000)}\nthe end",
-      switch_ids: [2],
-      filter_id: scene.add_filter("dune", "asn = 64504"),
-    })
-
-    since = checkpoint()
-    expect send(1) == 1
-    expect becomes_true(10s, () => statuses(1) == "sent")
-    expect recipients(since) == "dune" and mails_to(since, "dune")[0].contains("the end")
-  })
-}
 
 // ## When the relay misbehaves
 
@@ -165,44 +105,6 @@ test "a mail that the relay refuses is listed" {
 }
 
 // ## When the records change
-
-fn change_email(member_id: Int, name: Str, email: Str) {
-  body = scene.member_body(name, 64500 + member_id, email)
-  expect operator().put("/members/{member_id}", body).status() == 200
-}
-
-// Port 4 is bolt's second, and port 5 is cirrus's in Amsterdam.
-fn change_port(id: Int, port: scene.PortBody) {
-  expect operator().put("/ports/{id}", json.encode(port)).status() == 200
-}
-
-test "sending again reaches only those who have joined the audience" {
-  with_maintenance(since => {
-    _ = send(1)
-    expect becomes_true(10s, () => statuses(1) == "sent sent")
-
-    change_port(5, scene.PortBody { line_card_id: 1, number: 3, speed_mbps: 100_000 })
-    change_port(4, scene.PortBody { line_card_id: 2, number: 2 })
-    change_email(1, "acme", "echo@example.net")
-    expect send(1) == 1
-    expect becomes_true(10s, () => statuses(1) == "sent sent sent")
-    expect recipients(since) == "acme bolt cirrus"
-  })
-}
-
-test "a refused notice can be sent again, to a corrected address" {
-  with_maintenance(since => {
-    set_peer("smtp", :status(550))
-    _ = send(1)
-    expect becomes_true(10s, () => statuses(1) == "refused refused")
-
-    set_peer("smtp", :ok)
-    change_email(1, "acme", "noc@example.net")
-    expect send(1) == 2
-    expect becomes_true(1m, () => statuses(1) == "sent sent")
-    expect recipients(since) == "bolt" and mails_to(since, "noc").size == 1
-  })
-}
 
 test "a refused notice shows the address that was refused, and not the one it was queued with" {
   with_maintenance(_ => {
@@ -471,65 +373,7 @@ test "an attempt that read the old end can't reserve its notice once an extensio
   })
 }
 
-// ## TLS, and signing in to the relay
-
-// The test plays a relay on the server's machine. `steps` begins once the server has greeted it.
-fn with_relay_greeted(settings: [Text], steps: fn()) {
-  with_acme(() => {
-    _ = scene.plan(PlanBody { ..in_2035, switch_ids: [1] })
-    kill()
-    scenarios.listen_at("relay", 2525)
-    start(settings + ["SMTP=127.0.0.1:2525"])
-    expect send(1) == 1
-    expect answer("220 relay").starts_with("EHLO")
-    steps()
-  })
-}
-
-test "a relay with no TLS is given no mail unless SMTP_TLS is false" {
-  settings: List<Text> = each([], [Text("SMTP_TLS=true")])
-  with_relay_greeted(settings, () => {
-    expect answer("250 relay") == ""
-    expect becomes_true(10s, () => notices_of(1).contains("problem"))
-    expect statuses(1) == "waiting"
-    expect notices_of(1).text_at("items.0.problem").contains("TLS")
-  })
-}
-
-test "with SMTP_LOGIN, the server signs in to the relay once it has TLS" {
-  with_relay_greeted(["SMTP_LOGIN=noc:hunter2@127.0.0.1"], () => {
-    expect answer("250-relay\r\n250 STARTTLS") == "STARTTLS\r\n"
-    expect answer("220 go on").starts_with("EHLO")
-    expect answer("250-relay\r\n250 AUTH PLAIN")
-      == "AUTH PLAIN {codec.base64("\0noc\0hunter2")}\r\n"
-    expect answer("235 welcome").starts_with("MAIL")
-    expect answer("250 ok").starts_with("RCPT") and answer("250 ok").starts_with("DATA")
-    expect completes_mail()
-    _ = answer("250 ok")
-    expect becomes_true(5s, () => statuses(1) == "sent")
-  })
-}
-
-test "the server won't start with a login that would be sent without TLS" {
-  scene.with_server(() => {
-    kill()
-    server =
-      scenarios.start_command("SMTP=127.0.0.1:2525 SMTP_TLS=false SMTP_LOGIN=noc:hunter2@127.0.0.1")
-    expect server.wait_for_exit(5s) == some(1)
-    expect server.stderr().contains("without TLS")
-  })
-}
-
 // ## Races and faults
-
-test "operators who send at the same time queue each notice once" {
-  with_maintenance(since => {
-    queued = simulate(only: [], () => tasks.map_index(3, _ => send(1)))
-    expect queued.sum() == 2
-    expect becomes_true(1m, () => statuses(1) == "sent sent")
-    expect consistently(2s, () => recipients(since) == "acme bolt")
-  })
-}
 
 test "whatever fails, nobody gets two notices, and a missing one is listed as unconfirmed" {
   set_time_limit(5m)

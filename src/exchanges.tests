@@ -65,8 +65,8 @@ pub fn with_three_switches(scene: fn()) {
 // id, and switch 1 also has line card 4. Route server 1 is on line card 4.
 //
 // 1. acme has a bundle of 100G ports on line cards 1 and 2, and a session over it.
-// 2. bolt has 100G ports on line cards 1 and 4, and a session over the first.
-// 3. cirrus has a 10G port on line card 1, and a 100G port in Zürich.
+// 2. bolt has 100G ports (ids 3 and 4) on line cards 1 and 4, and a session over the first.
+// 3. cirrus has a 10G port (id 5) on line card 1, and a 100G port in Zürich.
 // 4. dune has a 400G port on line card 2.
 // 5. echo has no port, and a session through a reseller.
 pub fn with_sample_exchange(scene: fn()) {

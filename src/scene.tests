@@ -58,6 +58,11 @@ pub fn member_body(name: Str, asn: Int, email: Str) -> Text {
   json.object().put("name", name).put("asn", asn).put("email", email).finish()
 }
 
+pub fn change_email(member_id: Int, name: Str, email: Str) {
+  body = member_body(name, 64500 + member_id, email)
+  expect operator().put("/members/{member_id}", body).status() == 200
+}
+
 pub fn add_bundle(member_id: Int, name: Str) -> Int {
   create("/members/{member_id}/bundles", json.object().put("name", name).finish())
 }
@@ -71,6 +76,10 @@ pub data PortBody is json.Json {
 
 pub fn add_port(member_id: Int, port: PortBody) -> Int {
   create("/members/{member_id}/ports", json.encode(port))
+}
+
+pub fn change_port(id: Int, port: PortBody) {
+  expect operator().put("/ports/{id}", json.encode(port)).status() == 200
 }
 
 pub data SessionBody { route_server_id: Int, address: Text, port_id: Int? }
