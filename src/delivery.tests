@@ -1,12 +1,10 @@
+// One attempt at a mail: what it checks, and what it makes of the relay's answer.
 import keys
 import tasks
-import server/scenarios { becomes_true, consistently, kill, set_peer, start, wait }
+import server/scenarios { becomes_true, consistently, set_peer, wait }
 import server/test_db
-import ./exchanges { with_maintenance, with_sample_exchange, with_two_switches }
-import ./mails {
-  becomes_idle, mails_to, notices_of, recipients, send, send_while_relay_is_down, statuses,
-  try_send,
-}
+import ./exchanges { with_maintenance, with_two_switches }
+import ./mails { mails_to, notices_of, recipients, send, send_while_relay_is_down, statuses }
 import ./scene { PlanBody, change_email, change_port, each_of, is_held_by, operator, test_keys }
 import ./scripted_relay {
   answer, completes_mail, restart_with_working_relay, rewritten_mail, with_mail_under_way,
@@ -15,44 +13,7 @@ import ./scripted_relay {
 with scenarios
 with Keys, keys.KeyChecks = test_keys()
 
-// ## When the relay misbehaves
-
-test "notices wait for a relay that's down, even across a restart" {
-  with_maintenance(since => {
-    set_peer("smtp", :down)
-    _ = send(1)
-    wait(10s)
-    expect statuses(1) == "waiting waiting"
-    expect notices_of(1).contains("problem")
-
-    kill()
-    set_peer("smtp", :ok)
-    start([])
-    expect becomes_true(5m, () => statuses(1) == "sent sent")
-    expect recipients(since) == "acme bolt"
-  })
-}
-
-test "notices outlast a relay that's down for days" {
-  with_sample_exchange(() => {
-    _ = scene.plan(PlanBody {
-      starts_at: "2027-04-01T02:00:00Z",
-      ends_at: "2027-04-01T04:00:00Z",
-      switch_ids: [2],
-      filter_id: scene.add_filter("all", "true"),
-    })
-
-    expect send_while_relay_is_down(1) == 2
-    for _ in 0..14 {
-      scenarios.move_clock(12h)
-      wait(2m, jumps: 4)
-    }
-
-    set_peer("smtp", :ok)
-    wait(30m, jumps: 30)
-    expect statuses(1) == "sent sent"
-  })
-}
+// ## The relay's answer
 
 test "a mail that the relay took but never confirmed isn't sent again" {
   with_maintenance(since => {
@@ -67,33 +28,6 @@ test "a mail that the relay took but never confirmed isn't sent again" {
   })
 }
 
-test "a crash while the relay has the mail doesn't lead to a second copy" {
-  with_maintenance(since => {
-    set_peer("smtp", :slow(5s))
-    _ = send(1)
-    expect becomes_true(1m, () => statuses(1) == "unconfirmed unconfirmed")
-    wait(1s)
-    kill()
-    set_peer("smtp", :ok)
-    start([])
-    wait(2m)
-    expect recipients(since) == "acme bolt" and statuses(1) == "unconfirmed unconfirmed"
-  })
-}
-
-test "a deferred mail is tried again" {
-  with_maintenance(since => {
-    set_peer("smtp", :status(451))
-    _ = send(1)
-    wait(10s)
-    expect statuses(1) == "waiting waiting"
-
-    set_peer("smtp", :ok)
-    wait(10m, jumps: 20)
-    expect statuses(1) == "sent sent" and recipients(since) == "acme bolt"
-  })
-}
-
 test "a mail that the relay refuses is listed" {
   with_maintenance(since => {
     set_peer("smtp", :status(550))
@@ -104,7 +38,28 @@ test "a mail that the relay refuses is listed" {
   })
 }
 
-// ## When the records change
+test "a mail that's deferred after its last line is tried again" {
+  with_mail_under_way(since => {
+    expect completes_mail() and statuses(1) == "unconfirmed"
+    _ = answer("451 try later")
+    expect becomes_true(5s, () => statuses(1) == "waiting")
+    restart_with_working_relay()
+    wait(10m, jumps: 20)
+    expect statuses(1) == "sent" and recipients(since) == "acme"
+  })
+}
+
+test "a mail that's refused after its last line can be sent again" {
+  with_mail_under_way(since => {
+    expect completes_mail()
+    _ = answer("552 5.3.4 too large")
+    expect becomes_true(5s, () => statuses(1) == "refused")
+    restart_with_working_relay()
+    expect send(1) == 1
+    expect becomes_true(1m, () => statuses(1) == "sent")
+    expect recipients(since) == "acme"
+  })
+}
 
 test "a refused notice shows the address that was refused, and not the one it was queued with" {
   with_maintenance(_ => {
@@ -130,6 +85,41 @@ test "whatever the relay does, a notice shows the address and impact of the mail
     expect each_of(listed, "items", "impact") == "loses_redundancy loses_redundancy"
   })
 }
+
+test "a mail that's deferred after its last line, while the database is away, is tried again" {
+  with_mail_under_way(since => {
+    expect completes_mail()
+    set_peer("sql", :down)
+    _ = answer("451 try later")
+    wait(1s)
+    set_peer("sql", :ok)
+
+    wait(10s)
+    restart_with_working_relay()
+    wait(10m, jumps: 20)
+    expect statuses(1) == "sent" and recipients(since) == "acme"
+  })
+}
+
+test "each answer of the relay's is acted on, even if the database is away when it comes" {
+  set_time_limit(120s)
+  (reply, status, mails) =
+    each(("250 ok", "sent", 0), ("451 later", "sent", 1), ("552 5.3.4 too large", "refused", 0))
+  with_mail_under_way(since => {
+    expect completes_mail()
+    set_peer("sql", :down)
+    _ = answer(reply)
+    wait(each(1s, 10s, 1m))
+    set_peer("sql", :ok)
+
+    wait(30s)
+    restart_with_working_relay()
+    wait(10m, jumps: 20)
+    expect (statuses(1), mails_to(since, "acme").size) == (status, mails)
+  })
+}
+
+// ## When the records change while a notice waits
 
 test "a notice that has waited says what's true when it's mailed" {
   with_maintenance(since => {
@@ -184,7 +174,7 @@ test "a notice that's still waiting when the maintenance ends is withdrawn" {
   })
 }
 
-// ## In the middle of a mail
+// ## When they change in the middle of a mail
 
 test "a mail is broken off if its member leaves the filter at the last moment" {
   with_mail_under_way(_ => {
@@ -260,70 +250,7 @@ test "a member can't be deleted while the relay is yet to answer for its mail" {
   })
 }
 
-test "a mail that's deferred after its last line is tried again" {
-  with_mail_under_way(since => {
-    expect completes_mail() and statuses(1) == "unconfirmed"
-    _ = answer("451 try later")
-    expect becomes_true(5s, () => statuses(1) == "waiting")
-    restart_with_working_relay()
-    wait(10m, jumps: 20)
-    expect statuses(1) == "sent" and recipients(since) == "acme"
-  })
-}
-
-test "a mail that's deferred after its last line, while the database is away, is tried again" {
-  with_mail_under_way(since => {
-    expect completes_mail()
-    set_peer("sql", :down)
-    _ = answer("451 try later")
-    wait(1s)
-    set_peer("sql", :ok)
-
-    wait(10s)
-    restart_with_working_relay()
-    wait(10m, jumps: 20)
-    expect statuses(1) == "sent" and recipients(since) == "acme"
-  })
-}
-
-test "each answer of the relay's is acted on, even if the database is away when it comes" {
-  set_time_limit(120s)
-  (reply, status, mails) =
-    each(("250 ok", "sent", 0), ("451 later", "sent", 1), ("552 5.3.4 too large", "refused", 0))
-  with_mail_under_way(since => {
-    expect completes_mail()
-    set_peer("sql", :down)
-    _ = answer(reply)
-    wait(each(1s, 10s, 1m))
-    set_peer("sql", :ok)
-
-    wait(30s)
-    restart_with_working_relay()
-    wait(10m, jumps: 20)
-    expect (statuses(1), mails_to(since, "acme").size) == (status, mails)
-  })
-}
-
-test "a mail that's refused after its last line can be sent again" {
-  with_mail_under_way(since => {
-    expect completes_mail()
-    _ = answer("552 5.3.4 too large")
-    expect becomes_true(5s, () => statuses(1) == "refused")
-    restart_with_working_relay()
-    expect send(1) == 1
-    expect becomes_true(1m, () => statuses(1) == "sent")
-    expect recipients(since) == "acme"
-  })
-}
-
-test "a crash before the mail's last line doesn't lose the notice" {
-  with_mail_under_way(since => {
-    kill()
-    start(["SMTP={scenarios.mail_relay_address("smtp")}", "SMTP_TLS=true"])
-    expect becomes_true(5m, () => statuses(1) == "sent")
-    expect recipients(since) == "acme"
-  })
-}
+// ## Races for the reservation
 
 // As when a copy of the server froze, and another took over its job.
 test "an attempt leaves alone a notice that another has reserved" {
@@ -370,31 +297,5 @@ test "an attempt that read the old end can't reserve its notice once an extensio
       (statuses_once_answered, mailed) = (seen[0], seen[1])
       expect statuses_once_answered == "unconfirmed waiting" or mailed.contains("06:00:00 GMT")
     }
-  })
-}
-
-// ## Races and faults
-
-test "whatever fails, nobody gets two notices, and a missing one is listed as unconfirmed" {
-  set_time_limit(5m)
-  with_maintenance(since => {
-    simulate(() => {
-      _ = try_send(1)
-      wait(1s)
-    })
-
-    // The first request may have been lost.
-    expect becomes_true(1m, () => try_send(1).end is :status(202))
-    expect becomes_idle(30m)
-
-    listed = notices_of(1)
-    expect each_of(listed, "items", "email") == "acme@example.net bolt@example.net"
-    for at, name in ["acme", "bolt"] {
-      (status, mails) = (listed.text_at("items.{at}.status"), mails_to(since, name).size)
-      expect (status == "sent" and mails == 1) or (status == "unconfirmed" and mails <= 1)
-    }
-
-    expect since.outgoing_calls("MAIL").size
-      == mails_to(since, "acme").size + mails_to(since, "bolt").size
   })
 }

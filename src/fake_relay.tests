@@ -2,6 +2,12 @@
 import net
 import streams
 import tasks
+import server/db { Schema }
+import server/test_db
+import ./database
+import ./mails { try_send }
+import ./main
+import ./scene
 
 pub table Step | usual_reply: Str {
   greeting     | "220 relay"
@@ -38,9 +44,9 @@ pub fn FakeRelay.trouble_at(self, step: Step, to: Str) -> Trouble? {
   if trouble.step == step and to.starts_with(trouble.to) { trouble } else { none }
 }
 
-pub const settings: [Str] = ["SMTP=127.0.0.1:2525", "SMTP_TLS=false", "MAIL_FROM=noc@ix.example"]
+const settings: [Str] = ["SMTP=127.0.0.1:2525", "SMTP_TLS=false", "MAIL_FROM=noc@ix.example"]
 
-pub fn serve() {
+fn serve() {
   listener = net.listen("127.0.0.1", 2525) catch _ { panic("the relay's port is free") }
   tasks.workers(
     () => listener.next_client(),
@@ -80,4 +86,32 @@ fn respond(client: net.Conn, step: Step, to: Str) {
   _ = tasks.sleep(trouble.delay)
   reply = trouble.reply else fail HungUp {}
   client.add("{reply}\r\n")
+}
+
+// ## Scenes that use it
+
+// Maintenance 1 takes down the only port of each member. Their addresses are m1@example.net and so
+// on.
+pub fn with_members(count: Int, steps: fn()) {
+  test_db.run(main.main, database.Migrations.steps, settings: settings, beside: serve, () => {
+    line_card_id = scene.add_line_card(scene.add_switch("ams-1", "Amsterdam"), 0)
+    for number in 1..=count {
+      member_id = scene.add_member("m{number}", number)
+      _ = scene.add_port(member_id, scene.PortBody { line_card_id, number })
+    }
+
+    _ = scene.add_filter("all", "true")
+    scene.plan_first()
+    steps()
+  })
+}
+
+pub fn send_into(trouble: Trouble) {
+  Relay.set_trouble(trouble)
+  expect try_send(1).status() == 202
+}
+
+// The address of each mail that the relay has accepted.
+pub fn mailed() -> List<Text> {
+  Relay.mails().filter(mail => mail.is_accepted).map(mail => mail.to)
 }
