@@ -3,7 +3,7 @@ import keys
 import sql
 import tasks
 import server/db { Schema }
-import server/scenarios { becomes_true, checkpoint, consistently, set_peer, wait }
+import server/scenarios { becomes_true, checkpoint, consistently, set_peer }
 import server/test_db
 import ./database
 import ./exchanges { record_acme_again, with_acme, with_maintenance, with_three_switches }
@@ -144,14 +144,7 @@ test "a mail that the relay has yet to answer for is settled, but never tried ag
     expect completes_mail()
     expect scene.cancel(1).status() == 200 and statuses(1) == "unconfirmed"
 
-    is_database_away = each(false, true)
-    if is_database_away { set_peer("sql", :down) }
     _ = answer(reply)
-    if is_database_away {
-      wait(3s)
-      set_peer("sql", :ok)
-    }
-
     expect becomes_true(1m, () => statuses(1) != "unconfirmed")
     expect statuses(1) == status
     if status == "withdrawn" { expect problems(1).contains("cancelled") }

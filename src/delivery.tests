@@ -86,39 +86,6 @@ test "whatever the relay does, a notice shows the address and impact of the mail
   })
 }
 
-test "a mail that's deferred after its last line, while the database is away, is tried again" {
-  with_mail_under_way(since => {
-    expect completes_mail()
-    set_peer("sql", :down)
-    _ = answer("451 try later")
-    wait(1s)
-    set_peer("sql", :ok)
-
-    wait(10s)
-    restart_with_working_relay()
-    wait(10m, jumps: 20)
-    expect statuses(1) == "sent" and recipients(since) == "acme"
-  })
-}
-
-test "each answer of the relay's is acted on, even if the database is away when it comes" {
-  set_time_limit(120s)
-  (reply, status, mails) =
-    each(("250 ok", "sent", 0), ("451 later", "sent", 1), ("552 5.3.4 too large", "refused", 0))
-  with_mail_under_way(since => {
-    expect completes_mail()
-    set_peer("sql", :down)
-    _ = answer(reply)
-    wait(each(1s, 10s, 1m))
-    set_peer("sql", :ok)
-
-    wait(30s)
-    restart_with_working_relay()
-    wait(10m, jumps: 20)
-    expect (statuses(1), mails_to(since, "acme").size) == (status, mails)
-  })
-}
-
 // ## When the records change while a notice waits
 
 test "a notice that has waited says what's true when it's mailed" {

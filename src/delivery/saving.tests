@@ -3,20 +3,66 @@ import keys
 import tasks
 import server/scenarios { becomes_true, set_peer, start, wait }
 import ../fake_relay { FakeRelay, Relay, Step, Trouble, mailed, send_into, with_members }
-import ../mails { becomes_idle, statuses }
+import ../mails { becomes_idle, problems, statuses }
 import ../scene { test_keys }
 
 with scenarios
 with Keys, keys.KeyChecks = test_keys()
 with Relay = FakeRelay.new()
 
-// Sends, and cuts the database off once the relay has the mail's last line. The relay answers that
-// after `delay`, and takes any later mail.
-fn lose_database_at_last_line(reply: Text?, delay: Duration) {
+// Sends, and returns once the relay has the mail's last line. The relay answers that after `delay`,
+// and takes any later mail.
+fn send_until_last_line(reply: Text?, delay: Duration) {
   send_into(Trouble { step: :last_line, reply, delay })
   expect becomes_true(5s, () => Relay.mails().size == 1)
-  set_peer("sql", :down)
   Relay.set_trouble(none)
+}
+
+fn lose_database_at_last_line(reply: Text?, delay: Duration) {
+  send_until_last_line(reply, delay)
+  set_peer("sql", :down)
+}
+
+test "each answer of the relay's is acted on, even if the database is away when it comes" {
+  set_time_limit(120s)
+  (reply, status, tries, accepted) = each<(Text, Text, Int, Int)>(
+    ("250 ok", "sent", 1, 1),
+    ("451 try later", "sent", 2, 1),
+    ("552 5.3.4 too large", "refused", 1, 0),
+  )
+  with_members(1, () => {
+    lose_database_at_last_line(reply, 1s)
+    wait(1s + each(1s, 10s, 1m))
+    set_peer("sql", :ok)
+
+    // What was saved outlasts the copy that saved it.
+    wait(10s)
+    scenarios.send_sigterm()
+    start([])
+    wait(10m, jumps: 20)
+    expect (statuses(1), Relay.mails().size, mailed().size) == (status, tries, accepted)
+  })
+}
+
+test "an answer that follows a cancellation is saved after an outage, and nothing is tried again" {
+  set_time_limit(120s)
+  (reply, status) =
+    each(("250 ok", "sent"), ("451 later", "withdrawn"), ("552 5.3.4 too large", "refused"))
+  with_members(1, () => {
+    send_until_last_line(reply, 2s)
+    expect scene.cancel(1).status() == 200 and statuses(1) == "unconfirmed"
+    set_peer("sql", :down)
+    wait(5s)
+    set_peer("sql", :ok)
+
+    expect becomes_true(1m, () => statuses(1) != "unconfirmed")
+    expect statuses(1) == status
+    if status == "withdrawn" { expect problems(1).contains("cancelled") }
+
+    scenarios.send_sigterm()
+    start([])
+    expect becomes_idle(10m) and statuses(1) == status and Relay.mails().size == 1
+  })
 }
 
 test "an answer that comes 20 seconds into an outage is saved, however long that lasts" {
