@@ -1,13 +1,9 @@
 import json
 import keys
-import server/db { Schema }
 import server/scenarios { anonymous, as_user }
-import server/test_db
 import server/two_worlds
-import ./database
 import ./exchanges { with_sample_exchange }
 import ./mails { notices_of }
-import ./main
 import ./scene { PlanBody, operator, test_keys, with_server }
 
 with scenarios
@@ -67,15 +63,9 @@ test "the server won't start with a token that's short enough to guess"
       ("DATABASE_URL", "".bytes),
       ("OPERATOR_TOKEN", "fifteen bytes!!".bytes),
     ]) {
-  test_db.run(
-    main.main,
-    database.Migrations.steps,
-    autostart: false,
-    settings: ["SMTP=log", "MAIL_FROM=noc@ix.example"],
-    () => {
-      ended = scenarios.run_command("")
-      expect ended.exit_code == 2
-      expect ended.stderr.contains("OPERATOR_TOKEN")
-    },
-  )
+  with_server(settings: ["SMTP=log", "MAIL_FROM=noc@ix.example"], autostart: false, () => {
+    ended = scenarios.run_command("")
+    expect ended.exit_code == 2
+    expect ended.stderr.contains("OPERATOR_TOKEN")
+  })
 }

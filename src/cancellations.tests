@@ -2,17 +2,13 @@
 import keys
 import sql
 import tasks
-import server/db { Schema }
 import server/scenarios { becomes_true, checkpoint, consistently, set_peer }
-import server/test_db
-import ./database
 import ./exchanges { record_acme_again, with_acme, with_maintenance, with_three_switches }
 import ./mails {
   becomes_idle, notices_of, problems, recipients, send, send_while_relay_is_down, statuses,
   try_send,
 }
-import ./main
-import ./scene { PlanBody, in_2035, is_held_by, operator, test_keys }
+import ./scene { PlanBody, in_2035, is_held_by, operator, test_keys, with_server }
 import ./scripted_relay { answer, completes_mail, restart_with_working_relay, with_mail_under_way }
 
 with scenarios
@@ -59,16 +55,10 @@ const planned_earlier: Sql = """
   """
 
 test "a maintenance from before there were cancellations isn't cancelled, and can be" {
-  test_db.run(
-    main.main,
-    database.Migrations.steps[..20],
-    settings: ["SMTP={scenarios.mail_relay_address("smtp")}", "MAIL_FROM=noc@ix.example"],
-    inserts: [planned_earlier],
-    () => {
-      expect operator().get("/maintenances/1").json_at("cancelled") == "false"
-      expect scene.cancel(1).json_at("cancelled") == "true"
-    },
-  )
+  with_server(inserts: [planned_earlier], before: :overlaps_and_cancellations, () => {
+    expect operator().get("/maintenances/1").json_at("cancelled") == "false"
+    expect scene.cancel(1).json_at("cancelled") == "true"
+  })
 }
 
 // ## Its notices

@@ -4,17 +4,13 @@ import keys
 import sql
 import tasks
 import time
-import server/db { Schema }
 import server/scenarios { Checkpoint, becomes_true, checkpoint, consistently, set_peer, wait }
-import server/test_db
-import ./database
 import ./exchanges { record_acme_again, with_acme, with_maintenance, with_two_switches }
 import ./mails {
   acme_mails_about, becomes_idle, notices_of, recipients, send, send_while_relay_is_down, statuses,
   try_send,
 }
-import ./main
-import ./scene { PlanBody, is_held_by, operator, test_keys }
+import ./scene { PlanBody, is_held_by, operator, test_keys, with_server }
 import ./scripted_relay {
   answer, completes_mail, restart_with_working_relay, rewritten_mail, with_mail_under_way,
 }
@@ -137,16 +133,7 @@ test "an extension goes by the database's clock, and not by a copy's" {
     _ = scene.plan(PlanBody { switch_ids: [1] })
     scenarios.move_clock(24h)
 
-    // The database's clock is the first machine's.
-    skewed = scenarios.host("skewed")
-    skewed.move_clock(each(-48h, 48h))
-    relay = scenarios.mail_relay_address("smtp")
-    url = test_db.url.replace("127.0.0.1", scenarios.main_host().address())
-    skewed.start_service(
-      "HOST=0.0.0.0 PORT=8090 DATABASE_URL={url} SMTP={relay} MAIL_FROM=noc@ix.example"
-    )
-
-    client = operator().with_host("skewed")
+    client = scene.start_copy(ahead_by: each(-48h, 48h))
     expect client.post("/maintenances/1/extend", `{"ends_at":"2027-03-02T08:00:00Z"}`).status()
       == 400
     expect client.post("/maintenances/1/extend", `{"ends_at":"2027-03-02T10:00:00Z"}`).status()
@@ -362,15 +349,13 @@ const member_deleted: Sql = "delete from member where id = 2"
 
 test "a maintenance that ended before the upgrade can be extended, unless it may have lost something" {
   is_member_deleted = each(false, true)
-  test_db.run(
-    main.main,
-    database.Migrations.steps[..30],
-    settings: ["SMTP={scenarios.mail_relay_address("smtp")}", "MAIL_FROM=noc@ix.example"],
+  with_server(
     inserts: if is_member_deleted {
       [from_before_extensions, member_deleted]
     } else {
       [from_before_extensions]
     },
+    before: :extensions,
     () => {
       answers = List.filled_by(4, at => scene.extend(at + 1, "05:00").status())
       expect answers == [if is_member_deleted { 409 } else { 200 }, 409, 409, 200]

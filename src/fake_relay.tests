@@ -2,11 +2,7 @@
 import net
 import streams
 import tasks
-import server/db { Schema }
-import server/test_db
-import ./database
 import ./mails { try_send }
-import ./main
 import ./scene
 
 pub table Step | usual_reply: Str {
@@ -44,7 +40,7 @@ pub fn FakeRelay.trouble_at(self, step: Step, to: Str) -> Trouble? {
   if trouble.step == step and to.starts_with(trouble.to) { trouble } else { none }
 }
 
-const settings: [Str] = ["SMTP=127.0.0.1:2525", "SMTP_TLS=false", "MAIL_FROM=noc@ix.example"]
+const settings: List<Text> = ["SMTP=127.0.0.1:2525", "SMTP_TLS=false", "MAIL_FROM=noc@ix.example"]
 
 fn serve() {
   listener = net.listen("127.0.0.1", 2525) catch _ { panic("the relay's port is free") }
@@ -93,7 +89,7 @@ fn respond(client: net.Conn, step: Step, to: Str) {
 // Maintenance 1 takes down the only port of each member. Their addresses are m1@example.net and so
 // on.
 pub fn with_members(count: Int, steps: fn()) {
-  test_db.run(main.main, database.Migrations.steps, settings: settings, beside: serve, () => {
+  scene.with_server(settings: settings, beside: serve, () => {
     line_card_id = scene.add_line_card(scene.add_switch("ams-1", "Amsterdam"), 0)
     for number in 1..=count {
       member_id = scene.add_member("m{number}", number)

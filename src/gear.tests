@@ -1,13 +1,9 @@
 import json
 import keys
 import tasks
-import server/db { Schema }
 import server/scenarios { anonymous, becomes_true, checkpoint, consistently }
-import server/test_db
-import ./database
 import ./exchanges { with_acme, with_three_switches, with_two_switches }
 import ./mails { becomes_idle, send, send_while_relay_is_down, statuses, try_send }
-import ./main
 import ./model
 import ./scene {
   PlanBody, PortBody, audience_of, cancel, extend, in_2035, is_held_by, operator, test_keys,
@@ -277,19 +273,13 @@ const names_deleted_gear: Sql = """
   """
 
 test "a maintenance from before the rule may name deleted gear, and stays as it is" {
-  test_db.run(
-    main.main,
-    database.Migrations.steps[..17],
-    settings: ["SMTP={scenarios.mail_relay_address("smtp")}", "MAIL_FROM=noc@ix.example"],
-    inserts: [names_deleted_gear],
-    () => {
-      expect operator().delete("/switches/7").status() == 404
-      expect operator().delete("/line-cards/8").status() == 404
-      shown = operator().get("/maintenances/1")
-      expect shown.json_at("switch_ids") == "[7]" and shown.json_at("line_card_ids") == "[8]"
-      expect send(1) == 0
-    },
-  )
+  with_server(inserts: [names_deleted_gear], before: :deletion_rules, () => {
+    expect operator().delete("/switches/7").status() == 404
+    expect operator().delete("/line-cards/8").status() == 404
+    shown = operator().get("/maintenances/1")
+    expect shown.json_at("switch_ids") == "[7]" and shown.json_at("line_card_ids") == "[8]"
+    expect send(1) == 0
+  })
 }
 
 // ## Renaming

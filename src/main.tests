@@ -2,7 +2,6 @@
 import json
 import keys
 import sql
-import server/db { Schema }
 import server/scenarios
 import server/test_db
 import ./mails { statuses }
@@ -70,14 +69,8 @@ const notice_of_each_status: Sql = """
   """
 
 test "notices from before the database had its rules are kept as they were" {
-  test_db.run(
-    main,
-    database.Migrations.steps[..11],
-    settings: ["SMTP={scenarios.mail_relay_address("smtp")}", "MAIL_FROM=noc@ix.example"],
-    inserts: [notice_of_each_status],
-    () => {
-      expect statuses(1) == "waiting unconfirmed sent refused withdrawn"
-      expect test_db.rows("select id from notice where declined_attempt is null").size == 5
-    },
-  )
+  with_server(inserts: [notice_of_each_status], before: :notice_rules, () => {
+    expect statuses(1) == "waiting unconfirmed sent refused withdrawn"
+    expect test_db.rows("select id from notice where declined_attempt is null").size == 5
+  })
 }

@@ -1,10 +1,8 @@
 import keys
 import unicode
-import server/db { Schema }
+import server/db
 import server/scenarios
 import server/test_db
-import ./database
-import ./main
 import ./model { DrawnMember, DrawnPort }
 import ./scene { test_keys, with_server }
 
@@ -182,11 +180,9 @@ const cities_before_upgrade: Sql = """
   """
 
 test "a Turkish city that was recorded before the upgrade is found too" {
-  test_db.run(
-    main.main,
-    database.Migrations.steps[..35],
-    settings: ["SMTP={scenarios.mail_relay_address("smtp")}", "MAIL_FROM=noc@ix.example"],
+  with_server(
     inserts: [cities_before_upgrade],
+    before: :city_matching,
     () => check_turkish_cities(),
   )
 }

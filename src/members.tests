@@ -1,14 +1,10 @@
 import keys
 import tasks
-import server/db { Schema }
 import server/scenarios { becomes_true, checkpoint, consistently, set_peer, wait }
-import server/test_db
-import ./database
 import ./exchanges { record_acme_again, with_acme, with_maintenance, with_sample_exchange }
 import ./mails {
   acme_mails_about, becomes_idle, mails_to, notices_of, recipients, send, statuses, try_send,
 }
-import ./main
 import ./scene { PlanBody, in_2035, is_held_by, member_body, operator, test_keys, with_server }
 
 with scenarios
@@ -70,10 +66,7 @@ const each_pair_of_statuses: Sql = """
   """
 
 test "a member is held by just the notices that it may have, until their maintenances end" {
-  test_db.run(
-    main.main,
-    database.Migrations.steps,
-    settings: ["SMTP={scenarios.mail_relay_address("smtp")}", "MAIL_FROM=noc@ix.example"],
+  with_server(
     inserts: [each_pair_of_statuses],
     () => for a in 1..6 {
       for b in 1..6 {
@@ -260,15 +253,8 @@ test "a copy whose clock is behind doesn't mail a member who was recorded again 
     expect operator().delete("/members/1").status() == 204
     record_acme_again("acme@example.net")
 
-    // The database's clock is the first machine's.
-    behind = scenarios.host("behind")
-    behind.move_clock(-24h)
-    relay = scenarios.mail_relay_address("smtp")
-    url = test_db.url.replace("127.0.0.1", scenarios.main_host().address())
-    behind.start_service(
-      "HOST=0.0.0.0 PORT=8090 DATABASE_URL={url} SMTP={relay} MAIL_FROM=noc@ix.example"
-    )
-    expect operator().with_host("behind").post("/maintenances/1/send", "").status() == 409
+    behind = scene.start_copy(ahead_by: -24h)
+    expect behind.post("/maintenances/1/send", "").status() == 409
     expect consistently(2s, () => recipients(since) == "acme")
   })
 }

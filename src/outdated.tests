@@ -1,13 +1,9 @@
 import keys
 import sql
-import server/db { Schema }
 import server/scenarios { becomes_true, checkpoint, consistently, set_peer }
-import server/test_db
-import ./database
 import ./exchanges { with_three_switches, with_two_switches }
 import ./mails { notices_of, send, statuses, try_send }
-import ./main
-import ./scene { PlanBody, audience_of, each_of, operator, test_keys }
+import ./scene { PlanBody, audience_of, each_of, operator, test_keys, with_server }
 
 with scenarios
 with Keys, keys.KeyChecks = test_keys()
@@ -159,29 +155,23 @@ const many_notices: Sql = """
 const wrong_ids: List<Text> = ["2", "3", "499", "500", "1001", "1100"]
 
 test "the list is paged by notice id, however many notices in between are right" {
-  test_db.run(
-    main.main,
-    database.Migrations.steps,
-    settings: ["SMTP={scenarios.mail_relay_address("smtp")}", "MAIL_FROM=noc@ix.example"],
-    inserts: [many_notices],
-    () => {
-      for limit in [1, 2, 4, 6, 500] {
-        var reply = operator().get("/notices/outdated?limit={limit}")
-        for at, ids in wrong_ids.chunks(limit).list() {
-          if at > 0 {
-            reply = operator().get("/notices/outdated?limit={limit}&after={reply.text_at("next")}")
-          }
-
-          expect each_of(reply, "items", "id") == ids.join(" ")
+  with_server(inserts: [many_notices], () => {
+    for limit in [1, 2, 4, 6, 500] {
+      var reply = operator().get("/notices/outdated?limit={limit}")
+      for at, ids in wrong_ids.chunks(limit).list() {
+        if at > 0 {
+          reply = operator().get("/notices/outdated?limit={limit}&after={reply.text_at("next")}")
         }
 
-        expect not reply.body.contains(`"next":"`)
+        expect each_of(reply, "items", "id") == ids.join(" ")
       }
 
-      for query in ["after=nonsense", "limit=0", "limit=501"] {
-        expect operator().get("/notices/outdated?{query}").status()
-          == operator().get("/members?{query}").status()
-      }
-    },
-  )
+      expect not reply.body.contains(`"next":"`)
+    }
+
+    for query in ["after=nonsense", "limit=0", "limit=501"] {
+      expect operator().get("/notices/outdated?{query}").status()
+        == operator().get("/members?{query}").status()
+    }
+  })
 }

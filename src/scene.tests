@@ -3,7 +3,7 @@
 import json
 import keys { FakeKeys }
 import sql
-import server/db { Schema }
+import server/db
 import server/scenarios { Reply, TestClient, as_user }
 import server/test_db
 import ./database
@@ -16,14 +16,45 @@ pub fn test_keys() -> FakeKeys {
   FakeKeys.with_keys([("DATABASE_URL", "".bytes), ("OPERATOR_TOKEN", token.bytes)])
 }
 
-pub fn with_server(scene: fn()) {
-  relay = scenarios.mail_relay_address("smtp")
+// The server's settings for the scene's own relay, which is the peer "smtp".
+pub fn relay_settings() -> List<Text> {
+  ["SMTP={scenarios.mail_relay_address("smtp")}", "MAIL_FROM=noc@ix.example"]
+}
+
+const upgrades: List<List<db.Step>> = database.Upgrade.all.map(upgrade => upgrade.steps())
+
+// The database starts with the rows that `inserts` add. With `before`, it has yet to get that
+// upgrade and the later ones, which the server makes as it starts. `settings` take the place of
+// `relay_settings`, and `beside` is a fake service.
+pub fn with_server(
+  inserts: [Sql] = [],
+  before: database.Upgrade? = none,
+  settings: [Text]? = none,
+  beside: concurrent fn() = scenarios.no_service,
+  autostart: Bool = true,
+  scene: fn(),
+) {
+  landed = if before is some(upgrade) { Int(upgrade) } else { upgrades.size }
+  given = if settings is some(own) { copy own } else { relay_settings() }
   test_db.run(
     main.main,
-    database.Migrations.steps,
-    settings: ["SMTP={relay}", "MAIL_FROM=noc@ix.example"],
+    upgrades[..landed].flat_map(steps => copy steps),
+    autostart,
+    given.map(one => one[..]),
+    inserts: inserts,
+    beside: beside,
     scene,
   )
+}
+
+// Starts a second copy, whose clock is this far ahead of the database's, and returns its operator.
+pub fn start_copy(ahead_by: Duration) -> TestClient {
+  // The database's clock is the first machine's.
+  machine = scenarios.host("second")
+  machine.move_clock(ahead_by)
+  url = test_db.url.replace("127.0.0.1", scenarios.main_host().address())
+  machine.start_service("HOST=0.0.0.0 PORT=8090 DATABASE_URL={url} {relay_settings().join(" ")}")
+  operator().with_host("second")
 }
 
 pub fn operator() -> TestClient {

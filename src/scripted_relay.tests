@@ -27,10 +27,12 @@ pub fn answer(line: Str) -> Text {
 
 pub fn completes_mail() -> Bool { answer("354 go on").ends_with("\r\n.\r\n") }
 
+pub fn start_with_working_relay() { start(scene.relay_settings() + ["SMTP_TLS=true"]) }
+
 pub fn restart_with_working_relay() {
   scenarios.close("relay")
   scenarios.send_sigterm()
-  start(["SMTP={scenarios.mail_relay_address("smtp")}", "SMTP_TLS=true"])
+  start_with_working_relay()
 }
 
 // Expects the mail that's under way to be broken off, and returns the one that's sent in its place.

@@ -6,7 +6,7 @@ import ../exchanges { with_maintenance }
 import ../fake_relay { FakeRelay, Relay, Trouble, mailed, send_into, with_members }
 import ../mails { becomes_idle, mails_to, notices_of, recipients, send, statuses, try_send }
 import ../scene { each_of, test_keys }
-import ../scripted_relay { with_mail_under_way }
+import ../scripted_relay { start_with_working_relay, with_mail_under_way }
 
 with scenarios
 with Keys, keys.KeyChecks = test_keys()
@@ -31,7 +31,7 @@ test "notices wait for a relay that's down, even across a restart" {
 test "a crash before the mail's last line doesn't lose the notice" {
   with_mail_under_way(since => {
     kill()
-    start(["SMTP={scenarios.mail_relay_address("smtp")}", "SMTP_TLS=true"])
+    start_with_working_relay()
     expect becomes_true(5m, () => statuses(1) == "sent")
     expect recipients(since) == "acme"
   })
