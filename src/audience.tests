@@ -29,19 +29,19 @@ fn names(listing: Reply) -> (Text, Text) {
 test "the audience is split by what each member loses" {
   with_sample_exchange(() => {
     _ = scene.add_filter("all", "true")
-    expect names(audience_for(PlanBody { switch_ids: [1] })) == ("bolt echo", "acme cirrus")
-    expect names(audience_for(PlanBody { switch_ids: [2] })) == ("dune", "acme")
-    expect names(audience_for(PlanBody { line_card_ids: [1] })) == ("", "acme bolt cirrus")
-    expect names(audience_for(PlanBody { line_card_ids: [4] })) == ("echo", "acme bolt")
+    expect names(audience_for(PlanBody { switch_ids: [1] })) == ("Bolt Echo", "Acme Cirrus")
+    expect names(audience_for(PlanBody { switch_ids: [2] })) == ("Dune", "Acme")
+    expect names(audience_for(PlanBody { line_card_ids: [1] })) == ("", "Acme Bolt Cirrus")
+    expect names(audience_for(PlanBody { line_card_ids: [4] })) == ("Echo", "Acme Bolt")
     both = PlanBody { switch_ids: [2], line_card_ids: [1] }
-    expect names(audience_for(both)) == ("acme dune", "bolt cirrus")
+    expect names(audience_for(both)) == ("Acme Dune", "Bolt Cirrus")
     expect audience_of(9).status() == 404
   })
 }
 
 test "an entry names the parts that are affected" {
   with_sample_exchange(() => {
-    _ = scene.add_filter("acme", `name = "acme"`)
+    _ = scene.add_filter("Acme", `name = "Acme"`)
     partly = audience_for(PlanBody { line_card_ids: [1] }).json_at("loses_redundancy.0")
     expect partly.ends_with(
       `"ports":["ams-1 0/1"],"bundles":[],"partly_affected_bundles":["lag-1"],"sessions":[],"overlaps":[]}`
@@ -57,12 +57,12 @@ test "an entry names the parts that are affected" {
 test "the filter picks members, who are then judged on all of their ports" {
   with_sample_exchange(() => {
     filter_id = scene.add_filter("large", large_in_amsterdam)
-    expect names(audience_for(PlanBody { switch_ids: [1], filter_id })) == ("bolt", "acme")
+    expect names(audience_for(PlanBody { switch_ids: [1], filter_id })) == ("Bolt", "Acme")
 
-    // The only port of cirrus's that matches is down, but its other one isn't.
+    // The only port of Cirrus's that matches is down, but its other one isn't.
     in_zurich = scene.add_filter("Zürich", `ports.city = "Zürich"`)
-    expect names(audience_for(PlanBody { switch_ids: [3], filter_id: in_zurich })) == ("", "cirrus")
-    expect names(audience_for(PlanBody { switch_ids: [1], filter_id: in_zurich })) == ("", "cirrus")
+    expect names(audience_for(PlanBody { switch_ids: [3], filter_id: in_zurich })) == ("", "Cirrus")
+    expect names(audience_for(PlanBody { switch_ids: [1], filter_id: in_zurich })) == ("", "Cirrus")
   })
 }
 
@@ -128,10 +128,7 @@ test "another maintenance counts whatever its filter, and sessions are judged wi
 
     since = scenarios.checkpoint()
     expect send(2) == 1
-    expect scenarios.becomes_true(
-      10s,
-      () => since.outgoing_calls("MAIL Core@example.net").size == 1,
-    )
+    expect scenarios.becomes_true(10s, () => mails_to(since, "Core").size == 1)
     expect scenarios.consistently(2s, () => since.outgoing_calls("MAIL").size == 1)
 
     _ = scene.add_session(1, SessionBody { route_server_id, address: "192.0.2.2", port_id: none })
@@ -202,7 +199,7 @@ test "a mail says nothing of a maintenance that begins as its own ends" {
     expect becomes_true(10s, () => statuses(1) == "sent sent")
     for at, name in ["Acme", "Bolt"] {
       expect text_to(since, name) == """
-        To {name} (AS{64501 + at}),
+        To {name} (AS{64500 + at}),
 
         Maintenance 1: Firmware upgrade
         From:  Fri, 02 Mar 2035 02:00:00 GMT
@@ -360,8 +357,7 @@ test "each member gets just the mails that a plain model says" (
     for (title, loss) in expected {
       subject =
         "Maintenance, loss of {if loss.is_total { "service" } else { "redundancy" }}: {title}"
-      mails = since.outgoing_calls("MAIL {loss.name}@example.net")
-        .filter(mail => mail.header("subject") == subject)
+      mails = mails_to(since, loss.name).filter(mail => mail.header("subject") == subject)
       expect mails.size == 1
 
       // It names its member's affected parts, and nothing of another member's.
@@ -404,10 +400,10 @@ test "the outdated notices are those that a plain model says" (
       for then in told[at] {
         now = one.losses(going_ahead).first_where(loss => loss.name == then.name)?.is_total
         if is_cancelled[at] {
-          expected.push("{at + 1} {then.name}@example.net unaffected")
+          expected.push("{at + 1} noc@{then.name}.example unaffected")
         } else if now != some(then.is_total) {
           impact = if then.is_total { "loses_redundancy" } else { "loses_service" }
-          expected.push("{at + 1} {then.name}@example.net {impact}")
+          expected.push("{at + 1} noc@{then.name}.example {impact}")
         }
       }
     }

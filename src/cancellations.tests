@@ -111,7 +111,7 @@ test "a cancellation frees a mailed member, who isn't mailed again if it's recor
     }
 
     expect operator().delete("/members/1").status() == 204
-    record_acme_again("acme@example.net")
+    record_acme_again("noc@acme.example")
     expect try_send(1).status() == 409
     expect consistently(2s, () => recipients(since) == "")
   })

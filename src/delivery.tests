@@ -19,11 +19,11 @@ test "a mail that the relay took but never confirmed isn't sent again" {
   with_maintenance(since => {
     set_peer("smtp", each(:drop, :stall))
     _ = send(1)
-    expect becomes_true(10s, () => recipients(since) == "acme bolt")
+    expect becomes_true(10s, () => recipients(since) == "Acme Bolt")
     set_peer("smtp", :ok)
     wait(20m, jumps: 20)
     expect send(1) == 0
-    expect consistently(5s, () => recipients(since) == "acme bolt")
+    expect consistently(5s, () => recipients(since) == "Acme Bolt")
     expect statuses(1) == "unconfirmed unconfirmed"
   })
 }
@@ -45,7 +45,7 @@ test "a mail that's deferred after its last line is tried again" {
     expect becomes_true(5s, () => statuses(1) == "waiting")
     restart_with_working_relay()
     wait(10m, jumps: 20)
-    expect statuses(1) == "sent" and recipients(since) == "acme"
+    expect statuses(1) == "sent" and recipients(since) == "Acme"
   })
 }
 
@@ -57,14 +57,14 @@ test "a mail that's refused after its last line can be sent again" {
     restart_with_working_relay()
     expect send(1) == 1
     expect becomes_true(1m, () => statuses(1) == "sent")
-    expect recipients(since) == "acme"
+    expect recipients(since) == "Acme"
   })
 }
 
 test "a refused notice shows the address that was refused, and not the one it was queued with" {
   with_maintenance(_ => {
     expect send_while_relay_is_down(1) == 2
-    change_email(1, "acme", "typo@example.net")
+    change_email(1, "Acme", "typo@example.net")
 
     set_peer("smtp", :status(550))
     expect becomes_true(5m, () => statuses(1) == "refused refused")
@@ -75,13 +75,13 @@ test "a refused notice shows the address that was refused, and not the one it wa
 test "whatever the relay does, a notice shows the address and impact of the mail last tried" {
   with_maintenance(_ => {
     expect send_while_relay_is_down(1) == 2
-    change_email(2, "bolt", "noc@example.net")
+    change_email(2, "Bolt", "noc@new.example")
     change_port(4, scene.PortBody { line_card_id: 2, number: 2 })
 
     set_peer("smtp", each(:ok, :down, :drop, :status(451), :status(550)))
     wait(2m, jumps: 12)
     listed = notices_of(1)
-    expect each_of(listed, "items", "email") == "acme@example.net noc@example.net"
+    expect each_of(listed, "items", "email") == "noc@acme.example noc@new.example"
     expect each_of(listed, "items", "impact") == "loses_redundancy loses_redundancy"
   })
 }
@@ -96,8 +96,8 @@ test "a notice that has waited says what's true when it's mailed" {
 
     set_peer("smtp", :ok)
     expect becomes_true(5m, () => statuses(1) == "sent")
-    expect recipients(since) == "bolt"
-    expect mails_to(since, "bolt")[0].header("subject").contains("loss of redundancy")
+    expect recipients(since) == "Bolt"
+    expect mails_to(since, "Bolt")[0].header("subject").contains("loss of redundancy")
     expect notices_of(1).text_at("items.0.impact") == "loses_redundancy"
   })
 }
@@ -110,11 +110,11 @@ test "a member who leaves the filter while its notice waits isn't mailed until i
 
     set_peer("smtp", :ok)
     expect becomes_true(5m, () => statuses(1) == "sent sent withdrawn")
-    expect send(1) == 0 and recipients(since) == "acme bolt"
+    expect send(1) == 0 and recipients(since) == "Acme Bolt"
 
     change_port(5, scene.PortBody { line_card_id: 1, number: 3, speed_mbps: 100_000 })
     expect send(1) == 1
-    expect becomes_true(10s, () => recipients(since) == "acme bolt cirrus")
+    expect becomes_true(10s, () => recipients(since) == "Acme Bolt Cirrus")
   })
 }
 
@@ -127,7 +127,7 @@ test "withdrawing one notice leaves the others to be mailed" {
 
     set_peer("smtp", :ok)
     expect becomes_true(5m, () => statuses(1) == "withdrawn sent")
-    expect recipients(since) == "bolt"
+    expect recipients(since) == "Bolt"
   })
 }
 
@@ -145,7 +145,7 @@ test "a notice that's still waiting when the maintenance ends is withdrawn" {
 
 test "a mail is broken off if its member leaves the filter at the last moment" {
   with_mail_under_way(_ => {
-    change_email(1, "renamed", "acme@example.net")
+    change_email(1, "renamed", "noc@acme.example")
     expect not completes_mail()
     expect statuses(1) == "withdrawn"
   })
@@ -153,19 +153,19 @@ test "a mail is broken off if its member leaves the filter at the last moment" {
 
 test "a mail is broken off and written again if its address changes at the last moment" {
   with_mail_under_way(since => {
-    change_email(1, "acme", "noc@example.net")
+    change_email(1, "Acme", "noc@new.example")
     expect not completes_mail()
     restart_with_working_relay()
     expect becomes_true(10m, () => statuses(1) == "sent")
-    expect recipients(since) == "" and mails_to(since, "noc").size == 1
-    expect notices_of(1).text_at("items.0.email") == "noc@example.net"
+    expect recipients(since) == "" and mails_to(since, "New").size == 1
+    expect notices_of(1).text_at("items.0.email") == "noc@new.example"
   })
 }
 
 test "a member who gains a working port at the last moment isn't told that it'll lose service" {
-  with_mail_under_way("bolt", since => {
+  with_mail_under_way("Bolt", since => {
     _ = scene.add_port(2, scene.PortBody { line_card_id: 2, number: 9 })
-    expect rewritten_mail(since, "bolt").header("subject").contains("loss of redundancy")
+    expect rewritten_mail(since, "Bolt").header("subject").contains("loss of redundancy")
     expect notices_of(1).text_at("items.0.impact") == "loses_redundancy"
   })
 }
@@ -173,14 +173,14 @@ test "a member who gains a working port at the last moment isn't told that it'll
 test "a member who loses its last working port at the last moment is told so" {
   with_mail_under_way(since => {
     expect operator().delete("/ports/2").status() == 204
-    expect rewritten_mail(since, "acme").header("subject").contains("loss of service")
+    expect rewritten_mail(since, "Acme").header("subject").contains("loss of service")
   })
 }
 
 test "a maintenance that's planned at the last moment counts" {
   with_mail_under_way(since => {
     _ = scene.plan(PlanBody { switch_ids: [2] })
-    rewritten = rewritten_mail(since, "acme")
+    rewritten = rewritten_mail(since, "Acme")
     expect rewritten.header("subject").contains("loss of service")
     expect rewritten.contains("- Maintenance 2, from")
   })
@@ -189,12 +189,12 @@ test "a maintenance that's planned at the last moment counts" {
 test "a port that's added to the affected gear at the last moment is named" {
   with_mail_under_way(since => {
     _ = scene.add_port(1, scene.PortBody { line_card_id: 1, number: 9 })
-    expect rewritten_mail(since, "acme").contains("ams-1 0/9")
+    expect rewritten_mail(since, "Acme").contains("ams-1 0/9")
   })
 }
 
 test "a mail is broken off if its member moves off the gear at the last moment" {
-  with_mail_under_way("cirrus", _ => {
+  with_mail_under_way("Cirrus", _ => {
     change_port(5, scene.PortBody { line_card_id: 2, number: 3 })
     expect not completes_mail()
     expect statuses(1) == "withdrawn"

@@ -192,7 +192,7 @@ test "an extension leaves notices as they are" {
 test "a mail is broken off and written again if its maintenance is extended at the last moment" {
   with_mail_under_way(since => {
     expect scene.extend(1, "05:00").status() == 200
-    _ = rewritten_mail(since, "acme")
+    _ = rewritten_mail(since, "Acme")
     expect ends_mailed(since) == "05:00:00 GMT"
   })
 }
@@ -306,7 +306,7 @@ test "a member who's recorded again after the end gets no second notice by an ex
     wait(2s)
     scenarios.move_clock(24h)
     expect operator().delete("/members/1").status() == 204
-    record_acme_again("acme@example.net")
+    record_acme_again("noc@acme.example")
 
     set_peer("smtp", :ok)
     expect scene.extend(1, "05:00").status() == if may_have_it { 409 } else { 200 }

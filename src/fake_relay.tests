@@ -86,7 +86,7 @@ fn respond(client: net.Conn, step: Step, to: Str) {
 
 // ## Scenes that use it
 
-// Maintenance 1 takes down the only port of each member. Their addresses are m1@example.net and so
+// Maintenance 1 takes down the only port of each member. Their addresses are noc@m1.example and so
 // on.
 pub fn with_members(count: Int, steps: fn()) {
   scene.with_server(settings: settings, beside: serve, () => {

@@ -3,7 +3,7 @@ import keys
 import tasks
 import server/scenarios { anonymous, becomes_true, checkpoint, consistently }
 import ./exchanges { with_acme, with_three_switches, with_two_switches }
-import ./mails { becomes_idle, send, send_while_relay_is_down, statuses, try_send }
+import ./mails { becomes_idle, mails_to, send, send_while_relay_is_down, statuses, try_send }
 import ./model
 import ./scene {
   PlanBody, PortBody, audience_of, cancel, extend, in_2035, is_held_by, operator, test_keys,
@@ -88,7 +88,7 @@ test "a line card that maintenances name can't be deleted, so a port put back on
     expect send(1) == 1
     expect becomes_true(10s, () => since.outgoing_calls("MAIL").size == 1)
     expect consistently(2s, () => since.outgoing_calls("MAIL").size == 1)
-    to_acme = since.outgoing_calls("MAIL acme@example.net")[0]
+    to_acme = mails_to(since, "Acme")[0]
     expect to_acme.header("subject").contains("loss of service")
   })
 }
@@ -129,7 +129,7 @@ test "a line card can be swapped if only its switch is named, and its members ar
 
     _ = scene.add_port(1, PortBody { line_card_id: scene.add_line_card(1, 0), number: 1 })
     listing = audience_of(1)
-    expect scene.each_of(listing, "loses_service", "member.name") == "acme"
+    expect scene.each_of(listing, "loses_service", "member.name") == "Acme"
   })
 }
 

@@ -29,17 +29,17 @@ pub fn problems(id: Int) -> Text { each_of(notices_of(id), "items", "problem") }
 // ## What the scene's own relay has accepted
 
 pub fn mails_to(since: Checkpoint, name: Str) -> List<scenarios.OutgoingCall> {
-  since.outgoing_calls("MAIL {name}@example.net")
+  since.outgoing_calls("MAIL {scene.address_of(name)}")
 }
 
 // Each recipient's name, once for every mail that the relay got for them.
 pub fn recipients(since: Checkpoint) -> Text {
-  names: List<Text> = ["acme", "bolt", "cirrus", "dune", "echo"]
+  names: List<Text> = ["Acme", "Bolt", "Cirrus", "Dune", "Echo"]
   names.flat_map(name => mails_to(since, name).map(_ => copy name)).join(" ")
 }
 
 pub fn acme_mails_about(since: Checkpoint, title: Str) -> Int {
-  mails_to(since, "acme").count(mail => mail.header("subject").ends_with(title))
+  mails_to(since, "Acme").count(mail => mail.header("subject").ends_with(title))
 }
 
 pub fn text_to(since: Checkpoint, name: Str) -> Text {

@@ -11,13 +11,13 @@ with Keys, keys.KeyChecks = test_keys()
 
 test "a maintenance keeps the filter as it was when it was chosen" {
   with_sample_exchange(() => {
-    filter_id = scene.add_filter("acme", "asn = 64501")
+    filter_id = scene.add_filter("Acme", "asn = 64500")
     id = scene.plan(PlanBody { switch_ids: [2, 1, 2], line_card_ids: [3], filter_id })
     expect operator().put("/filters/{filter_id}", filter_body("all", "true")).status() == 200
     expect operator().delete("/filters/{filter_id}").status() == 204
 
     shown = operator().get("/maintenances/{id}")
-    expect shown.text_at("filter_expression") == "asn = 64501"
+    expect shown.text_at("filter_expression") == "asn = 64500"
     expect shown.json_at("switch_ids") == "[1,2]" and shown.json_at("line_card_ids") == "[3]"
 
     expect operator().delete("/maintenances/{id}").status() == 204

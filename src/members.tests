@@ -12,7 +12,7 @@ with Keys, keys.KeyChecks = test_keys()
 
 test "a member is added, corrected and deleted" {
   with_server(() => {
-    id = scene.add_member("acme", 64500)
+    id = scene.add_member("Acme", 64500)
     changed = member_body("Acme Networks", 64500, "noc@acme.example")
     expect operator().put("/members/{id}", changed).status() == 200
     expect operator().get("/members/{id}").text_at("email") == "noc@acme.example"
@@ -26,7 +26,7 @@ test "a member is added, corrected and deleted" {
 
 test "a member has an AS number of its own, and exactly one address" {
   with_server(() => {
-    _ = scene.add_member("acme", 4_294_967_295)
+    _ = scene.add_member("Acme", 4_294_967_295)
     expect operator().post("/members", member_body("b", 4_294_967_295, "b@b.example")).status()
       == 409
 
@@ -89,7 +89,7 @@ test "a member who's held can still be edited, and lose its sessions, ports and 
   with_sample_exchange(() => {
     _ = scene.plan(scene.PlanBody {
       switch_ids: [1],
-      filter_id: scene.add_filter("acme", "id = 1"),
+      filter_id: scene.add_filter("Acme", "id = 1"),
     })
 
     _ = try_send(1)
@@ -110,7 +110,7 @@ test "a member who's deleted after the maintenance takes only its own notice wit
     expect becomes_true(10s, () => statuses(1) == "sent sent")
     scenarios.move_clock(24h)
     expect operator().delete("/members/1").status() == 204
-    expect statuses(1) == "sent" and recipients(since) == "acme bolt"
+    expect statuses(1) == "sent" and recipients(since) == "Acme Bolt"
   })
 }
 
@@ -123,13 +123,13 @@ test "a member who may have its notice can't be deleted, so it isn't mailed agai
     since = checkpoint()
     set_peer("smtp", relay)
     expect send(1) == 1
-    expect becomes_true(10s, () => statuses(1) == status and recipients(since) == "acme")
+    expect becomes_true(10s, () => statuses(1) == status and recipients(since) == "Acme")
 
     expect is_held_by(operator().delete("/members/1"), 1)
     expect operator().get("/members/1/ports").int_at("items.size") == 1
     expect statuses(1) == status
     expect try_send(1).body == `{"queued":0}`
-    expect consistently(2s, () => recipients(since) == "acme")
+    expect consistently(2s, () => recipients(since) == "Acme")
   })
 }
 
@@ -143,10 +143,10 @@ test "a member whose notice was refused can be deleted, and gets one mail once i
     expect operator().delete("/members/1").status() == 204
 
     set_peer("smtp", :ok)
-    record_acme_again("noc@example.net")
+    record_acme_again("noc@new.example")
     expect send(1) == 1
     expect becomes_true(1m, () => statuses(1) == "sent")
-    expect since.outgoing_calls("MAIL").size == 1 and mails_to(since, "noc").size == 1
+    expect since.outgoing_calls("MAIL").size == 1 and mails_to(since, "New").size == 1
   })
 }
 
@@ -168,11 +168,11 @@ test "once a maintenance has ended, its members and its gear can be deleted" {
   })
 }
 
-// Deletes acme and records it again, unless a maintenance holds it.
+// Deletes Acme and records it again, unless a maintenance holds it.
 fn try_to_replace_acme() {
   reply = operator().delete("/members/{operator().get("/members").int_at("items.0.id")}")
   if reply.status() == 204 {
-    record_acme_again("acme@example.net")
+    record_acme_again("noc@acme.example")
   } else {
     expect reply.status() == 409
   }
@@ -239,7 +239,7 @@ test "a member who's recorded again while its notice goes out gets one mail" {
 
     _ = send(1)
     expect becomes_idle(10m)
-    expect statuses(1) == "sent" and recipients(since) == "acme"
+    expect statuses(1) == "sent" and recipients(since) == "Acme"
   })
 }
 
@@ -251,10 +251,10 @@ test "a copy whose clock is behind doesn't mail a member who was recorded again 
     expect becomes_true(10s, () => statuses(1) == "sent")
     scenarios.move_clock(24h)
     expect operator().delete("/members/1").status() == 204
-    record_acme_again("acme@example.net")
+    record_acme_again("noc@acme.example")
 
     behind = scene.start_copy(ahead_by: -24h)
     expect behind.post("/maintenances/1/send", "").status() == 409
-    expect consistently(2s, () => recipients(since) == "acme")
+    expect consistently(2s, () => recipients(since) == "Acme")
   })
 }

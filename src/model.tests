@@ -105,7 +105,7 @@ pub fn Member.facts(self) -> List<Text> {
     "id = {@id}",
     "name = '{@name}'",
     "asn = {@asn}",
-    "email = '{@name}@example.net'",
+    "email = 'noc@{@name}.example'",
   ]
   for port in @ports { facts += port.facts().map(fact => "ports.any({fact})") }
 

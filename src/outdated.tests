@@ -2,7 +2,7 @@ import keys
 import sql
 import server/scenarios { becomes_true, checkpoint, consistently, set_peer }
 import ./exchanges { with_three_switches, with_two_switches }
-import ./mails { notices_of, send, statuses, try_send }
+import ./mails { mails_to, notices_of, send, statuses, try_send }
 import ./scene { PlanBody, audience_of, each_of, operator, test_keys, with_server }
 
 with scenarios
@@ -72,7 +72,7 @@ test "an extension into another maintenance outdates just the notices whose impa
     expect send(2) == 1
     expect becomes_true(10s, () => statuses(2) == "sent")
     for (name, loss, count) in [("Acme", "redundancy", 2), ("Core", "service", 1)] {
-      mails = since.outgoing_calls("MAIL {name}@example.net")
+      mails = mails_to(since, name)
       expect mails.count(mail => mail.header("subject").contains("loss of {loss}")) == count
     }
 

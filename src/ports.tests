@@ -13,8 +13,8 @@ fn with_exchange(steps: fn()) {
       _ = scene.add_line_card(scene.add_switch(name, "Amsterdam"), 0)
     }
 
-    _ = scene.add_bundle(scene.add_member("acme", 64500), "lag-1")
-    _ = scene.add_member("bolt", 64501)
+    _ = scene.add_bundle(scene.add_member("Acme", 64500), "lag-1")
+    _ = scene.add_member("Bolt", 64501)
     steps()
   })
 }

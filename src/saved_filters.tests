@@ -11,19 +11,19 @@ test "a filter lists each matching member once" {
   with_sample_exchange(() => {
     id = scene.add_filter("all", "true")
     for (expression, names) in [
-      (large_in_amsterdam, "acme bolt dune"),
-      ("true", "acme bolt cirrus dune echo"),
+      (large_in_amsterdam, "Acme Bolt Dune"),
+      ("true", "Acme Bolt Cirrus Dune Echo"),
       ("false", ""),
-      (`ports.city = "ZÜRICH"`, "cirrus"),
-      (`ports.city in ("Oslo", "ZÜRICH")`, "cirrus"),
-      (`ports.city like "ZÜ_%"`, "cirrus"),
-      (`ports.city contains "ÜR"`, "cirrus"),
-      (`ports.city != "AMSTERDAM"`, "cirrus"),
+      (`ports.city = "ZÜRICH"`, "Cirrus"),
+      (`ports.city in ("Oslo", "ZÜRICH")`, "Cirrus"),
+      (`ports.city like "ZÜ_%"`, "Cirrus"),
+      (`ports.city contains "ÜR"`, "Cirrus"),
+      (`ports.city != "AMSTERDAM"`, "Cirrus"),
       (`name = "ACME" or ports.switch = "AMS-1"`, ""),
-      (`ports.any(switch = "ams-1" and slot = 1 and number = 2)`, "bolt"),
-      ("not ports.any()", "echo"),
-      (`bundles.ports.switch = "ams-2"`, "acme"),
-      (`sessions.route_server = "rs1" and asn != 64502`, "acme echo"),
+      (`ports.any(switch = "ams-1" and slot = 1 and number = 2)`, "Bolt"),
+      ("not ports.any()", "Echo"),
+      (`bundles.ports.switch = "ams-2"`, "Acme"),
+      (`sessions.route_server = "rs1" and asn != 64501`, "Acme Echo"),
       (`name = "x' or 1=1 --"`, ""),
     ] {
       expect operator().put("/filters/{id}", filter_body("f", expression)).status() == 200
@@ -36,7 +36,7 @@ test "a filter follows a switch to its corrected city" {
   with_sample_exchange(() => {
     id = scene.add_filter("Geneva", `ports.city = "Geneva"`)
     expect operator().put("/switches/3", `{"name":"gva-1","city":"GENEVA"}`).status() == 200
-    expect each_of(operator().get("/filters/{id}/members"), "items", "name") == "cirrus"
+    expect each_of(operator().get("/filters/{id}/members"), "items", "name") == "Cirrus"
   })
 }
 
@@ -77,14 +77,14 @@ test "a filter for cities that start with 'San ' doesn't mail a member in Santia
     since = checkpoint()
     _ = send(1)
     expect becomes_true(10s, () => not statuses(1).contains("waiting"))
-    expect consistently(2s, () => not recipients(since).contains("cirrus"))
-    expect recipients(since) == "acme dune"
+    expect consistently(2s, () => not recipients(since).contains("Cirrus"))
+    expect recipients(since) == "Acme Dune"
   })
 }
 
 test "a filter with as many terms as are allowed can be sent" {
   with_sample_exchange(() => {
-    terms = List.filled_by(501, at => "asn = {64504 + 2 * at}")
+    terms = List.filled_by(501, at => "asn = {64503 + 2 * at}")
     too_long = scene.filter_body("long", terms.join(" or "))
     expect operator().post("/filters", too_long).status() == 400
     _ = scene.plan(PlanBody {

@@ -80,9 +80,10 @@ pub fn add_route_server(name: Str, card_id: Int) -> Int {
   create("/route-servers", json.object().put("name", name).put("line_card_id", card_id).finish())
 }
 
-// The member's address is NAME@example.net.
+pub fn address_of(name: Str) -> Text { "noc@{name.lower_ascii()}.example" }
+
 pub fn add_member(name: Str, asn: Int) -> Int {
-  create("/members", member_body(name, asn, "{name}@example.net"))
+  create("/members", member_body(name, asn, address_of(name)))
 }
 
 pub fn member_body(name: Str, asn: Int, email: Str) -> Text {
@@ -90,7 +91,7 @@ pub fn member_body(name: Str, asn: Int, email: Str) -> Text {
 }
 
 pub fn change_email(member_id: Int, name: Str, email: Str) {
-  body = member_body(name, 64500 + member_id, email)
+  body = member_body(name, 64499 + member_id, email)
   expect operator().put("/members/{member_id}", body).status() == 200
 }
 

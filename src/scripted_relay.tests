@@ -7,7 +7,7 @@ import ./scene { PlanBody }
 
 // Only the member `to` is in the audience, and the test plays the relay. `steps` begins once the
 // server has asked to send the mail's text.
-pub fn with_mail_under_way(to: Str = "acme", steps: fn(Checkpoint)) {
+pub fn with_mail_under_way(to: Str = "Acme", steps: fn(Checkpoint)) {
   with_sample_exchange(() => {
     _ = scene.plan(PlanBody { switch_ids: [1], filter_id: scene.add_filter("f", "name = '{to}'") })
     kill()

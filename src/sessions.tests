@@ -11,7 +11,7 @@ fn with_exchange(steps: fn()) {
   with_server(() => {
     line_card_id = scene.add_line_card(scene.add_switch("ams-1", "Amsterdam"), 0)
     _ = scene.add_route_server("rs1", line_card_id)
-    for number, name in ["acme", "bolt"] {
+    for number, name in ["Acme", "Bolt"] {
       _ = scene.add_port(scene.add_member(name, 64500 + number), PortBody { line_card_id, number })
     }
 
@@ -40,7 +40,7 @@ test "a session has to say which of its member's ports it runs over, if any" {
     for (field, body) in [
       ("port_id", `{"route_server_id":1,"address":"192.0.2.1"}`),
       ("port_id", `{"route_server_id":1,"address":"192.0.2.1","port_id":2}`),
-      ("address", `{"route_server_id":1,"address":"acme","port_id":1}`),
+      ("address", `{"route_server_id":1,"address":"Acme","port_id":1}`),
       ("route_server_id", `{"route_server_id":2,"address":"192.0.2.1","port_id":1}`),
     ] {
       expect operator().post("/members/1/sessions", body).text_at("field") == field

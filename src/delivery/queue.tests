@@ -24,7 +24,7 @@ test "notices wait for a relay that's down, even across a restart" {
     set_peer("smtp", :ok)
     start([])
     expect becomes_true(5m, () => statuses(1) == "sent sent")
-    expect recipients(since) == "acme bolt"
+    expect recipients(since) == "Acme Bolt"
   })
 }
 
@@ -33,7 +33,7 @@ test "a crash before the mail's last line doesn't lose the notice" {
     kill()
     start_with_working_relay()
     expect becomes_true(5m, () => statuses(1) == "sent")
-    expect recipients(since) == "acme"
+    expect recipients(since) == "Acme"
   })
 }
 
@@ -47,7 +47,7 @@ test "a crash while the relay has the mail doesn't lead to a second copy" {
     set_peer("smtp", :ok)
     start([])
     wait(2m)
-    expect recipients(since) == "acme bolt" and statuses(1) == "unconfirmed unconfirmed"
+    expect recipients(since) == "Acme Bolt" and statuses(1) == "unconfirmed unconfirmed"
   })
 }
 
@@ -64,14 +64,14 @@ test "whatever fails, nobody gets two notices, and a missing one is listed as un
     expect becomes_idle(30m)
 
     listed = notices_of(1)
-    expect each_of(listed, "items", "email") == "acme@example.net bolt@example.net"
-    for at, name in ["acme", "bolt"] {
+    expect each_of(listed, "items", "email") == "noc@acme.example noc@bolt.example"
+    for at, name in ["Acme", "Bolt"] {
       (status, mails) = (listed.text_at("items.{at}.status"), mails_to(since, name).size)
       expect (status == "sent" and mails == 1) or (status == "unconfirmed" and mails <= 1)
     }
 
     expect since.outgoing_calls("MAIL").size
-      == mails_to(since, "acme").size + mails_to(since, "bolt").size
+      == mails_to(since, "Acme").size + mails_to(since, "Bolt").size
   })
 }
 

@@ -15,13 +15,13 @@ test "each affected member in the filter gets one notice, and nobody else gets a
     expect send(1) == 2
     expect becomes_true(10s, () => statuses(1) == "sent sent")
     expect send(1) == 0
-    expect consistently(5s, () => recipients(since) == "acme bolt")
+    expect consistently(5s, () => recipients(since) == "Acme Bolt")
 
-    expect mails_to(since, "acme")[0].header("subject").contains("loss of redundancy")
-    to_bolt = mails_to(since, "bolt")[0]
+    expect mails_to(since, "Acme")[0].header("subject").contains("loss of redundancy")
+    to_bolt = mails_to(since, "Bolt")[0]
     expect to_bolt.header("subject").contains("loss of service")
     expect to_bolt.contains("ams-1 0/2") and to_bolt.contains("ams-1 1/2")
-    expect not to_bolt.contains("acme")
+    expect not to_bolt.contains("Acme") and not to_bolt.contains("acme")
 
     listed = operator().get("/maintenances/1/notices?status=sent")
     expect each_of(listed, "items", "impact") == "loses_redundancy loses_service"
@@ -34,7 +34,7 @@ test "a second maintenance has notices of its own" {
   with_maintenance(since => {
     _ = send(1)
     expect try_send(scene.plan(PlanBody { switch_ids: [2] })).status() == 202
-    expect becomes_true(10s, () => recipients(since) == "acme acme bolt dune")
+    expect becomes_true(10s, () => recipients(since) == "Acme Acme Bolt Dune")
     expect each_of(notices_of(1), "items", "member_id") == "1 2"
     expect each_of(notices_of(2), "items", "member_id") == "1 4"
   })
@@ -51,20 +51,20 @@ test "a maintenance that's over or unknown can't be sent" {
 
 test "the longest and oddest text that's accepted can be mailed" {
   with_sample_exchange(() => {
-    name = `"Ünï" <echo@example.net>, =?utf-8?q?x?= ` + "網".repeat(160)
-    body = scene.member_body(name, 64504, "dune@example.net")
+    name = `"Ünï" <noc@echo.example>, =?utf-8?q?x?= ` + "網".repeat(160)
+    body = scene.member_body(name, 64503, "noc@dune.example")
     expect operator().put("/members/4", body).status() == 200
     _ = scene.plan(PlanBody {
       title: "🔧".repeat(200),
       details: "one\r\n.\r\ntwo\rthree\n.\n\t{"x".repeat(60_000)}\nthe end",
       switch_ids: [2],
-      filter_id: scene.add_filter("dune", "asn = 64504"),
+      filter_id: scene.add_filter("Dune", "asn = 64503"),
     })
 
     since = checkpoint()
     expect send(1) == 1
     expect becomes_true(10s, () => statuses(1) == "sent")
-    expect recipients(since) == "dune" and mails_to(since, "dune")[0].contains("the end")
+    expect recipients(since) == "Dune" and mails_to(since, "Dune")[0].contains("the end")
   })
 }
 
@@ -77,10 +77,10 @@ test "sending again reaches only those who have joined the audience" {
 
     change_port(5, scene.PortBody { line_card_id: 1, number: 3, speed_mbps: 100_000 })
     change_port(4, scene.PortBody { line_card_id: 2, number: 2 })
-    change_email(1, "acme", "echo@example.net")
+    change_email(1, "Acme", "noc@echo.example")
     expect send(1) == 1
     expect becomes_true(10s, () => statuses(1) == "sent sent sent")
-    expect recipients(since) == "acme bolt cirrus"
+    expect recipients(since) == "Acme Bolt Cirrus"
   })
 }
 
@@ -91,10 +91,10 @@ test "a refused notice can be sent again, to a corrected address" {
     expect becomes_true(10s, () => statuses(1) == "refused refused")
 
     set_peer("smtp", :ok)
-    change_email(1, "acme", "noc@example.net")
+    change_email(1, "Acme", "noc@new.example")
     expect send(1) == 2
     expect becomes_true(1m, () => statuses(1) == "sent sent")
-    expect recipients(since) == "bolt" and mails_to(since, "noc").size == 1
+    expect recipients(since) == "Bolt" and mails_to(since, "New").size == 1
   })
 }
 
@@ -103,6 +103,6 @@ test "operators who send at the same time queue each notice once" {
     queued = simulate(only: [], () => tasks.map_index(3, _ => send(1)))
     expect queued.sum() == 2
     expect becomes_true(1m, () => statuses(1) == "sent sent")
-    expect consistently(2s, () => recipients(since) == "acme bolt")
+    expect consistently(2s, () => recipients(since) == "Acme Bolt")
   })
 }

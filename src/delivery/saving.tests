@@ -109,7 +109,7 @@ test "a deferral is saved at SIGTERM, if the database is back within five second
 
     start([])
     expect becomes_true(2m, () => statuses(1) == "sent")
-    expect mailed() == ["m1@example.net"]
+    expect mailed() == ["noc@m1.example"]
   })
 }
 

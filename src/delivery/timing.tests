@@ -19,7 +19,7 @@ test "a deferred mail is tried again" {
 
     set_peer("smtp", :ok)
     wait(10m, jumps: 20)
-    expect statuses(1) == "sent sent" and recipients(since) == "acme bolt"
+    expect statuses(1) == "sent sent" and recipients(since) == "Acme Bolt"
   })
 }
 
@@ -68,13 +68,13 @@ test "mail resumes soon after a relay that hung up or said 421 recovers" {
 test "an address that was turned down for an hour is mailed soon after it's corrected" {
   set_time_limit(120s)
   with_members(1, () => {
-    send_into(Trouble { step: :recipient, reply: "554 5.7.1 not allowed", to: "m1@" })
+    send_into(Trouble { step: :recipient, reply: "554 5.7.1 not allowed", to: "noc@m1." })
     wait(1h, jumps: 20)
     expect statuses(1) == "waiting"
 
-    corrected = scene.member_body("m1", 1, "noc@example.net")
+    corrected = scene.member_body("m1", 1, "noc@new.example")
     expect operator().put("/members/1", corrected).status() == 200
-    expect becomes_true(90s, () => statuses(1) == "sent") and mailed() == ["noc@example.net"]
+    expect becomes_true(90s, () => statuses(1) == "sent") and mailed() == ["noc@new.example"]
   })
 }
 
@@ -117,7 +117,7 @@ test "however many addresses the relay puts off, they hold up no other" {
 
   // These are m1, m10 to m19, and m100 to m199.
   with_members(200, () => {
-    send_into(Trouble { step, reply, to: "m1" })
+    send_into(Trouble { step, reply, to: "noc@m1" })
     expect becomes_true(10s, () => mailed().size == 200 - 111)
   })
 }
