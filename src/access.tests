@@ -17,7 +17,7 @@ const later_end: Str = `{"ends_at":"2035-03-02T05:00:00Z"}`
 
 test "without the operators' token, only the health check answers" {
   with_sample_exchange(() => {
-    _ = scene.plan(PlanBody { switch_ids: [1], filter_id: scene.add_filter("all", "true") })
+    _ = scene.plan(PlanBody { switch_ids: [1] })
     for stranger in strangers() {
       expect stranger.get("/healthz").status() == 200
       expect stranger.get("/members").status() == 401

@@ -1,6 +1,6 @@
 import keys
 import server/scenarios { Reply, becomes_true, checkpoint }
-import ./exchanges { large_in_amsterdam, with_sample_exchange, with_three_switches }
+import ./exchanges { large_in_amsterdam, with_exchange, with_sample_exchange }
 import ./mails { becomes_idle, mails_to, send, statuses, text_to, try_send }
 import ./model { DrawnMember }
 import ./scene {
@@ -28,7 +28,6 @@ fn names(listing: Reply) -> (Text, Text) {
 
 test "the audience is split by what each member loses" {
   with_sample_exchange(() => {
-    _ = scene.add_filter("all", "true")
     expect names(audience_for(PlanBody { switch_ids: [1] })) == ("Bolt Echo", "Acme Cirrus")
     expect names(audience_for(PlanBody { switch_ids: [2] })) == ("Dune", "Acme")
     expect names(audience_for(PlanBody { line_card_ids: [1] })) == ("", "Acme Bolt Cirrus")
@@ -41,15 +40,15 @@ test "the audience is split by what each member loses" {
 
 test "an entry names the parts that are affected" {
   with_sample_exchange(() => {
-    _ = scene.add_filter("Acme", `name = "Acme"`)
-    partly = audience_for(PlanBody { line_card_ids: [1] }).json_at("loses_redundancy.0")
+    filter_id = scene.add_filter("Acme", `name = "Acme"`)
+    partly = audience_for(PlanBody { line_card_ids: [1], filter_id }).json_at("loses_redundancy.0")
     expect partly.ends_with(
-      `"ports":["ams-1 0/1"],"bundles":[],"partly_affected_bundles":["lag-1"],"sessions":[],"overlaps":[]}`
+      `"ports":["ams-1 0/1"],"bundles":[],"partly_affected_bundles":["lag"],"sessions":[],"overlaps":[]}`
     )
 
-    wholly = audience_for(PlanBody { line_card_ids: [1, 2] }).json_at("loses_service.0")
+    wholly = audience_for(PlanBody { line_card_ids: [1, 2], filter_id }).json_at("loses_service.0")
     expect wholly.ends_with(
-      `"bundles":["lag-1"],"partly_affected_bundles":[],"sessions":["192.0.2.1 to rs1"],"overlaps":[]}`
+      `"bundles":["lag"],"partly_affected_bundles":[],"sessions":["192.0.2.1 to rs1"],"overlaps":[]}`
     )
   })
 }
@@ -76,31 +75,31 @@ fn parts(listing: Reply, entry: Str) -> Text {
 }
 
 test "maintenances that overlap are judged together" {
-  with_three_switches(() => {
+  with_exchange(acme: [1, 2], bolt: [1, 2, 3], cirrus: [2], () => {
     scene.plan_first()
     scene.plan_second()
     (first, second) = (audience_of(1), audience_of(2))
     expect names(first) == ("Acme", "Bolt")
     expect parts(first, "loses_service.0") == `["ams-1 0/1","ams-2 0/1"] ["lag"] [] [] [2]`
     expect parts(first, "loses_redundancy.0") == `["ams-1 0/2","ams-2 0/2"] [] ["lag"] [] [2]`
-    expect names(second) == ("Acme Core", "Bolt")
+    expect names(second) == ("Acme Cirrus", "Bolt")
     expect parts(second, "loses_service.1") == `["ams-2 0/3"] [] [] [] []`
   })
 }
 
 test "a maintenance that begins as another ends doesn't overlap it" {
-  with_three_switches(() => {
+  with_exchange(acme: [1, 2], bolt: [1, 2, 3], cirrus: [2], () => {
     scene.plan_first()
     _ = scene.plan(taking(2, "04:00", "05:00"))
     expect names(audience_of(1)) == ("", "Acme Bolt")
     expect parts(audience_of(1), "loses_redundancy.0") == `["ams-1 0/1"] [] ["lag"] [] []`
-    expect names(audience_of(2)) == ("Core", "Acme Bolt")
+    expect names(audience_of(2)) == ("Cirrus", "Acme Bolt")
     expect parts(audience_of(2), "loses_redundancy.0") == `["ams-2 0/1"] [] ["lag"] [] []`
   })
 }
 
 test "a member only loses service if all of its links are down at one moment" {
-  with_three_switches(() => {
+  with_exchange(acme: [1, 2], bolt: [1, 2, 3], cirrus: [2], () => {
     _ = scene.plan(taking(1, "02:00", "06:00"))
     _ = scene.plan(taking(2, "02:00", "03:00"))
     _ = scene.plan(taking(3, "04:00", "05:00"))
@@ -116,11 +115,11 @@ test "a member only loses service if all of its links are down at one moment" {
 }
 
 test "another maintenance counts whatever its filter, and sessions are judged with it" {
-  with_three_switches(() => {
+  with_exchange(acme: [1, 2], bolt: [1, 2, 3], cirrus: [2], () => {
     route_server_id = scene.add_route_server("rs1", 3)
     _ = scene.add_session(1, SessionBody { route_server_id, address: "192.0.2.1", port_id: 1 })
     scene.plan_first()
-    filter_id = scene.add_filter("Core", `name = "Core"`)
+    filter_id = scene.add_filter("Cirrus", `name = "Cirrus"`)
     _ = scene.plan(PlanBody { ..taking(2, "03:00", "05:00"), filter_id })
     expected = `["ams-1 0/1","ams-2 0/1"] ["lag"] [] ["192.0.2.1 to rs1"] [2]`
     expect names(audience_of(1)) == ("Acme", "Bolt")
@@ -128,7 +127,7 @@ test "another maintenance counts whatever its filter, and sessions are judged wi
 
     since = scenarios.checkpoint()
     expect send(2) == 1
-    expect scenarios.becomes_true(10s, () => mails_to(since, "Core").size == 1)
+    expect scenarios.becomes_true(10s, () => mails_to(since, "Cirrus").size == 1)
     expect scenarios.consistently(2s, () => since.outgoing_calls("MAIL").size == 1)
 
     _ = scene.add_session(1, SessionBody { route_server_id, address: "192.0.2.2", port_id: none })
@@ -138,24 +137,24 @@ test "another maintenance counts whatever its filter, and sessions are judged wi
 }
 
 test "a maintenance that has ended doesn't count, and is judged alone" {
-  with_three_switches(() => {
+  with_exchange(acme: [1, 2], bolt: [1, 2, 3], cirrus: [2], () => {
     starts_at = "{Clock.now() - 1m}"
     _ = scene.plan(PlanBody { ..scene.in_2035, starts_at, switch_ids: [1] })
     _ = scene.plan(PlanBody { starts_at, ends_at: "{Clock.now() + 5s}", switch_ids: [2] })
     expect names(audience_of(1)) == ("Acme", "Bolt")
-    expect names(audience_of(2)) == ("Acme Core", "Bolt")
+    expect names(audience_of(2)) == ("Acme Cirrus", "Bolt")
 
     scenarios.wait(5s)
     expect scene.cancel(2).status() == 409
     expect names(audience_of(1)) == ("", "Acme Bolt")
     expect parts(audience_of(1), "loses_redundancy.0") == `["ams-1 0/1"] [] ["lag"] [] []`
-    expect names(audience_of(2)) == ("Core", "Acme Bolt")
+    expect names(audience_of(2)) == ("Cirrus", "Acme Bolt")
     expect parts(audience_of(2), "loses_redundancy.0") == `["ams-2 0/1"] [] ["lag"] [] []`
   })
 }
 
 test "a cancelled maintenance has no audience, and doesn't count in another's" {
-  with_three_switches(() => {
+  with_exchange(acme: [1, 2], bolt: [1, 2, 3], cirrus: [2], () => {
     scene.plan_first()
     scene.plan_second()
     expect scene.cancel(2).status() == 200
@@ -166,7 +165,7 @@ test "a cancelled maintenance has no audience, and doesn't count in another's" {
 }
 
 test "a mail follows the joint judgment, and gives the other maintenance's whole window" {
-  with_three_switches(() => {
+  with_exchange(acme: [1, 2], bolt: [1, 2, 3], cirrus: [2], () => {
     _ = scene.plan(PlanBody { ..scene.taking(1, "02:00", "04:00"), details: "Call us." })
     _ = scene.plan(PlanBody { ..scene.taking(2, "03:00", "05:00"), title: "Move", details: "Hush" })
     since = checkpoint()
@@ -191,7 +190,7 @@ test "a mail follows the joint judgment, and gives the other maintenance's whole
 }
 
 test "a mail says nothing of a maintenance that begins as its own ends" {
-  with_three_switches(() => {
+  with_exchange(acme: [1, 2], bolt: [1, 2, 3], cirrus: [2], () => {
     scene.plan_first()
     _ = scene.plan(scene.taking(2, "04:00", "05:00"))
     since = checkpoint()

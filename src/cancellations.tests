@@ -3,7 +3,7 @@ import keys
 import sql
 import tasks
 import server/scenarios { becomes_true, checkpoint, consistently, set_peer }
-import ./exchanges { record_acme_again, with_acme, with_maintenance, with_three_switches }
+import ./exchanges { record_acme_again, with_exchange, with_maintenance }
 import ./mails {
   becomes_idle, notices_of, problems, recipients, send, send_while_relay_is_down, statuses,
   try_send,
@@ -17,7 +17,7 @@ with Keys, keys.KeyChecks = test_keys()
 // ## The request
 
 test "a cancellation changes one field of one maintenance, and can be repeated even after the end" {
-  with_acme(() => {
+  with_exchange(acme: [1], () => {
     for _ in 0..2 { _ = scene.plan(PlanBody { switch_ids: [1] }) }
     planned = operator().get("/maintenances/1").body
     expect planned.ends_with(`"cancelled":false}`)
@@ -36,7 +36,7 @@ test "a cancellation changes one field of one maintenance, and can be repeated e
 }
 
 test "a cancelled maintenance can't be sent, but can be deleted if it has no notices" {
-  with_acme(() => {
+  with_exchange(acme: [1], () => {
     for _ in 0..2 { _ = scene.plan(PlanBody { switch_ids: [1] }) }
     expect send(2) == 1
     for id in 1..3 {
@@ -64,7 +64,7 @@ test "a maintenance from before there were cancellations isn't cancelled, and ca
 // ## Its notices
 
 test "a cancellation withdraws its own waiting notices at once, and they're never mailed" {
-  with_three_switches(() => {
+  with_exchange(acme: [1, 2], bolt: [1, 2, 3], cirrus: [2], () => {
     scene.plan_first()
     _ = scene.plan(PlanBody { ..scene.taking(3, "02:00", "04:00"), title: "Other" })
     since = checkpoint()
@@ -98,7 +98,7 @@ test "a cancellation leaves other notices as they are, and mails nobody" {
 
 test "a cancellation frees a mailed member, who isn't mailed again if it's recorded again" {
   (relay, status) = each((scenarios.PeerResponse.ok, "sent"), (:drop, "unconfirmed"))
-  with_acme(() => {
+  with_exchange(acme: [1], () => {
     for _ in 0..2 { _ = scene.plan(PlanBody { ..in_2035, switch_ids: [1] }) }
     set_peer("smtp", relay)
     for id in 1..3 { _ = try_send(id) }

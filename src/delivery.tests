@@ -3,7 +3,7 @@ import keys
 import tasks
 import server/scenarios { becomes_true, consistently, set_peer, wait }
 import server/test_db
-import ./exchanges { with_maintenance, with_two_switches }
+import ./exchanges { with_exchange, with_maintenance }
 import ./mails { mails_to, notices_of, recipients, send, send_while_relay_is_down, statuses }
 import ./scene { PlanBody, change_email, change_port, each_of, is_held_by, operator, test_keys }
 import ./scripted_relay {
@@ -238,7 +238,7 @@ test "an attempt leaves alone a notice that another has reserved" {
 // for the extension. Maintenance 2 is listed in the letter, and 3 isn't until it's extended.
 test "an attempt that read the old end can't reserve its notice once an extension is answered" {
   extended_id = each(1, 2, 3)
-  with_two_switches(() => {
+  with_exchange(acme: [1, 2], bolt: [1], () => {
     scene.plan_first()
     scene.plan_second()
     _ = scene.plan(scene.taking(2, "01:00", "02:00"))

@@ -5,7 +5,7 @@ import sql
 import tasks
 import time
 import server/scenarios { Checkpoint, becomes_true, checkpoint, consistently, set_peer, wait }
-import ./exchanges { record_acme_again, with_acme, with_maintenance, with_two_switches }
+import ./exchanges { record_acme_again, with_exchange, with_maintenance }
 import ./mails {
   acme_mails_about, becomes_idle, notices_of, recipients, send, send_while_relay_is_down, statuses,
   try_send,
@@ -23,7 +23,7 @@ with Keys, keys.KeyChecks = test_keys()
 fn end_of(id: Int) -> Text { operator().get("/maintenances/{id}").text_at("ends_at") }
 
 test "an extension changes one field of one maintenance, and can be repeated or taken further" {
-  with_two_switches(() => {
+  with_exchange(acme: [1, 2], bolt: [1], () => {
     for _ in 0..2 { scene.plan_first() }
     planned = operator().get("/maintenances/1").body
     for end in ["04:00", "05:00", "05:00", "05:30"] {
@@ -38,7 +38,7 @@ test "an extension changes one field of one maintenance, and can be repeated or 
 }
 
 test "an extension needs just an end that's no earlier, and a maintenance that isn't cancelled" {
-  with_two_switches(() => {
+  with_exchange(acme: [1, 2], bolt: [1], () => {
     scene.plan_first()
     expect scene.extend(1, "03:00").status() == 400
     expect scene.extend(99, "05:00").status() == 404
@@ -61,7 +61,7 @@ test "an extension needs just an end that's no earlier, and a maintenance that i
 }
 
 test "a new end is read as a plan's is, and the same one can be given again" {
-  with_two_switches(() => {
+  with_exchange(acme: [1, 2], bolt: [1], () => {
     scene.plan_first()
     for ends_at in [
       "2035-03-02T04:00:00.0000001Z",
@@ -87,7 +87,7 @@ test "a new end is read as a plan's is, and the same one can be given again" {
 }
 
 test "of extensions and a cancellation at the same time, the latest end that's accepted stands" {
-  with_two_switches(() => {
+  with_exchange(acme: [1, 2], bolt: [1], () => {
     scene.plan_first()
     is_cancelled = each(false, true)
     answers = simulate(only: [], () => tasks.map_index(3, at => {
@@ -104,7 +104,7 @@ test "of extensions and a cancellation at the same time, the latest end that's a
 }
 
 test "a maintenance can be extended until 24 hours after its end" {
-  with_two_switches(() => {
+  with_exchange(acme: [1, 2], bolt: [1], () => {
     scene.plan_first()
     _ = scene.plan(scene.taking(2, "04:00", "06:00"))
     _ = scene.plan(scene.taking(2, "02:00", "04:01"))
@@ -129,7 +129,7 @@ test "a maintenance can be extended until 24 hours after its end" {
 }
 
 test "an extension goes by the database's clock, and not by a copy's" {
-  with_acme(() => {
+  with_exchange(acme: [1], () => {
     _ = scene.plan(PlanBody { switch_ids: [1] })
     scenarios.move_clock(24h)
 
@@ -150,7 +150,7 @@ fn ends_mailed(since: Checkpoint) -> Text {
 }
 
 test "an extension mails nobody, and a send then gives the latest end" {
-  with_two_switches(() => {
+  with_exchange(acme: [1, 2], bolt: [1], () => {
     scene.plan_first()
     since = checkpoint()
     for end in ["05:00", "05:00", "05:30"] { expect scene.extend(1, end).status() == 200 }
@@ -162,7 +162,7 @@ test "an extension mails nobody, and a send then gives the latest end" {
 }
 
 test "notices that wait through an extension are mailed with the new end" {
-  with_two_switches(() => {
+  with_exchange(acme: [1, 2], bolt: [1], () => {
     scene.plan_first()
     since = checkpoint()
     expect send_while_relay_is_down(1) == 2
@@ -209,7 +209,7 @@ test "a mail that was handed over before an extension has the new end if it's tr
 }
 
 test "once a maintenance that has ended is extended, it can be sent and cancelled" {
-  with_two_switches(() => {
+  with_exchange(acme: [1, 2], bolt: [1], () => {
     ends_at = "{Clock.now() + 5s}"
     _ = scene.plan(PlanBody { starts_at: "{Clock.now() - 1m}", ends_at, switch_ids: [1] })
     since = checkpoint()
@@ -244,7 +244,7 @@ test "a notice that was withdrawn at the end goes out at the first send after an
 // Maintenance 1 names switch 2 and line card 2, which have nothing plugged in. Nor have switch 3
 // and line card 3, which it doesn't name. It has ended when `steps` begins.
 fn with_ended_maintenance(steps: fn()) {
-  with_acme(() => {
+  with_exchange(acme: [1], () => {
     for n in 2..4 {
       _ = (scene.add_switch("ams-{n}", "Amsterdam"), scene.add_line_card(1, n))
     }
@@ -295,7 +295,7 @@ test "a member who's recorded again after the end gets no second notice by an ex
     (:status(550), false),
     (:down, false),
   )
-  with_acme(() => {
+  with_exchange(acme: [1], () => {
     for id in 1..3 {
       _ = scene.plan(PlanBody { title: "work {id}", switch_ids: [1] })
     }
@@ -317,7 +317,7 @@ test "a member who's recorded again after the end gets no second notice by an ex
 }
 
 test "of an extension and a deletion of its mailed member at the same time, exactly one is saved" {
-  with_acme(() => {
+  with_exchange(acme: [1], () => {
     _ = scene.plan(PlanBody { switch_ids: [1] })
     expect send(1) == 1 and becomes_idle(10m)
     scenarios.move_clock(24h)

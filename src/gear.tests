@@ -2,7 +2,7 @@ import json
 import keys
 import tasks
 import server/scenarios { anonymous, becomes_true, checkpoint, consistently }
-import ./exchanges { with_acme, with_three_switches, with_two_switches }
+import ./exchanges { with_exchange }
 import ./mails { becomes_idle, mails_to, send, send_while_relay_is_down, statuses, try_send }
 import ./model
 import ./scene {
@@ -78,7 +78,7 @@ test "gear is only deleted once nothing is plugged into it" {
 // ## Gear that a maintenance names
 
 test "a line card that maintenances name can't be deleted, so a port put back on it is warned" {
-  with_acme(() => {
+  with_exchange(acme: [1], () => {
     for _ in 0..2 { _ = scene.plan(PlanBody { ..in_2035, line_card_ids: [1] }) }
     expect operator().delete("/ports/1").status() == 204
     expect is_held_by(operator().delete("/line-cards/1"), 1)
@@ -94,7 +94,7 @@ test "a line card that maintenances name can't be deleted, so a port put back on
 }
 
 test "a switch that a maintenance names can only be deleted once the maintenance is" {
-  with_acme(() => {
+  with_exchange(acme: [1], () => {
     _ = scene.plan(PlanBody { ..in_2035, switch_ids: [scene.add_switch("ams-2", "Amsterdam")] })
     expect is_held_by(operator().delete("/switches/2"), 1)
     expect operator().delete("/maintenances/1").status() == 204
@@ -103,7 +103,7 @@ test "a switch that a maintenance names can only be deleted once the maintenance
 }
 
 test "cancelling a maintenance whose notices are waiting frees the switch that it names" {
-  with_three_switches(() => {
+  with_exchange(acme: [1, 2], bolt: [1, 2, 3], cirrus: [2], () => {
     _ = scene.plan(PlanBody { ..in_2035, switch_ids: [1, scene.add_switch("ams-4", "Amsterdam")] })
     scene.plan_second()
     expect is_held_by(operator().delete("/switches/4"), 1)
@@ -122,7 +122,7 @@ test "cancelling a maintenance whose notices are waiting frees the switch that i
 }
 
 test "a line card can be swapped if only its switch is named, and its members are still warned" {
-  with_acme(() => {
+  with_exchange(acme: [1], () => {
     _ = scene.plan(PlanBody { ..in_2035, switch_ids: [1] })
     expect operator().delete("/ports/1").status() == 204
     expect operator().delete("/line-cards/1").status() == 204
@@ -302,7 +302,7 @@ fn plan_for(expression: Str) {
 }
 
 test "a switch that a filter needs can't be renamed until the maintenance is cancelled" {
-  with_acme(() => {
+  with_exchange(acme: [1], () => {
     plan_for(`ports.any(switch = "ams-1")`)
     before = operator().get("/switches").body
     expect is_held_by(put_switch(1, "ams-01", "Haarlem"), 1)
@@ -315,7 +315,7 @@ test "a switch that a filter needs can't be renamed until the maintenance is can
 }
 
 test "a route server that a filter needs can't be renamed until the maintenance is cancelled" {
-  with_acme(() => {
+  with_exchange(acme: [1], () => {
     route_server_id = scene.add_route_server("rs1", 1)
     _ = scene.add_session(1, scene.SessionBody {
       route_server_id,
@@ -339,7 +339,7 @@ test "a switch can be renamed if that alone takes nobody out of an audience" {
     (`ports.any(switch = "ams-01")`, "ams-01", "Amsterdam", 1),
     (`ports.any(city = "Amsterdam")`, "haa-1", "Haarlem", 0),
   )
-  with_acme(() => {
+  with_exchange(acme: [1], () => {
     plan_for(expression)
     expect put_switch(1, name, city).status() == 200 and warned_by(1).size == members
   })
@@ -451,7 +451,7 @@ test "a rename is refused just when it would take a member out of an audience" (
 }
 
 test "a rename that races a plan and its send can't take away a member who was queued" {
-  with_acme(() => {
+  with_exchange(acme: [1], () => {
     filter_id = scene.add_filter("f", `ports.any(switch = "ams-1")`)
     replies = simulate(only: [], () => tasks.map_index(2, at => {
       if at == 0 { return put_switch(1, "ams-01") }
@@ -464,7 +464,7 @@ test "a rename that races a plan and its send can't take away a member who was q
 }
 
 test "of two renames at once that each leave a member in the audience, only one is saved" {
-  with_two_switches(() => {
+  with_exchange(acme: [1, 2], bolt: [1], () => {
     plan_for(`name = "Acme" and ports.any(switch starts_with "ams")`)
     replies = simulate(only: [], () => tasks.map_index(2, at => put_switch(at + 1, "haa-{at}")))
     expect replies.map(reply => reply.status()).sorted() == [200, 409] and warned_by(1).has("Acme")

@@ -1,6 +1,7 @@
 // Helpers for scenes that send a maintenance, and look at its notices and at what the relay got.
 import server/scenarios { Checkpoint, Reply, becomes_true, set_peer, wait }
 import server/test_db
+import ./exchanges
 import ./scene { each_of, operator }
 
 pub fn try_send(id: Int) -> Reply { operator().post("/maintenances/{id}/send", "") }
@@ -34,8 +35,7 @@ pub fn mails_to(since: Checkpoint, name: Str) -> List<scenarios.OutgoingCall> {
 
 // Each recipient's name, once for every mail that the relay got for them.
 pub fn recipients(since: Checkpoint) -> Text {
-  names: List<Text> = ["Acme", "Bolt", "Cirrus", "Dune", "Echo"]
-  names.flat_map(name => mails_to(since, name).map(_ => copy name)).join(" ")
+  exchanges.member_names.flat_map(name => mails_to(since, name).map(_ => copy name)).join(" ")
 }
 
 pub fn acme_mails_about(since: Checkpoint, title: Str) -> Int {

@@ -2,7 +2,7 @@ import json
 import keys
 import time
 import server/scenarios
-import ./exchanges { with_acme, with_sample_exchange }
+import ./exchanges { with_exchange, with_sample_exchange }
 import ./mails { send }
 import ./scene { PlanBody, filter_body, operator, test_keys }
 
@@ -27,7 +27,7 @@ test "a maintenance keeps the filter as it was when it was chosen" {
 
 test "a plan needs real gear, a saved filter and a window that isn't over" {
   with_sample_exchange(() => {
-    good = PlanBody { switch_ids: [1], filter_id: scene.add_filter("all", "true") }
+    good = PlanBody { switch_ids: [1] }
     for bad in [
       PlanBody { ..good, switch_ids: [] },
       PlanBody { ..good, switch_ids: [1, 9] },
@@ -60,7 +60,7 @@ test "a plan needs real gear, a saved filter and a window that isn't over" {
 
 test "a plan that's retried with its idempotency key is saved once" {
   with_sample_exchange(() => {
-    body = json.encode(PlanBody { switch_ids: [1], filter_id: scene.add_filter("all", "true") })
+    body = json.encode(PlanBody { switch_ids: [1] })
     client = operator().with_header("idempotency-key", "k")
     expect client.post("/maintenances", body).body == client.post("/maintenances", body).body
     expect operator().get("/maintenances").int_at("items.size") == 1
@@ -84,7 +84,7 @@ fn other_changes() -> List<sql.Assign<Maintenance, sql.Everyone>> {
 }
 
 test "the database lets nothing change along with a cancellation, or after it" {
-  with_acme(() => {
+  with_exchange(acme: [1], () => {
     _ = scene.plan(PlanBody { switch_ids: [1] })
     var changes = other_changes()
     changes.push("ends_at = now() + '9 days'")
@@ -100,7 +100,7 @@ test "the database lets nothing change along with a cancellation, or after it" {
 }
 
 test "the database only lets an end move later, with nothing else, and not after a cancellation" {
-  with_acme(() => {
+  with_exchange(acme: [1], () => {
     _ = scene.plan(PlanBody { switch_ids: [1] })
     for change in other_changes() {
       expect scene.refusal_of("update {Maintenance.rows()} set ends_at = ends_at + {1h}, {change}")
@@ -118,7 +118,7 @@ test "the database only lets an end move later, with nothing else, and not after
 // ## The first and last years
 
 test "an end after the year 9999 is refused, and its last second is mailed as it is" {
-  with_acme(() => {
+  with_exchange(acme: [1], () => {
     scene.plan_first()
     too_late = PlanBody { ends_at: "9999-12-31T23:59:59-12:00", switch_ids: [1] }
     expect scene.extend_to(1, too_late.ends_at).status() == 400
@@ -149,7 +149,7 @@ test "a time is refused just if it's outside the years 0 to 9999, and is otherwi
 
   zone = each("Z", ".999999Z", "+00:01", "-00:01", "+23:59", "-23:59")
   given = "{edge}{zone}"
-  with_acme(() => {
+  with_exchange(acme: [1], () => {
     scene.plan_first()
     usual = PlanBody { switch_ids: [1] }
     reply = match input {

@@ -1,7 +1,7 @@
 import keys
 import tasks
 import server/scenarios { becomes_true, checkpoint, consistently, set_peer, wait }
-import ./exchanges { record_acme_again, with_acme, with_maintenance, with_sample_exchange }
+import ./exchanges { record_acme_again, with_exchange, with_maintenance, with_sample_exchange }
 import ./mails {
   acme_mails_about, becomes_idle, mails_to, notices_of, recipients, send, statuses, try_send,
 }
@@ -118,7 +118,7 @@ test "a member who's deleted after the maintenance takes only its own notice wit
 
 test "a member who may have its notice can't be deleted, so it isn't mailed again" {
   (relay, status) = each((scenarios.PeerResponse.ok, "sent"), (:drop, "unconfirmed"))
-  with_acme(() => {
+  with_exchange(acme: [1], () => {
     _ = scene.plan(PlanBody { ..in_2035, switch_ids: [1] })
     since = checkpoint()
     set_peer("smtp", relay)
@@ -134,7 +134,7 @@ test "a member who may have its notice can't be deleted, so it isn't mailed agai
 }
 
 test "a member whose notice was refused can be deleted, and gets one mail once it's back" {
-  with_acme(() => {
+  with_exchange(acme: [1], () => {
     _ = scene.plan(PlanBody { ..in_2035, switch_ids: [1] })
     since = checkpoint()
     set_peer("smtp", :status(550))
@@ -151,7 +151,7 @@ test "a member whose notice was refused can be deleted, and gets one mail once i
 }
 
 test "once a maintenance has ended, its members and its gear can be deleted" {
-  with_acme(() => {
+  with_exchange(acme: [1], () => {
     _ = scene.plan(PlanBody {
       starts_at: "2027-03-01T08:00:00Z",
       ends_at: "{Clock.now() + 5s}",
@@ -183,7 +183,7 @@ data Round { mood: Mood, sends: [Bool; 2], is_replaced: Bool, hour_passes: Bool,
 
 test "however often a member is recorded again, it gets no second notice" (rounds: [Round; 4]) {
   set_time_limit(120s)
-  with_acme(() => {
+  with_exchange(acme: [1], () => {
     _ = scene.plan(PlanBody {
       title: "short",
       starts_at: "2027-03-01T09:00:00Z",
@@ -227,7 +227,7 @@ test "however often a member is recorded again, it gets no second notice" (round
 
 test "a member who's recorded again while its notice goes out gets one mail" {
   set_time_limit(120s)
-  with_acme(() => {
+  with_exchange(acme: [1], () => {
     _ = scene.plan(PlanBody { ..in_2035, switch_ids: [1] })
     since = checkpoint()
     simulate(only: [], () => {
@@ -244,7 +244,7 @@ test "a member who's recorded again while its notice goes out gets one mail" {
 }
 
 test "a copy whose clock is behind doesn't mail a member who was recorded again after the end" {
-  with_acme(() => {
+  with_exchange(acme: [1], () => {
     _ = scene.plan(PlanBody { switch_ids: [1] })
     since = checkpoint()
     _ = send(1)

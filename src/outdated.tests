@@ -1,7 +1,7 @@
 import keys
 import sql
 import server/scenarios { becomes_true, checkpoint, consistently, set_peer }
-import ./exchanges { with_three_switches, with_two_switches }
+import ./exchanges { with_exchange }
 import ./mails { mails_to, notices_of, send, statuses, try_send }
 import ./scene { PlanBody, audience_of, each_of, operator, test_keys, with_server }
 
@@ -23,7 +23,7 @@ fn outdated() -> List<Text> {
 }
 
 test "a notice is outdated while a later plan makes things worse" {
-  with_three_switches(() => {
+  with_exchange(acme: [1, 2], bolt: [1, 2, 3], cirrus: [2], () => {
     scene.plan_first()
     send_first()
     expect outdated() == []
@@ -41,7 +41,7 @@ test "a notice is outdated while a later plan makes things worse" {
 }
 
 test "notices are outdated when another maintenance is cancelled, or their own is" {
-  with_three_switches(() => {
+  with_exchange(acme: [1, 2], bolt: [1, 2, 3], cirrus: [2], () => {
     scene.plan_first()
     scene.plan_second()
     since = checkpoint()
@@ -64,14 +64,14 @@ test "notices are outdated when another maintenance is cancelled, or their own i
 }
 
 test "an extension into another maintenance outdates just the notices whose impact changes" {
-  with_two_switches(() => {
+  with_exchange(acme: [1, 2], bolt: [1], () => {
     scene.plan_first()
     _ = scene.plan(scene.taking(2, "04:00", "06:00"))
     since = checkpoint()
     send_first()
     expect send(2) == 1
     expect becomes_true(10s, () => statuses(2) == "sent")
-    for (name, loss, count) in [("Acme", "redundancy", 2), ("Core", "service", 1)] {
+    for (name, loss, count) in [("Acme", "redundancy", 2), ("Bolt", "service", 1)] {
       mails = mails_to(since, name)
       expect mails.count(mail => mail.header("subject").contains("loss of {loss}")) == count
     }
@@ -98,7 +98,7 @@ test "a notice is only outdated if its member may have it" {
     (:status(550), "refused"),
   )
 
-  with_three_switches(() => {
+  with_exchange(acme: [1, 2], bolt: [1, 2, 3], cirrus: [2], () => {
     scene.plan_first()
     set_peer("smtp", relay)
     send_first("{status} {status}")
@@ -111,7 +111,7 @@ test "a notice is only outdated if its member may have it" {
 }
 
 test "a member is judged even if it has left the filter, until the maintenance ends" {
-  with_three_switches(() => {
+  with_exchange(acme: [1, 2], bolt: [1, 2, 3], cirrus: [2], () => {
     filter_id = scene.add_filter("low", "asn < 64510")
     _ = scene.plan(PlanBody { switch_ids: [1], filter_id })
     send_first()

@@ -7,7 +7,7 @@ with Keys, keys.KeyChecks = test_keys()
 
 // There are two switches, whose line cards are 1 and 2. Member 1 has bundle 1, and member 2 has
 // none.
-fn with_exchange(steps: fn()) {
+fn with_two_members(steps: fn()) {
   with_server(() => {
     for name in ["ams-1", "ams-2"] {
       _ = scene.add_line_card(scene.add_switch(name, "Amsterdam"), 0)
@@ -20,7 +20,7 @@ fn with_exchange(steps: fn()) {
 }
 
 test "a bundle spans switches, and is only deleted once it has no links" {
-  with_exchange(() => {
+  with_two_members(() => {
     for card in [1, 2] {
       _ = scene.add_port(1, PortBody { line_card_id: card, number: 1, bundle_id: 1 })
     }
@@ -38,7 +38,7 @@ test "a bundle spans switches, and is only deleted once it has no links" {
 }
 
 test "a port has a place of its own, and can't join another member's bundle" {
-  with_exchange(() => {
+  with_two_members(() => {
     taken = PortBody { line_card_id: 1, number: 1 }
     _ = scene.add_port(2, taken)
     expect operator().post("/members/1/ports", json.encode(taken)).status() == 409
@@ -56,7 +56,7 @@ test "a port has a place of its own, and can't join another member's bundle" {
 }
 
 test "a line card is in use until its ports' member leaves" {
-  with_exchange(() => {
+  with_two_members(() => {
     _ = scene.add_port(1, PortBody { line_card_id: 1, number: 1, bundle_id: 1 })
     expect operator().delete("/line-cards/1").status() == 409
     expect operator().delete("/members/1").status() == 204

@@ -1,26 +1,21 @@
 import json
 import keys
 import server/scenarios
-import ./scene { PortBody, SessionBody, operator, test_keys, with_server }
+import ./exchanges { with_exchange }
+import ./scene { SessionBody, operator, test_keys }
 
 with scenarios
 with Keys, keys.KeyChecks = test_keys()
 
-// There's route server 1. Member 1 has port 1, and member 2 has port 2.
-fn with_exchange(steps: fn()) {
-  with_server(() => {
-    line_card_id = scene.add_line_card(scene.add_switch("ams-1", "Amsterdam"), 0)
-    _ = scene.add_route_server("rs1", line_card_id)
-    for number, name in ["Acme", "Bolt"] {
-      _ = scene.add_port(scene.add_member(name, 64500 + number), PortBody { line_card_id, number })
-    }
-
+fn with_route_server(steps: fn()) {
+  with_exchange(acme: [1], bolt: [1], () => {
+    _ = scene.add_route_server("rs1", 1)
     steps()
   })
 }
 
 test "a session keeps its port and its route server from being deleted, but not its member" {
-  with_exchange(() => {
+  with_route_server(() => {
     for address in ["192.0.2.1", "2001:db8::1"] {
       _ = scene.add_session(1, SessionBody { route_server_id: 1, address, port_id: 1 })
     }
@@ -36,7 +31,7 @@ test "a session keeps its port and its route server from being deleted, but not 
 }
 
 test "a session has to say which of its member's ports it runs over, if any" {
-  with_exchange(() => {
+  with_route_server(() => {
     for (field, body) in [
       ("port_id", `{"route_server_id":1,"address":"192.0.2.1"}`),
       ("port_id", `{"route_server_id":1,"address":"192.0.2.1","port_id":2}`),

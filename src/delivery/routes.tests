@@ -33,7 +33,7 @@ test "each affected member in the filter gets one notice, and nobody else gets a
 test "a second maintenance has notices of its own" {
   with_maintenance(since => {
     _ = send(1)
-    expect try_send(scene.plan(PlanBody { switch_ids: [2] })).status() == 202
+    expect try_send(scene.plan(PlanBody { switch_ids: [2], filter_id: 2 })).status() == 202
     expect becomes_true(10s, () => recipients(since) == "Acme Acme Bolt Dune")
     expect each_of(notices_of(1), "items", "member_id") == "1 2"
     expect each_of(notices_of(2), "items", "member_id") == "1 4"

@@ -29,7 +29,6 @@ test "notices outlast a relay that's down for days" {
       starts_at: "2027-04-01T02:00:00Z",
       ends_at: "2027-04-01T04:00:00Z",
       switch_ids: [2],
-      filter_id: scene.add_filter("all", "true"),
     })
 
     expect send_while_relay_is_down(1) == 2
