@@ -76,8 +76,8 @@ fn parts(listing: Reply, entry: Str) -> Text {
 
 test "maintenances that overlap are judged together" {
   with_exchange(acme: [1, 2], bolt: [1, 2, 3], cirrus: [2], () => {
-    scene.plan_first()
-    scene.plan_second()
+    _ = scene.plan(taking(1))
+    _ = scene.plan(taking(2, "03:00", "05:00"))
     (first, second) = (audience_of(1), audience_of(2))
     expect names(first) == ("Acme", "Bolt")
     expect parts(first, "loses_service.0") == `["ams-1 0/1","ams-2 0/1"] ["lag"] [] [] [2]`
@@ -89,7 +89,7 @@ test "maintenances that overlap are judged together" {
 
 test "a maintenance that begins as another ends doesn't overlap it" {
   with_exchange(acme: [1, 2], bolt: [1, 2, 3], cirrus: [2], () => {
-    scene.plan_first()
+    _ = scene.plan(taking(1))
     _ = scene.plan(taking(2, "04:00", "05:00"))
     expect names(audience_of(1)) == ("", "Acme Bolt")
     expect parts(audience_of(1), "loses_redundancy.0") == `["ams-1 0/1"] [] ["lag"] [] []`
@@ -118,7 +118,7 @@ test "another maintenance counts whatever its filter, and sessions are judged wi
   with_exchange(acme: [1, 2], bolt: [1, 2, 3], cirrus: [2], () => {
     route_server_id = scene.add_route_server("rs1", 3)
     _ = scene.add_session(1, SessionBody { route_server_id, address: "192.0.2.1", port_id: 1 })
-    scene.plan_first()
+    _ = scene.plan(taking(1))
     filter_id = scene.add_filter("Cirrus", `name = "Cirrus"`)
     _ = scene.plan(PlanBody { ..taking(2, "03:00", "05:00"), filter_id })
     expected = `["ams-1 0/1","ams-2 0/1"] ["lag"] [] ["192.0.2.1 to rs1"] [2]`
@@ -139,7 +139,7 @@ test "another maintenance counts whatever its filter, and sessions are judged wi
 test "a maintenance that has ended doesn't count, and is judged alone" {
   with_exchange(acme: [1, 2], bolt: [1, 2, 3], cirrus: [2], () => {
     starts_at = "{Clock.now() - 1m}"
-    _ = scene.plan(PlanBody { ..scene.in_2035, starts_at, switch_ids: [1] })
+    _ = scene.plan(PlanBody { ..taking(1), starts_at })
     _ = scene.plan(PlanBody { starts_at, ends_at: "{Clock.now() + 5s}", switch_ids: [2] })
     expect names(audience_of(1)) == ("Acme", "Bolt")
     expect names(audience_of(2)) == ("Acme Cirrus", "Bolt")
@@ -155,8 +155,8 @@ test "a maintenance that has ended doesn't count, and is judged alone" {
 
 test "a cancelled maintenance has no audience, and doesn't count in another's" {
   with_exchange(acme: [1, 2], bolt: [1, 2, 3], cirrus: [2], () => {
-    scene.plan_first()
-    scene.plan_second()
+    _ = scene.plan(taking(1))
+    _ = scene.plan(taking(2, "03:00", "05:00"))
     expect scene.cancel(2).status() == 200
     expect audience_of(2).body == `{"loses_service":[],"loses_redundancy":[]}`
     expect names(audience_of(1)) == ("", "Acme Bolt")
@@ -166,8 +166,8 @@ test "a cancelled maintenance has no audience, and doesn't count in another's" {
 
 test "a mail follows the joint judgment, and gives the other maintenance's whole window" {
   with_exchange(acme: [1, 2], bolt: [1, 2, 3], cirrus: [2], () => {
-    _ = scene.plan(PlanBody { ..scene.taking(1, "02:00", "04:00"), details: "Call us." })
-    _ = scene.plan(PlanBody { ..scene.taking(2, "03:00", "05:00"), title: "Move", details: "Hush" })
+    _ = scene.plan(PlanBody { ..taking(1), details: "Call us." })
+    _ = scene.plan(PlanBody { ..taking(2, "03:00", "05:00"), title: "Move", details: "Hush" })
     since = checkpoint()
     expect send(1) == 2
     expect becomes_true(10s, () => statuses(1) == "sent sent")
@@ -191,8 +191,8 @@ test "a mail follows the joint judgment, and gives the other maintenance's whole
 
 test "a mail says nothing of a maintenance that begins as its own ends" {
   with_exchange(acme: [1, 2], bolt: [1, 2, 3], cirrus: [2], () => {
-    scene.plan_first()
-    _ = scene.plan(scene.taking(2, "04:00", "05:00"))
+    _ = scene.plan(taking(1))
+    _ = scene.plan(taking(2, "04:00", "05:00"))
     since = checkpoint()
     expect send(1) == 2
     expect becomes_true(10s, () => statuses(1) == "sent sent")
@@ -265,7 +265,7 @@ type ExtraHours = Int where 0 <= it <= 2
 fn Planned.extend(edit self, extra: ExtraHours) {
   @maintenance.hours += extra
   end = (@maintenance.first_hour + @maintenance.hours).zero_pad(2)
-  expect scene.extend_to(@maintenance.id, "2027-03-02T{end}:00:00Z").status() == 200
+  expect scene.extend(@maintenance.id, "2027-03-02T{end}:00:00Z").status() == 200
 }
 
 // What the model says of each member in its audience.

@@ -8,7 +8,7 @@ import ./mails {
   becomes_idle, notices_of, problems, recipients, send, send_while_relay_is_down, statuses,
   try_send,
 }
-import ./scene { PlanBody, in_2035, is_held_by, operator, test_keys, with_server }
+import ./scene { PlanBody, is_held_by, operator, taking, test_keys, with_server }
 import ./scripted_relay { answer, completes_mail, restart_with_working_relay, with_mail_under_way }
 
 with scenarios
@@ -65,8 +65,8 @@ test "a maintenance from before there were cancellations isn't cancelled, and ca
 
 test "a cancellation withdraws its own waiting notices at once, and they're never mailed" {
   with_exchange(acme: [1, 2], bolt: [1, 2, 3], cirrus: [2], () => {
-    scene.plan_first()
-    _ = scene.plan(PlanBody { ..scene.taking(3, "02:00", "04:00"), title: "Other" })
+    _ = scene.plan(taking(1))
+    _ = scene.plan(PlanBody { ..taking(3), title: "Other" })
     since = checkpoint()
     expect send_while_relay_is_down(1) == 2
     expect send(2) == 1
@@ -99,7 +99,7 @@ test "a cancellation leaves other notices as they are, and mails nobody" {
 test "a cancellation frees a mailed member, who isn't mailed again if it's recorded again" {
   (relay, status) = each((scenarios.PeerResponse.ok, "sent"), (:drop, "unconfirmed"))
   with_exchange(acme: [1], () => {
-    for _ in 0..2 { _ = scene.plan(PlanBody { ..in_2035, switch_ids: [1] }) }
+    for _ in 0..2 { _ = scene.plan(taking(1)) }
     set_peer("smtp", relay)
     for id in 1..3 { _ = try_send(id) }
     expect becomes_idle(10m) and statuses(1) == status

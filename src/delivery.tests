@@ -5,7 +5,9 @@ import server/scenarios { becomes_true, consistently, set_peer, wait }
 import server/test_db
 import ./exchanges { with_exchange, with_maintenance }
 import ./mails { mails_to, notices_of, recipients, send, send_while_relay_is_down, statuses }
-import ./scene { PlanBody, change_email, change_port, each_of, is_held_by, operator, test_keys }
+import ./scene {
+  PlanBody, change_email, change_port, each_of, in_2035, is_held_by, operator, taking, test_keys,
+}
 import ./scripted_relay {
   answer, completes_mail, restart_with_working_relay, rewritten_mail, with_mail_under_way,
 }
@@ -239,9 +241,9 @@ test "an attempt leaves alone a notice that another has reserved" {
 test "an attempt that read the old end can't reserve its notice once an extension is answered" {
   extended_id = each(1, 2, 3)
   with_exchange(acme: [1, 2], bolt: [1], () => {
-    scene.plan_first()
-    scene.plan_second()
-    _ = scene.plan(scene.taking(2, "01:00", "02:00"))
+    _ = scene.plan(taking(1))
+    _ = scene.plan(taking(2, "03:00", "05:00"))
+    _ = scene.plan(taking(2, "01:00", "02:00"))
     with db.Pool = db.new_pool(), db.Db = test_db.of_scene() {
       db.transaction(tx => {
         _ = notices.add_missing(edit tx, 1, audience.of(edit tx, maintenances.find(edit tx, 1)))
@@ -249,7 +251,7 @@ test "an attempt that read the old end can't reserve its notice once an extensio
 
       seen = simulate(only: [], () => tasks.map_index(2, at => {
         if at == 0 {
-          expect scene.extend(extended_id, "06:00").status() == 200
+          expect scene.extend(extended_id, in_2035("06:00")).status() == 200
           return statuses(1)
         }
 

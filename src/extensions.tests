@@ -10,7 +10,7 @@ import ./mails {
   acme_mails_about, becomes_idle, notices_of, recipients, send, send_while_relay_is_down, statuses,
   try_send,
 }
-import ./scene { PlanBody, is_held_by, operator, test_keys, with_server }
+import ./scene { PlanBody, in_2035, is_held_by, operator, taking, test_keys, with_server }
 import ./scripted_relay {
   answer, completes_mail, restart_with_working_relay, rewritten_mail, with_mail_under_way,
 }
@@ -24,11 +24,11 @@ fn end_of(id: Int) -> Text { operator().get("/maintenances/{id}").text_at("ends_
 
 test "an extension changes one field of one maintenance, and can be repeated or taken further" {
   with_exchange(acme: [1, 2], bolt: [1], () => {
-    for _ in 0..2 { scene.plan_first() }
+    for _ in 0..2 { _ = scene.plan(taking(1)) }
     planned = operator().get("/maintenances/1").body
     for end in ["04:00", "05:00", "05:00", "05:30"] {
       extended = planned.replace("2035-03-02T04:00:00.000Z", "2035-03-02T{end}:00.000Z")
-      reply = scene.extend(1, end)
+      reply = scene.extend(1, in_2035(end))
       expect reply.status() == 200 and reply.body == extended
       expect operator().get("/maintenances/1").body == extended
     }
@@ -39,9 +39,9 @@ test "an extension changes one field of one maintenance, and can be repeated or 
 
 test "an extension needs just an end that's no earlier, and a maintenance that isn't cancelled" {
   with_exchange(acme: [1, 2], bolt: [1], () => {
-    scene.plan_first()
-    expect scene.extend(1, "03:00").status() == 400
-    expect scene.extend(99, "05:00").status() == 404
+    _ = scene.plan(taking(1))
+    expect scene.extend(1, in_2035("03:00")).status() == 400
+    expect scene.extend(99, in_2035("05:00")).status() == 404
     for body in [
       "",
       `{}`,
@@ -55,14 +55,14 @@ test "an extension needs just an end that's no earlier, and a maintenance that i
     }
 
     expect scene.cancel(1).status() == 200
-    for end in ["05:00", "04:00", "03:00"] { expect scene.extend(1, end).status() == 409 }
+    for end in ["05:00", "04:00", "03:00"] { expect scene.extend(1, in_2035(end)).status() == 409 }
     expect end_of(1) == "2035-03-02T04:00:00.000Z"
   })
 }
 
 test "a new end is read as a plan's is, and the same one can be given again" {
   with_exchange(acme: [1, 2], bolt: [1], () => {
-    scene.plan_first()
+    _ = scene.plan(taking(1))
     for ends_at in [
       "2035-03-02T04:00:00.0000001Z",
       "2035-03-02T04:00:00.123456789Z",
@@ -71,10 +71,10 @@ test "a new end is read as a plan's is, and the same one can be given again" {
       "2035-03-03",
       "9999-12-31T23:59:59Z",
     ] {
-      body = PlanBody { ..scene.in_2035, ends_at, switch_ids: [1] }
+      body = PlanBody { ..taking(1), ends_at }
       planned = operator().post("/maintenances", json.encode(body))
       for _ in 0..2 {
-        reply = scene.extend_to(1, ends_at)
+        reply = scene.extend(1, ends_at)
         if planned.status() == 201 {
           expect reply.status() == 200 and reply.text_at("ends_at") == planned.text_at("ends_at")
           expect end_of(1) == planned.text_at("ends_at")
@@ -88,11 +88,11 @@ test "a new end is read as a plan's is, and the same one can be given again" {
 
 test "of extensions and a cancellation at the same time, the latest end that's accepted stands" {
   with_exchange(acme: [1, 2], bolt: [1], () => {
-    scene.plan_first()
+    _ = scene.plan(taking(1))
     is_cancelled = each(false, true)
     answers = simulate(only: [], () => tasks.map_index(3, at => {
       if at == 2 and is_cancelled { return scene.cancel(1).status() }
-      scene.extend(1, "0{7 - at}:00").status()
+      scene.extend(1, in_2035("0{7 - at}:00")).status()
     }))
 
     expect answers.all(status => status is 200 | 400 or (status == 409 and is_cancelled))
@@ -105,26 +105,26 @@ test "of extensions and a cancellation at the same time, the latest end that's a
 
 test "a maintenance can be extended until 24 hours after its end" {
   with_exchange(acme: [1, 2], bolt: [1], () => {
-    scene.plan_first()
-    _ = scene.plan(scene.taking(2, "04:00", "06:00"))
-    _ = scene.plan(scene.taking(2, "02:00", "04:01"))
+    _ = scene.plan(taking(1))
+    _ = scene.plan(taking(2, "04:00", "06:00"))
+    _ = scene.plan(taking(2, "02:00", "04:01"))
     day_after = time.parse("2035-03-03T04:00:00Z") else panic("it's a time")
     scenarios.move_clock(day_after - Clock.now())
 
     for ends_at in ["2035-03-03T12:00:00Z", "2035-03-02T04:00:00Z", "2035-03-02T03:00:00Z"] {
-      expect scene.extend_to(1, ends_at).status() == 409
+      expect scene.extend(1, ends_at).status() == 409
     }
 
-    expect scene.extend_to(2, "2035-03-03T04:00:00Z").status() == 400
+    expect scene.extend(2, "2035-03-03T04:00:00Z").status() == 400
     for id in 2..4 {
-      expect scene.extend_to(id, "2035-03-03T12:00:00Z").status() == 200
+      expect scene.extend(id, "2035-03-03T12:00:00Z").status() == 200
     }
 
     expect end_of(1) == "2035-03-02T04:00:00.000Z"
 
     // The 24 hours now count from the new end.
     scenarios.move_clock(31h)
-    expect scene.extend_to(2, "2035-03-05T12:00:00Z").status() == 200
+    expect scene.extend(2, "2035-03-05T12:00:00Z").status() == 200
   })
 }
 
@@ -151,9 +151,9 @@ fn ends_mailed(since: Checkpoint) -> Text {
 
 test "an extension mails nobody, and a send then gives the latest end" {
   with_exchange(acme: [1, 2], bolt: [1], () => {
-    scene.plan_first()
+    _ = scene.plan(taking(1))
     since = checkpoint()
-    for end in ["05:00", "05:00", "05:30"] { expect scene.extend(1, end).status() == 200 }
+    for end in ["05:00", "05:00", "05:30"] { expect scene.extend(1, in_2035(end)).status() == 200 }
     expect consistently(2s, () => ends_mailed(since) == "") and statuses(1) == ""
 
     expect send(1) == 2 and becomes_idle(10m)
@@ -163,10 +163,10 @@ test "an extension mails nobody, and a send then gives the latest end" {
 
 test "notices that wait through an extension are mailed with the new end" {
   with_exchange(acme: [1, 2], bolt: [1], () => {
-    scene.plan_first()
+    _ = scene.plan(taking(1))
     since = checkpoint()
     expect send_while_relay_is_down(1) == 2
-    expect scene.extend(1, "05:00").status() == 200 and statuses(1) == "waiting waiting"
+    expect scene.extend(1, in_2035("05:00")).status() == 200 and statuses(1) == "waiting waiting"
 
     set_peer("smtp", :ok)
     expect becomes_idle(10m) and ends_mailed(since) == "05:00:00 GMT, 05:00:00 GMT"
@@ -183,7 +183,7 @@ test "an extension leaves notices as they are" {
 
     (before, since) = (notices_of(1).body, checkpoint())
     set_peer("smtp", :ok)
-    expect scene.extend(1, "05:00").status() == 200
+    expect scene.extend(1, in_2035("05:00")).status() == 200
     expect consistently(2s, () => recipients(since) == "")
     expect notices_of(1).body == before
   })
@@ -191,7 +191,7 @@ test "an extension leaves notices as they are" {
 
 test "a mail is broken off and written again if its maintenance is extended at the last moment" {
   with_mail_under_way(since => {
-    expect scene.extend(1, "05:00").status() == 200
+    expect scene.extend(1, in_2035("05:00")).status() == 200
     _ = rewritten_mail(since, "Acme")
     expect ends_mailed(since) == "05:00:00 GMT"
   })
@@ -200,7 +200,7 @@ test "a mail is broken off and written again if its maintenance is extended at t
 test "a mail that was handed over before an extension has the new end if it's tried again" {
   with_mail_under_way(since => {
     expect completes_mail()
-    expect scene.extend(1, "05:00").status() == 200 and statuses(1) == "unconfirmed"
+    expect scene.extend(1, in_2035("05:00")).status() == 200 and statuses(1) == "unconfirmed"
     _ = answer("451 try later")
     expect becomes_true(5s, () => statuses(1) == "waiting")
     restart_with_working_relay()
@@ -215,9 +215,9 @@ test "once a maintenance that has ended is extended, it can be sent and cancelle
     since = checkpoint()
     wait(5s)
     expect try_send(1).status() == 409
-    expect scene.extend_to(1, ends_at).status() == 400
+    expect scene.extend(1, ends_at).status() == 400
 
-    expect scene.extend(1, "05:00").status() == 200
+    expect scene.extend(1, in_2035("05:00")).status() == 200
     expect try_send(1).body == `{"queued":2}`
     expect becomes_idle(10m) and ends_mailed(since) == "05:00:00 GMT, 05:00:00 GMT"
     expect is_held_by(operator().delete("/members/1"), 1)
@@ -232,7 +232,7 @@ test "a notice that was withdrawn at the end goes out at the first send after an
     set_peer("smtp", :ok)
     expect becomes_idle(10m) and statuses(1) == "withdrawn withdrawn"
 
-    expect scene.extend(1, "05:00").status() == 200
+    expect scene.extend(1, in_2035("05:00")).status() == 200
     expect consistently(2s, () => recipients(since) == "") and statuses(1) == "withdrawn withdrawn"
     expect send(1) == 2 and becomes_idle(10m)
     expect ends_mailed(since) == "05:00:00 GMT, 05:00:00 GMT"
@@ -259,9 +259,9 @@ test "a maintenance can't be extended once gear that it names has been deleted" 
   (kind, id) = (each("switches", "line-cards"), each(2, 3))
   with_ended_maintenance(() => {
     expect operator().delete("/{kind}/{id}").status() == 204
-    expect scene.extend_to(1, end_of(1)).status() == 400
+    expect scene.extend(1, end_of(1)).status() == 400
 
-    reply = scene.extend(1, "05:00")
+    reply = scene.extend(1, in_2035("05:00"))
     if id == 2 {
       expect reply.status() == 409 and reply.text_at("error").contains("plan a new maintenance")
       expect end_of(1) == "2027-03-02T04:00:00.000Z"
@@ -277,7 +277,7 @@ test "of an extension and a deletion of its gear at the same time, exactly one i
   path = each("/switches/2", "/line-cards/2")
   with_ended_maintenance(() => {
     replies = simulate(only: [], () => tasks.map_index(2, at => {
-      if at == 0 { scene.extend(1, "05:00") } else { operator().delete(path) }
+      if at == 0 { scene.extend(1, in_2035("05:00")) } else { operator().delete(path) }
     }))
 
     expect if replies[0].status() == 200 {
@@ -309,8 +309,8 @@ test "a member who's recorded again after the end gets no second notice by an ex
     record_acme_again("noc@acme.example")
 
     set_peer("smtp", :ok)
-    expect scene.extend(1, "05:00").status() == if may_have_it { 409 } else { 200 }
-    expect scene.extend(2, "05:00").status() == 200
+    expect scene.extend(1, in_2035("05:00")).status() == if may_have_it { 409 } else { 200 }
+    expect scene.extend(2, in_2035("05:00")).status() == 200
     _ = try_send(1)
     expect becomes_idle(10m) and acme_mails_about(since, "work 1") == 1
   })
@@ -322,7 +322,7 @@ test "of an extension and a deletion of its mailed member at the same time, exac
     expect send(1) == 1 and becomes_idle(10m)
     scenarios.move_clock(24h)
     replies = simulate(only: [], () => tasks.map_index(2, at => {
-      if at == 0 { scene.extend(1, "05:00") } else { operator().delete("/members/1") }
+      if at == 0 { scene.extend(1, in_2035("05:00")) } else { operator().delete("/members/1") }
     }))
 
     expect if replies[0].status() == 200 {
@@ -357,7 +357,7 @@ test "a maintenance that ended before the upgrade can be extended, unless it may
     },
     before: :extensions,
     () => {
-      answers = List.filled_by(4, at => scene.extend(at + 1, "05:00").status())
+      answers = List.filled_by(4, at => scene.extend(at + 1, in_2035("05:00")).status())
       expect answers == [if is_member_deleted { 409 } else { 200 }, 409, 409, 200]
     },
   )

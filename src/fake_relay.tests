@@ -3,7 +3,7 @@ import net
 import streams
 import tasks
 import ./mails { try_send }
-import ./scene
+import ./scene { taking }
 
 pub table Step | usual_reply: Str {
   greeting     | "220 relay"
@@ -97,7 +97,7 @@ pub fn with_members(count: Int, steps: fn()) {
     }
 
     _ = scene.add_filter("all", "true")
-    scene.plan_first()
+    _ = scene.plan(taking(1))
     steps()
   })
 }

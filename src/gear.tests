@@ -6,7 +6,7 @@ import ./exchanges { with_exchange }
 import ./mails { becomes_idle, mails_to, send, send_while_relay_is_down, statuses, try_send }
 import ./model
 import ./scene {
-  PlanBody, PortBody, audience_of, cancel, extend, in_2035, is_held_by, operator, test_keys,
+  PlanBody, PortBody, audience_of, cancel, extend, in_2035, is_held_by, operator, taking, test_keys,
   warned_by, with_server,
 }
 
@@ -79,7 +79,10 @@ test "gear is only deleted once nothing is plugged into it" {
 
 test "a line card that maintenances name can't be deleted, so a port put back on it is warned" {
   with_exchange(acme: [1], () => {
-    for _ in 0..2 { _ = scene.plan(PlanBody { ..in_2035, line_card_ids: [1] }) }
+    for _ in 0..2 {
+      _ = scene.plan(PlanBody { ..taking(1), switch_ids: [], line_card_ids: [1] })
+    }
+
     expect operator().delete("/ports/1").status() == 204
     expect is_held_by(operator().delete("/line-cards/1"), 1)
 
@@ -95,7 +98,7 @@ test "a line card that maintenances name can't be deleted, so a port put back on
 
 test "a switch that a maintenance names can only be deleted once the maintenance is" {
   with_exchange(acme: [1], () => {
-    _ = scene.plan(PlanBody { ..in_2035, switch_ids: [scene.add_switch("ams-2", "Amsterdam")] })
+    _ = scene.plan(taking(scene.add_switch("ams-2", "Amsterdam")))
     expect is_held_by(operator().delete("/switches/2"), 1)
     expect operator().delete("/maintenances/1").status() == 204
     expect operator().delete("/switches/2").status() == 204
@@ -104,8 +107,12 @@ test "a switch that a maintenance names can only be deleted once the maintenance
 
 test "cancelling a maintenance whose notices are waiting frees the switch that it names" {
   with_exchange(acme: [1, 2], bolt: [1, 2, 3], cirrus: [2], () => {
-    _ = scene.plan(PlanBody { ..in_2035, switch_ids: [1, scene.add_switch("ams-4", "Amsterdam")] })
-    scene.plan_second()
+    _ = scene.plan(PlanBody {
+      ..taking(1),
+      switch_ids: [1, scene.add_switch("ams-4", "Amsterdam")],
+    })
+
+    _ = scene.plan(taking(2, "03:00", "05:00"))
     expect is_held_by(operator().delete("/switches/4"), 1)
 
     since = checkpoint()
@@ -123,7 +130,7 @@ test "cancelling a maintenance whose notices are waiting frees the switch that i
 
 test "a line card can be swapped if only its switch is named, and its members are still warned" {
   with_exchange(acme: [1], () => {
-    _ = scene.plan(PlanBody { ..in_2035, switch_ids: [1] })
+    _ = scene.plan(taking(1))
     expect operator().delete("/ports/1").status() == 204
     expect operator().delete("/line-cards/1").status() == 204
 
@@ -221,7 +228,7 @@ test "gear stays on record for just as long as a maintenance that names it is go
         }
         :extend(at) => {
           last_hour = max(last_hours[at] + 1, hour)
-          reply = scene.extend_to(at + 1, "2027-03-01T{(9 + last_hour).zero_pad(2)}:30:00Z")
+          reply = scene.extend(at + 1, "2027-03-01T{(9 + last_hour).zero_pad(2)}:30:00Z")
           has_its_gear =
             [0, 1, 2, 3].all(spare => left.has(spares[spare]) or not plans[at].names[spare])
           expect (reply.status() == 200) == (is_planned[at] and has_its_gear)
@@ -294,11 +301,7 @@ fn put_route_server(id: Int, name: Str, line_card_id: Int) -> scenarios.Reply {
 }
 
 fn plan_for(expression: Str) {
-  _ = scene.plan(PlanBody {
-    ..in_2035,
-    switch_ids: [1],
-    filter_id: scene.add_filter("f", expression),
-  })
+  _ = scene.plan(PlanBody { ..taking(1), filter_id: scene.add_filter("f", expression) })
 }
 
 test "a switch that a filter needs can't be renamed until the maintenance is cancelled" {
@@ -388,7 +391,7 @@ fn FilteredPlan.record(self, id: Int) {
   }
 
   _ = scene.plan(PlanBody {
-    ends_at: if @fate is :ends { "2027-03-02T04:00:00Z" } else { in_2035.ends_at },
+    ends_at: if @fate is :ends { "2027-03-02T04:00:00Z" } else { in_2035("04:00") },
     switch_ids: [1, 2].filter(switch => @gear.switches[switch - 1]) + [3],
     line_card_ids: [1, 2, 3, 4].filter(card => @gear.cards[card - 1]),
     filter_id: scene.add_filter("f{id}", if @is_negated { "not {uses_it}" } else { uses_it }),
@@ -455,7 +458,7 @@ test "a rename that races a plan and its send can't take away a member who was q
     filter_id = scene.add_filter("f", `ports.any(switch = "ams-1")`)
     replies = simulate(only: [], () => tasks.map_index(2, at => {
       if at == 0 { return put_switch(1, "ams-01") }
-      id = scene.plan(PlanBody { ..in_2035, switch_ids: [1], filter_id })
+      id = scene.plan(PlanBody { ..taking(1), filter_id })
       try_send(id)
     }))
 

@@ -4,7 +4,7 @@ import time
 import server/scenarios
 import ./exchanges { with_exchange, with_sample_exchange }
 import ./mails { send }
-import ./scene { PlanBody, filter_body, operator, test_keys }
+import ./scene { PlanBody, filter_body, operator, taking, test_keys }
 
 with scenarios
 with Keys, keys.KeyChecks = test_keys()
@@ -119,12 +119,12 @@ test "the database only lets an end move later, with nothing else, and not after
 
 test "an end after the year 9999 is refused, and its last second is mailed as it is" {
   with_exchange(acme: [1], () => {
-    scene.plan_first()
+    _ = scene.plan(taking(1))
     too_late = PlanBody { ends_at: "9999-12-31T23:59:59-12:00", switch_ids: [1] }
-    expect scene.extend_to(1, too_late.ends_at).status() == 400
+    expect scene.extend(1, too_late.ends_at).status() == 400
     expect operator().post("/maintenances", json.encode(too_late)).status() == 400
 
-    expect scene.extend_to(1, "9999-12-31T23:59:59Z").status() == 200
+    expect scene.extend(1, "9999-12-31T23:59:59Z").status() == 200
     expect mail_about(1).lines().has("Until: Fri, 31 Dec 9999 23:59:59 GMT")
   })
 }
@@ -150,13 +150,13 @@ test "a time is refused just if it's outside the years 0 to 9999, and is otherwi
   zone = each("Z", ".999999Z", "+00:01", "-00:01", "+23:59", "-23:59")
   given = "{edge}{zone}"
   with_exchange(acme: [1], () => {
-    scene.plan_first()
+    _ = scene.plan(taking(1))
     usual = PlanBody { switch_ids: [1] }
     reply = match input {
       :start =>
         operator().post("/maintenances", json.encode(PlanBody { ..usual, starts_at: given }))
       :end => operator().post("/maintenances", json.encode(PlanBody { ..usual, ends_at: given }))
-      :new_end => scene.extend_to(1, given)
+      :new_end => scene.extend(1, given)
     }
 
     if reply.status() != 400 {

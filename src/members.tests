@@ -5,7 +5,7 @@ import ./exchanges { record_acme_again, with_exchange, with_maintenance, with_sa
 import ./mails {
   acme_mails_about, becomes_idle, mails_to, notices_of, recipients, send, statuses, try_send,
 }
-import ./scene { PlanBody, in_2035, is_held_by, member_body, operator, test_keys, with_server }
+import ./scene { PlanBody, is_held_by, member_body, operator, taking, test_keys, with_server }
 
 with scenarios
 with Keys, keys.KeyChecks = test_keys()
@@ -119,7 +119,7 @@ test "a member who's deleted after the maintenance takes only its own notice wit
 test "a member who may have its notice can't be deleted, so it isn't mailed again" {
   (relay, status) = each((scenarios.PeerResponse.ok, "sent"), (:drop, "unconfirmed"))
   with_exchange(acme: [1], () => {
-    _ = scene.plan(PlanBody { ..in_2035, switch_ids: [1] })
+    _ = scene.plan(taking(1))
     since = checkpoint()
     set_peer("smtp", relay)
     expect send(1) == 1
@@ -135,7 +135,7 @@ test "a member who may have its notice can't be deleted, so it isn't mailed agai
 
 test "a member whose notice was refused can be deleted, and gets one mail once it's back" {
   with_exchange(acme: [1], () => {
-    _ = scene.plan(PlanBody { ..in_2035, switch_ids: [1] })
+    _ = scene.plan(taking(1))
     since = checkpoint()
     set_peer("smtp", :status(550))
     expect send(1) == 1
@@ -191,7 +191,7 @@ test "however often a member is recorded again, it gets no second notice" (round
       switch_ids: [1],
     })
 
-    _ = scene.plan(PlanBody { ..in_2035, title: "long", switch_ids: [1] })
+    _ = scene.plan(PlanBody { ..taking(1), title: "long" })
 
     since = checkpoint()
     for round in rounds {
@@ -214,7 +214,7 @@ test "however often a member is recorded again, it gets no second notice" (round
       wait(1s)
       if round.hour_passes { scenarios.move_clock(1h) }
       if round.is_replaced { try_to_replace_acme() }
-      if round.is_extended { _ = scene.extend_to(1, "{Clock.now() + 30m}") }
+      if round.is_extended { _ = scene.extend(1, "{Clock.now() + 30m}") }
     }
 
     set_peer("smtp", :ok)
@@ -228,7 +228,7 @@ test "however often a member is recorded again, it gets no second notice" (round
 test "a member who's recorded again while its notice goes out gets one mail" {
   set_time_limit(120s)
   with_exchange(acme: [1], () => {
-    _ = scene.plan(PlanBody { ..in_2035, switch_ids: [1] })
+    _ = scene.plan(taking(1))
     since = checkpoint()
     simulate(only: [], () => {
       _ = tasks.map_index(2, at => {

@@ -3,7 +3,7 @@ import sql
 import server/scenarios { becomes_true, checkpoint, consistently, set_peer }
 import ./exchanges { with_exchange }
 import ./mails { mails_to, notices_of, send, statuses, try_send }
-import ./scene { PlanBody, audience_of, each_of, operator, test_keys, with_server }
+import ./scene { PlanBody, audience_of, each_of, in_2035, operator, taking, test_keys, with_server }
 
 with scenarios
 with Keys, keys.KeyChecks = test_keys()
@@ -24,11 +24,11 @@ fn outdated() -> List<Text> {
 
 test "a notice is outdated while a later plan makes things worse" {
   with_exchange(acme: [1, 2], bolt: [1, 2, 3], cirrus: [2], () => {
-    scene.plan_first()
+    _ = scene.plan(taking(1))
     send_first()
     expect outdated() == []
 
-    scene.plan_second()
+    _ = scene.plan(taking(2, "03:00", "05:00"))
     expect outdated() == ["1 loses_redundancy loses_service"]
     shown = notices_of(1).json_at("items.0")
     expect operator().get("/notices/outdated").json_at("items.0")
@@ -42,8 +42,8 @@ test "a notice is outdated while a later plan makes things worse" {
 
 test "notices are outdated when another maintenance is cancelled, or their own is" {
   with_exchange(acme: [1, 2], bolt: [1, 2, 3], cirrus: [2], () => {
-    scene.plan_first()
-    scene.plan_second()
+    _ = scene.plan(taking(1))
+    _ = scene.plan(taking(2, "03:00", "05:00"))
     since = checkpoint()
     send_first()
     expect scene.cancel(2).status() == 200
@@ -65,8 +65,8 @@ test "notices are outdated when another maintenance is cancelled, or their own i
 
 test "an extension into another maintenance outdates just the notices whose impact changes" {
   with_exchange(acme: [1, 2], bolt: [1], () => {
-    scene.plan_first()
-    _ = scene.plan(scene.taking(2, "04:00", "06:00"))
+    _ = scene.plan(taking(1))
+    _ = scene.plan(taking(2, "04:00", "06:00"))
     since = checkpoint()
     send_first()
     expect send(2) == 1
@@ -78,7 +78,7 @@ test "an extension into another maintenance outdates just the notices whose impa
 
     expect outdated() == []
 
-    expect scene.extend(1, "04:30").status() == 200
+    expect scene.extend(1, in_2035("04:30")).status() == 200
     for (id, overlaps) in [(1, "[2]"), (2, "[1]")] {
       listing = audience_of(id)
       expect listing.text_at("loses_service.0.member.name") == "Acme"
@@ -99,11 +99,11 @@ test "a notice is only outdated if its member may have it" {
   )
 
   with_exchange(acme: [1, 2], bolt: [1, 2, 3], cirrus: [2], () => {
-    scene.plan_first()
+    _ = scene.plan(taking(1))
     set_peer("smtp", relay)
     send_first("{status} {status}")
     scenarios.wait(2s)
-    scene.plan_second()
+    _ = scene.plan(taking(2, "03:00", "05:00"))
     expect outdated().size == if status == "unconfirmed" { 1 } else { 0 }
     expect scene.cancel(1).status() == 200
     expect outdated().size == if status == "unconfirmed" { 2 } else { 0 }
@@ -129,7 +129,7 @@ test "a member is judged even if it has left the filter, until the maintenance e
 
     scenarios.move_clock(24h)
     expect outdated() == []
-    expect scene.extend(1, "05:00").status() == 200
+    expect scene.extend(1, in_2035("05:00")).status() == 200
     expect outdated() == ["1 loses_redundancy unaffected", "2 loses_redundancy unaffected"]
   })
 }

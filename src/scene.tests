@@ -144,18 +144,15 @@ pub data PlanBody is json.Json {
   filter_id: Int = 1,
 }
 
-pub fn plan(body: PlanBody) -> Int { create("/maintenances", json.encode(body)) }
+// A time of day, such as "05:00", on 2 March 2035. No scene gets that far by accident.
+pub fn in_2035(time: Str) -> Text { "2035-03-02T{time}:00Z" }
 
-pub const in_2035 = PlanBody { starts_at: "2035-03-02T02:00:00Z", ends_at: "2035-03-02T04:00:00Z" }
-
-// A maintenance of one switch, between two times on 2 March 2035.
-pub fn taking(switch_id: Int, start: Str, end: Str) -> PlanBody {
-  PlanBody {
-    starts_at: "2035-03-02T{start}:00Z",
-    ends_at: "2035-03-02T{end}:00Z",
-    switch_ids: [switch_id],
-  }
+// A maintenance of one switch, between two times on that day.
+pub fn taking(switch_id: Int, start: Str = "02:00", end: Str = "04:00") -> PlanBody {
+  PlanBody { starts_at: in_2035(start), ends_at: in_2035(end), switch_ids: [switch_id] }
 }
+
+pub fn plan(body: PlanBody) -> Int { create("/maintenances", json.encode(body)) }
 
 pub fn audience_of(id: Int) -> Reply { operator().get("/maintenances/{id}/audience") }
 
@@ -168,17 +165,9 @@ pub fn warned_by(id: Int) -> Set<Text> {
 
 pub fn cancel(id: Int) -> Reply { operator().post("/maintenances/{id}/cancel", "") }
 
-pub fn extend_to(id: Int, ends_at: Str) -> Reply {
+pub fn extend(id: Int, ends_at: Str) -> Reply {
   operator().post("/maintenances/{id}/extend", json.object().put("ends_at", ends_at).finish())
 }
-
-// Extends it to a time on 2 March 2035.
-pub fn extend(id: Int, end: Str) -> Reply { extend_to(id, "2035-03-02T{end}:00Z") }
-
-pub fn plan_first() { _ = plan(taking(1, "02:00", "04:00")) }
-
-// It shares an hour with the first.
-pub fn plan_second() { _ = plan(taking(2, "03:00", "05:00")) }
 
 // Whether a DELETE was refused because this maintenance is in the way.
 pub fn is_held_by(reply: Reply, maintenance_id: Int) -> Bool {

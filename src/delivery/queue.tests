@@ -5,7 +5,7 @@ import server/scenarios { becomes_true, kill, set_peer, start, wait }
 import ../exchanges { with_maintenance }
 import ../fake_relay { FakeRelay, Relay, Trouble, mailed, send_into, with_members }
 import ../mails { becomes_idle, mails_to, notices_of, recipients, send, statuses, try_send }
-import ../scene { each_of, test_keys }
+import ../scene { each_of, taking, test_keys }
 import ../scripted_relay { start_with_working_relay, with_mail_under_way }
 
 with scenarios
@@ -77,7 +77,7 @@ test "whatever fails, nobody gets two notices, and a missing one is listed as un
 
 test "a copy makes at most eight tries at once, even for two maintenances or with no lease" {
   with_members(10, () => {
-    scene.plan_first()
+    _ = scene.plan(taking(1))
     send_into(Trouble { step: :last_line, reply: "250 ok", delay: 90s })
     expect send(2) == 10
     wait(5s)

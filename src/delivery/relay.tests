@@ -4,7 +4,7 @@ import keys
 import server/scenarios { becomes_true, kill, start }
 import ../exchanges { with_exchange }
 import ../mails { notices_of, send, statuses }
-import ../scene { PlanBody, in_2035, test_keys }
+import ../scene { taking, test_keys }
 import ../scripted_relay { answer, completes_mail }
 
 with scenarios
@@ -13,7 +13,7 @@ with Keys, keys.KeyChecks = test_keys()
 // The test plays a relay on the server's machine. `steps` begins once the server has greeted it.
 fn with_relay_greeted(settings: [Text], steps: fn()) {
   with_exchange(acme: [1], () => {
-    _ = scene.plan(PlanBody { ..in_2035, switch_ids: [1] })
+    _ = scene.plan(taking(1))
     kill()
     scenarios.listen_at("relay", 2525)
     start(settings + ["SMTP=127.0.0.1:2525"])
