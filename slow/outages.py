@@ -4,47 +4,21 @@ side by side, each in a schema of its own, and take a few minutes. Name some to 
 
     stet build && PROGRAM=tmp/main kit/bin/with-database slow/outages.py [CASE…]
 """
-import collections
 import concurrent.futures
 import contextlib
-import json
 import os
+import pathlib
 import socket
-import subprocess
 import sys
 import threading
 import time
 import urllib.parse
-import urllib.request
 import uuid
 
+sys.path.append(str(pathlib.Path(__file__).resolve().parents[1] / "test"))
+from harness import Relay, call, in_background, serve, sql, start, stop, wait_until
+
 DATABASE = urllib.parse.urlsplit(os.environ["DATABASE_URL"])
-TOKEN = "the operators' token for this script"
-
-
-def in_background(action, *args):
-    def run():
-        with contextlib.suppress(OSError):  # One side has hung up.
-            action(*args)
-    threading.Thread(target=run, daemon=True).start()
-
-
-def serve(handle):
-    """Returns the port that it listens on."""
-    listener = socket.create_server(("127.0.0.1", 0))
-
-    def accept():
-        while True:
-            in_background(handle, listener.accept()[0])
-    in_background(accept)
-    return listener.getsockname()[1]
-
-
-def wait_until(condition, seconds):
-    deadline = time.monotonic() + seconds
-    while not condition():
-        assert time.monotonic() < deadline, "it took too long"
-        time.sleep(0.2)
 
 
 class Proxy:
@@ -87,32 +61,6 @@ class Proxy:
         self.flows.set()
 
 
-class Relay:
-    """`answer` gives its reply to a mail's last line."""
-
-    def __init__(self):
-        self.answer = lambda: b"250 ok"
-        self.completed, self.accepted = 0, []
-        self.port = serve(self.converse)
-
-    def converse(self, client):
-        with client, client.makefile("rb") as lines:
-            client.sendall(b"220 relay\r\n")
-            for line in lines:
-                reply = b"250 ok"
-                if line.startswith(b"RCPT"):
-                    recipient = line
-                if line.startswith(b"DATA"):
-                    client.sendall(b"354 go on\r\n")
-                    if b".\r\n" not in lines:
-                        return  # A mail without its last line is discarded.
-                    self.completed += 1
-                    reply = self.answer()
-                    if reply.startswith(b"250"):
-                        self.accepted.append(recipient)
-                client.sendall(reply + b"\r\n")
-
-
 class Exchange:
     def __init__(self):
         self.schema, self.servers = f"outage_{uuid.uuid4().hex}", []
@@ -120,21 +68,13 @@ class Exchange:
         self.sql(f"create schema {self.schema}")
 
     def sql(self, text):
-        command = ["psql", DATABASE.geturl(), "-qAt", "-c", f"set search_path = {self.schema}; {text}"]
-        return subprocess.run(command, check=True, capture_output=True, text=True).stdout.strip()
+        return sql(f"set search_path = {self.schema}; {text}")
 
     def start(self):
         with socket.create_server(("127.0.0.1", 0)) as free:
             self.port = free.getsockname()[1]
         url = DATABASE.geturl().replace(f":{DATABASE.port}/", f":{self.database.port}/")
-        settings = {
-            "PORT": str(self.port), "OPERATOR_TOKEN": TOKEN, "MAIL_FROM": "noc@ix.example",
-            "SMTP": f"127.0.0.1:{self.relay.port}", "SMTP_TLS": "false",
-            "DATABASE_URL": f"{url}&schema={self.schema}", "SQL_POOL": "10",
-        }
-        server = subprocess.Popen([os.environ["PROGRAM"]], env=os.environ | settings, stdout=subprocess.PIPE)
-        self.servers.append(server)
-        assert server.stdout.readline().startswith(b"ready")
+        self.servers.append(start(self.port, self.relay, DATABASE_URL=f"{url}&schema={self.schema}", SQL_POOL="10"))
 
     def send(self, members):
         self.start()
@@ -144,15 +84,13 @@ class Exchange:
             insert into member select m, 'm' || m, m, m || '@example.net' from generate_series(1, {members}) m;
             insert into port select id, id, 1, id, 100000 from member;
             insert into maintenance values (1, 'Upgrade', '', now(), now() + '1 day', array[1], array[1], 'all', 'true')""")
-        url, headers = f"http://127.0.0.1:{self.port}/maintenances/1/send", {"authorization": f"Bearer {TOKEN}"}
-        with urllib.request.urlopen(urllib.request.Request(url, b"", headers), timeout=60) as reply:
-            assert json.load(reply) == {"queued": members}
+        assert call(self.port, "/maintenances/1/send", {}) == {"queued": members}
 
     def expect_one_mail_each(self, members):
         wait_until(lambda: len(self.relay.accepted) >= members, 120)
         wait_until(lambda: self.sql("select distinct status from notice") == "sent", 30)
         wait_until(lambda: self.sql("select count(*) from st_jobs") == "0", 90)
-        assert list(collections.Counter(self.relay.accepted).values()) == [1] * members
+        assert [len(got) for got in self.relay.accepted.values()] == [1] * members
 
     def defer_in_outage(self, delay):
         """Sends one mail, and cuts the database off at its last line. The 451 follows after `delay`."""
@@ -166,11 +104,9 @@ class Exchange:
         wait_until(lambda: self.relay.completed, 30)
 
     def close(self):
-        for server in self.servers:
-            server.kill()
-            server.wait()
+        stop(self.servers)
         self.database.restore()
-        self.sql(f"drop schema {self.schema} cascade")
+        self.sql(f"set client_min_messages = warning; drop schema {self.schema} cascade")
 
 
 def late_deferral(exchange):

@@ -7,60 +7,16 @@ import collections
 import datetime
 import json
 import os
-import socketserver
-import subprocess
-import threading
 import time
 import urllib.error
-import urllib.request
+
+from harness import Relay, call, sql, start, stop, wait_until
 
 MEMBERS = int(os.environ.get("MEMBERS", 3000))
 OVERLAPS = int(os.environ.get("OVERLAPS", 200))
 PORT = int(os.environ["PORT"])
-TOKEN = "the operators' token for this script"
-mails = collections.defaultdict(list)  # the subjects that each address got
-ends = {}  # the end that each address's latest mail gave
-
-
-class Relay(socketserver.StreamRequestHandler):
-    def handle(self):
-        try:
-            self.converse()
-        except ConnectionError:
-            pass  # The sender was killed.
-
-    def converse(self):
-        self.wfile.write(b"220 relay\r\n")
-        for line in self.rfile:
-            if line.startswith(b"RCPT"):
-                recipient = line.decode().split("<")[1].split(">")[0]
-            if line.startswith(b"DATA"):
-                self.wfile.write(b"354 go on\r\n")
-                for line in self.rfile:
-                    if line.startswith(b"Subject:"):
-                        subject = line.decode()
-                    if line.startswith(b"Until:"):
-                        until = line.decode().split()[5]
-                    if line == b".\r\n":
-                        break
-                else:
-                    return  # A mail without its last line is discarded.
-                mails[recipient].append(subject)
-                ends[recipient] = until
-            self.wfile.write(b"250 ok\r\n")
-
-
-class RelayServer(socketserver.ThreadingTCPServer):
-    allow_reuse_address = daemon_threads = True
-    request_queue_size = 128
-
-
-def call(port, path, body=None, method=None):
-    headers = {"authorization": f"Bearer {TOKEN}", "content-type": "application/json"}
-    data = None if body is None else json.dumps(body).encode()
-    request = urllib.request.Request(f"http://127.0.0.1:{port}{path}", data, headers, method=method)
-    with urllib.request.urlopen(request, timeout=60) as reply:
-        return json.load(reply)
+servers, relay = [], Relay()
+mails = relay.accepted
 
 
 def timed(label, action):
@@ -68,28 +24,6 @@ def timed(label, action):
     result = action()
     print(f"{label}: {time.monotonic() - began:.2f} s", flush=True)
     return result
-
-
-def wait_until(condition, seconds):
-    deadline = time.monotonic() + seconds
-    while not condition():
-        assert time.monotonic() < deadline, "it took too long"
-        time.sleep(0.1)
-
-
-def start(port):
-    settings = {
-        "PORT": str(port), "OPERATOR_TOKEN": TOKEN, "MAIL_FROM": "noc@ix.example",
-        "SMTP": f"127.0.0.1:{PORT + 2}", "SMTP_TLS": "false",
-    }
-    server = subprocess.Popen([os.environ["PROGRAM"]], env=os.environ | settings, stdout=subprocess.PIPE)
-    servers.append(server)
-    assert server.stdout.readline().startswith(b"ready")
-
-
-def sql(text):
-    command = ["psql", os.environ["DATABASE_URL"], "-qAt", "-v", "ON_ERROR_STOP=1", "-c", text]
-    return subprocess.run(command, check=True, stdout=subprocess.PIPE, text=True).stdout.strip()
 
 
 def fill_database():
@@ -111,8 +45,8 @@ def fill_database():
 
 
 def check():
-    start(PORT)
-    start(PORT + 1)
+    for port in [PORT, PORT + 1]:
+        servers.append(start(port, relay))
     fill_database()
     large = {"name": "large", "expression": 'ports.any(speed_mbps >= 100000 and city = "Oslo")'}
     call(PORT, "/maintenances", {
@@ -139,7 +73,7 @@ def check():
     for loss, ids in expected.items():
         for address in (f"{id}@example.net" for id in ids):
             assert (statuses[address], len(mails[address])) in [("sent", 1), ("unconfirmed", 1), ("unconfirmed", 0)]
-            assert all(f"loss of {loss}" in subject for subject in mails[address])
+            assert all(f"loss of {loss}" in mail.subject for mail in mails[address])
 
     # A copy tries eight mails at a time, so the kill can't leave more than that in doubt.
     assert list(statuses.values()).count("unconfirmed") <= 8
@@ -181,7 +115,7 @@ def check_overlaps():
 
 
 def check_cancelling():
-    start(PORT)
+    servers.append(start(PORT, relay))
     mails.clear()
     id = plan("Called off", 0, 7200, 2)
     assert timed("queueing", lambda: call(PORT, f"/maintenances/{id}/send", {})) == {"queued": MEMBERS}
@@ -193,7 +127,7 @@ def check_cancelling():
     assert sql(f"{having} = 'waiting'") == ""
     timed("the jobs that are left", lambda: wait_until(lambda: sql("select count(*) from st_jobs") == "0", 300))
     print(f"{len(mails)} of {MEMBERS} were mailed")
-    assert set(mails) == handed_over and all(len(subjects) == 1 for subjects in mails.values())
+    assert set(mails) == handed_over and all(len(got) == 1 for got in mails.values())
 
     # The cancellation doesn't have to wait for the mails to run out.
     assert len(sql(f"{having} = 'withdrawn'").split()) == MEMBERS - len(mails) > 0
@@ -212,8 +146,9 @@ def check_extending():
         waiting_after[end] = sql(f"select email from notice where maintenance_id = {id} and status = 'waiting'").split()
 
     timed("the rest", lambda: wait_until(lambda: sql("select count(*) from st_jobs") == "0", 300))
+    ends = {address: got[-1].end for address, got in mails.items()}
     print(dict(collections.Counter(ends.values())))
-    assert len(mails) == MEMBERS and all(len(subjects) == 1 for subjects in mails.values())
+    assert len(mails) == MEMBERS and all(len(got) == 1 for got in mails.values())
     for end, addresses in waiting_after.items():
         assert all(ends[address] >= end for address in addresses), end
 
@@ -235,9 +170,6 @@ def check_renaming():
         assert refusal.code == 409 and json.load(refusal)["error"].startswith(f"maintenance {ids[0]} ")
 
 
-servers = []
-relay = RelayServer(("127.0.0.1", PORT + 2), Relay)
-threading.Thread(target=relay.serve_forever, daemon=True).start()
 try:
     check()
     check_overlaps()
@@ -245,6 +177,4 @@ try:
     check_extending()
     check_renaming()
 finally:
-    for server in servers:
-        server.kill()
-        server.wait()
+    stop(servers)
