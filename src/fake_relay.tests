@@ -2,6 +2,7 @@
 import net
 import streams
 import tasks
+import server/scenarios { becomes_true }
 import ./mails { try_send }
 import ./scene { taking }
 
@@ -105,6 +106,14 @@ pub fn with_members(count: Int, steps: fn()) {
 pub fn send_into(trouble: Trouble) {
   Relay.set_trouble(trouble)
   expect try_send(1).status() == 202
+}
+
+// Sends, and returns once the relay has the mail's last line. The relay answers that after `delay`,
+// and takes any later mail.
+pub fn send_until_last_line(reply: Text?, delay: Duration) {
+  send_into(Trouble { step: :last_line, reply, delay })
+  expect becomes_true(5s, () => Relay.mails().size == 1)
+  Relay.set_trouble(none)
 }
 
 // The address of each mail that the relay has accepted.

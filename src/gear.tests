@@ -1,13 +1,13 @@
 import json
 import keys
 import tasks
-import server/scenarios { anonymous, becomes_true, checkpoint, consistently }
+import server/scenarios { anonymous, becomes_true, checkpoint, consistently, wait }
 import ./exchanges { with_exchange }
 import ./mails { becomes_idle, mails_to, send, send_while_relay_is_down, statuses, try_send }
 import ./model
 import ./scene {
-  PlanBody, PortBody, audience_of, cancel, extend, in_2035, is_held_by, operator, taking, test_keys,
-  warned_by, with_server,
+  PlanBody, PortBody, audience_of, cancel, extend, in_2035, is_held_by, operator, put_route_server,
+  put_switch, taking, test_keys, warned_by, with_server,
 }
 
 with scenarios
@@ -291,15 +291,6 @@ test "a maintenance from before the rule may name deleted gear, and stays as it 
 
 // ## Renaming
 
-fn put_switch(id: Int, name: Str, city: Str = "Amsterdam") -> scenarios.Reply {
-  operator().put("/switches/{id}", json.object().put("name", name).put("city", city).finish())
-}
-
-fn put_route_server(id: Int, name: Str, line_card_id: Int) -> scenarios.Reply {
-  body = json.object().put("name", name).put("line_card_id", line_card_id).finish()
-  operator().put("/route-servers/{id}", body)
-}
-
 fn plan_for(expression: Str) {
   _ = scene.plan(PlanBody { ..taking(1), filter_id: scene.add_filter("f", expression) })
 }
@@ -345,6 +336,38 @@ test "a switch can be renamed if that alone takes nobody out of an audience" {
   with_exchange(acme: [1], () => {
     plan_for(expression)
     expect put_switch(1, name, city).status() == 200 and warned_by(1).size == members
+  })
+}
+
+test "a rename after the end is allowed, and an extension then goes by the new name" {
+  with_exchange(acme: [1], () => {
+    _ = scene.plan(PlanBody {
+      starts_at: "{Clock.now() - 1m}",
+      ends_at: "{Clock.now() + 5s}",
+      switch_ids: [1],
+      filter_id: scene.add_filter("f", `ports.any(switch = "ams-1")`),
+    })
+
+    wait(5s)
+    expect put_switch(1, "ams-01").status() == 200
+    expect scene.extend(1, in_2035("04:00")).status() == 200
+    expect warned_by(1).is_empty() and send(1) == 0
+
+    expect put_switch(1, "ams-1").status() == 200 and warned_by(1).has("Acme")
+    expect is_held_by(put_switch(1, "ams-01"), 1)
+  })
+}
+
+test "a PUT with a name that's taken is refused, and changes no other field either" {
+  with_exchange(acme: [1], () => {
+    _ = scene.plan(taking(1))
+    card = scene.add_line_card(scene.add_switch("ams-2", "Amsterdam"), 0)
+    for name in ["rs1", "rs2"] { _ = scene.add_route_server(name, 1) }
+
+    before = ["/switches", "/route-servers"].map(list => operator().get(list).body)
+    expect put_switch(2, "ams-1", "Haarlem").status() == 409
+    expect put_route_server(2, "rs1", card).status() == 409
+    expect ["/switches", "/route-servers"].map(list => operator().get(list).body) == before
   })
 }
 

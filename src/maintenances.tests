@@ -58,6 +58,18 @@ test "a plan needs real gear, a saved filter and a window that isn't over" {
   })
 }
 
+test "a request's body may be 64 KiB, and no more" {
+  with_exchange(acme: [1], () => {
+    _ = scene.plan(taking(1))
+    room = 65_536 - json.encode(taking(1)).size
+    for (padding, status) in [(room, 201), (room + 1, 413)] {
+      body = json.encode(PlanBody { ..taking(1), details: "x".repeat(padding) })
+      expect operator().post("/maintenances", body).status() == status
+      expect operator().get("/maintenances").int_at("items.size") == 2
+    }
+  })
+}
+
 test "a plan that's retried with its idempotency key is saved once" {
   with_sample_exchange(() => {
     body = json.encode(PlanBody { switch_ids: [1] })

@@ -3,8 +3,9 @@ import unicode
 import server/db
 import server/scenarios
 import server/test_db
+import ./exchanges { with_exchange }
 import ./model { DrawnMember, DrawnPort }
-import ./scene { test_keys, with_server }
+import ./scene { picked_by, put_switch, test_keys, with_server }
 
 with scenarios
 with Keys, keys.KeyChecks = test_keys()
@@ -138,6 +139,17 @@ test "each comparison of a city picks the members that a plain model does" {
 test "each comparison of a city takes every i as one letter, unless it has another accent" {
   texts = texts_of(["I", "İ", "ı", "i", "I\u{307}", "Í", "ı\u{301}"], 2)
   check_every_comparison(texts.filter(city => not city.is_blank()), texts)
+}
+
+test "a ß in a city counts as ss" {
+  with_exchange(acme: [1], () => {
+    expect put_switch(1, "ams-1", "Gießen").status() == 200
+    for condition in [`city = "GIESSEN"`, `city contains "ß"`, `city like "Gie__en"`] {
+      expect (condition, picked_by("ports.any({condition})")) == (condition, "Acme")
+    }
+
+    expect picked_by(`ports.any(city like "Gie_en")`) == ""
+  })
 }
 
 const turkish_and_swiss: List<Text> = ["Istanbul", "İstanbul", "İzmir", "Aydın", "Zürich"]

@@ -1,5 +1,6 @@
 import keys
 import server/scenarios
+import ./exchanges { with_exchange }
 import ./scene { PortBody, operator, test_keys, with_server }
 
 with scenarios
@@ -34,6 +35,14 @@ test "a bundle spans switches, and is only deleted once it has no links" {
     moved = operator().put("/ports/2", `{"line_card_id":1,"number":5,"speed_mbps":400000}`)
     expect moved.body == `{"id":2,"member_id":1,"line_card_id":1,"number":5,"speed_mbps":400000}`
     expect operator().delete("/bundles/1").status() == 204
+  })
+}
+
+test "a bundle's name is unique within its member" {
+  with_exchange(acme: [1], bolt: [1], () => {
+    for (member_id, status) in [(1, 201), (1, 409), (2, 201)] {
+      expect operator().post("/members/{member_id}/bundles", `{"name":"lag"}`).status() == status
+    }
   })
 }
 

@@ -1,8 +1,8 @@
 import keys
 import server/scenarios { becomes_true, checkpoint, consistently }
-import ./exchanges { large_in_amsterdam, with_sample_exchange }
+import ./exchanges { large_in_amsterdam, with_exchange, with_sample_exchange }
 import ./mails { recipients, send, statuses }
-import ./scene { PlanBody, each_of, filter_body, operator, test_keys, with_server }
+import ./scene { PlanBody, each_of, filter_body, operator, picked_by, test_keys, with_server }
 
 with scenarios
 with Keys, keys.KeyChecks = test_keys()
@@ -29,6 +29,29 @@ test "a filter lists each matching member once" {
       expect operator().put("/filters/{id}", filter_body("f", expression)).status() == 200
       expect each_of(operator().get("/filters/{id}/members"), "items", "name") == names
     }
+  })
+}
+
+test "outside cities, a search ignores the case of A to Z only, and equality ignores none" {
+  with_exchange(acme: [1], () => {
+    _ = scene.create("/members", scene.member_body("Émile", 64501, "noc@emile.example"))
+    for (expression, names) in [
+      (`name contains "ACME"`, "Acme"),
+      (`name starts_with "ac"`, "Acme"),
+      (`name like "a_ME"`, "Acme"),
+      (`name contains "ÉMILE"`, "Émile"),
+      (`name contains "émile"`, ""),
+      (`name = "acme"`, ""),
+      (`name in ("acme")`, ""),
+    ] {
+      expect (expression, picked_by(expression)) == (expression, names)
+    }
+  })
+}
+
+test "a filter has a name of its own" {
+  with_exchange(acme: [1], () => {
+    expect operator().post("/filters", filter_body("chosen", "false")).status() == 409
   })
 }
 

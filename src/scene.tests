@@ -72,12 +72,21 @@ pub fn add_switch(name: Str, city: Str) -> Int {
   create("/switches", json.object().put("name", name).put("city", city).finish())
 }
 
+pub fn put_switch(id: Int, name: Str, city: Str = "Amsterdam") -> Reply {
+  operator().put("/switches/{id}", json.object().put("name", name).put("city", city).finish())
+}
+
 pub fn add_line_card(switch_id: Int, slot: Int) -> Int {
   create("/line-cards", json.object().put("switch_id", switch_id).put("slot", slot).finish())
 }
 
 pub fn add_route_server(name: Str, card_id: Int) -> Int {
   create("/route-servers", json.object().put("name", name).put("line_card_id", card_id).finish())
+}
+
+pub fn put_route_server(id: Int, name: Str, line_card_id: Int) -> Reply {
+  body = json.object().put("name", name).put("line_card_id", line_card_id).finish()
+  operator().put("/route-servers/{id}", body)
 }
 
 pub fn address_of(name: Str) -> Text { "noc@{name.lower_ascii()}.example" }
@@ -127,6 +136,12 @@ pub fn filter_body(name: Str, expression: Str) -> Text {
 
 pub fn add_filter(name: Str, expression: Str) -> Int {
   create("/filters", filter_body(name, expression))
+}
+
+// The names of the members that this picks, once it's saved as filter 1.
+pub fn picked_by(expression: Str) -> Text {
+  expect operator().put("/filters/1", filter_body("chosen", expression)).status() == 200
+  each_of(operator().get("/filters/1/members"), "items", "name")
 }
 
 // The text `field` of each item in the reply's list `path`, with spaces between them.

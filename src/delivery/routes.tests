@@ -2,9 +2,9 @@
 import keys
 import tasks
 import server/scenarios { becomes_true, checkpoint, consistently, set_peer }
-import ../exchanges { with_maintenance, with_sample_exchange }
-import ../mails { mails_to, notices_of, recipients, send, statuses, try_send }
-import ../scene { PlanBody, change_email, change_port, each_of, operator, test_keys }
+import ../exchanges { with_exchange, with_maintenance, with_sample_exchange }
+import ../mails { becomes_idle, mails_to, notices_of, recipients, send, statuses, try_send }
+import ../scene { PlanBody, change_email, change_port, each_of, operator, taking, test_keys }
 
 with scenarios
 with Keys, keys.KeyChecks = test_keys()
@@ -27,6 +27,23 @@ test "each affected member in the filter gets one notice, and nobody else gets a
     expect each_of(listed, "items", "impact") == "loses_redundancy loses_service"
     expect operator().get("/maintenances/1/notices?status=waiting").int_at("items.size") == 0
     expect operator().delete("/maintenances/1").status() == 409
+  })
+}
+
+test "members who share an address each get their own notice there" {
+  with_exchange(acme: [1], bolt: [1], () => {
+    change_email(2, "Bolt", "noc@acme.example")
+    _ = scene.plan(taking(1))
+    since = checkpoint()
+    expect send(1) == 2 and becomes_idle(10s)
+
+    texts = mails_to(since, "Acme").map(mail => copy mail.body).sorted()
+    expect texts.size == 2 and since.outgoing_calls("MAIL").size == 2
+    for at, greeting in ["To Acme (AS64500),", "To Bolt (AS64501),"] {
+      expect texts[at].starts_with(greeting)
+      expect texts[at].lines().filter_map(line => line.strip_prefix("- ")).join(", ")
+        == "ams-1 0/{at + 1}"
+    }
   })
 }
 
@@ -81,6 +98,24 @@ test "sending again reaches only those who have joined the audience" {
     expect send(1) == 1
     expect becomes_true(10s, () => statuses(1) == "sent sent sent")
     expect recipients(since) == "Acme Bolt Cirrus"
+  })
+}
+
+test "a new member who takes over a mailed member's AS number gets a notice of its own" {
+  with_exchange(acme: [1], () => {
+    _ = scene.plan(taking(1))
+    since = checkpoint()
+    expect send(1) == 1 and becomes_idle(10s)
+
+    renumbered = scene.member_body("Acme", 64999, "noc@acme.example")
+    expect operator().put("/members/1", renumbered).status() == 200
+    _ = scene.add_port(scene.add_member("Bolt", 64500), scene.PortBody {
+      line_card_id: 1,
+      number: 2,
+    })
+
+    expect send(1) == 1 and becomes_idle(10s)
+    expect recipients(since) == "Acme Bolt"
   })
 }
 

@@ -2,21 +2,15 @@
 import keys
 import tasks
 import server/scenarios { becomes_true, set_peer, start, wait }
-import ../fake_relay { FakeRelay, Relay, Step, Trouble, mailed, send_into, with_members }
+import ../fake_relay {
+  FakeRelay, Relay, Step, Trouble, mailed, send_into, send_until_last_line, with_members,
+}
 import ../mails { becomes_idle, problems, statuses }
 import ../scene { test_keys }
 
 with scenarios
 with Keys, keys.KeyChecks = test_keys()
 with Relay = FakeRelay.new()
-
-// Sends, and returns once the relay has the mail's last line. The relay answers that after `delay`,
-// and takes any later mail.
-fn send_until_last_line(reply: Text?, delay: Duration) {
-  send_into(Trouble { step: :last_line, reply, delay })
-  expect becomes_true(5s, () => Relay.mails().size == 1)
-  Relay.set_trouble(none)
-}
 
 fn lose_database_at_last_line(reply: Text?, delay: Duration) {
   send_until_last_line(reply, delay)

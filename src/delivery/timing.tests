@@ -2,7 +2,9 @@
 import keys
 import server/scenarios { becomes_true, set_peer, wait }
 import ../exchanges { with_maintenance, with_sample_exchange }
-import ../fake_relay { FakeRelay, Relay, Step, Trouble, mailed, send_into, with_members }
+import ../fake_relay {
+  FakeRelay, Relay, Step, Trouble, mailed, send_into, send_until_last_line, with_members,
+}
 import ../mails { becomes_idle, recipients, send, send_while_relay_is_down, statuses }
 import ../scene { PlanBody, operator, test_keys }
 
@@ -20,6 +22,20 @@ test "a deferred mail is tried again" {
     set_peer("smtp", :ok)
     wait(10m, jumps: 20)
     expect statuses(1) == "sent sent" and recipients(since) == "Acme Bolt"
+  })
+}
+
+test "a try waits out nine minutes of silence after the last line, so a late deferral isn't missed" {
+  set_time_limit(120s)
+  with_members(1, () => {
+    send_until_last_line("451 4.3.0 try later", 9m)
+    for _ in 0..9 {
+      wait(59s)
+      expect statuses(1) == "unconfirmed" and Relay.mails().size == 1
+    }
+
+    expect becomes_true(9s + 2m, () => statuses(1) == "sent")
+    expect mailed().size == 1
   })
 }
 
