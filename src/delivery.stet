@@ -9,27 +9,18 @@
 // attempt ignores that cancel, hears the relay out, and saves the answer itself.
 import error
 import json { Json }
-import settings
-import smtp
 import tasks
 import uuid
-import server/db { Page, Tx }
-import server/http { Accepted }
+import server/db { Tx }
+import server/http
 import server/jobs
 import server/jobs_sql
 import server/mail
-import server/verbs { Verbs }
-import ./access { Operator }
 import ./audience
-import ./fields { Paging }
+import ./delivery/relay { Mailer }
 import ./letter { Letter }
-import ./maintenances { Maintenance }
-import ./notices { Notice, Outcome, Status }
-
-pub fn add_routes(edit router: http.Router<Text>) {
-  router.change("POST /maintenances/:id/send", send_notices)
-  router.query("GET /maintenances/:id/notices", list_notices)
-}
+import ./maintenances
+import ./notices { Outcome }
 
 // A job holds a notice's id. Its owner is the maintenance's, so a large one doesn't hold up others.
 //
@@ -46,66 +37,10 @@ data Delivery { notice_id: Int }
 Delivery is Json { is_saved = true }
 type Job = jobs.Job<Delivery>
 
-fn add_job(edit tx: Tx, maintenance_id: Int, notice_id: Int, at: Moment? = none) {
+pub fn add_job(edit tx: Tx, maintenance_id: Int, notice_id: Int, at: Moment? = none) {
   claim if succeeds { jobs_sql.Queue.add called }
 
   Deliveries {}.add(edit tx, "{maintenance_id}", Delivery { notice_id }, at)
-}
-
-data Queued is Json { queued: Int }
-
-// It can be repeated, to reach the members who have joined the audience or couldn't be mailed.
-fn send_notices(_: Operator, edit tx: Tx, id: Int) -> Accepted<Queued> {
-  // Notices are added for the whole audience and nobody else, and each gets a job.
-  claim if succeeds {
-    last maintenances.find(_, id) returned maintenance
-      and not maintenance.cancelled
-      and last audience.of(_, maintenance, none) returned affected
-      and last notices.add_missing(_, id, affected) returned notice_ids
-      and every notice_id in notice_ids { add_job(_, id, notice_id) called }
-  }
-
-  maintenance = maintenances.find(edit tx, id)
-  if maintenance.cancelled { fail error.conflict("the maintenance was cancelled") }
-
-  // Mailed members can be deleted once it's over by the database's clock, even if ours is behind.
-  maintenances.check_unfinished(edit tx, id)
-  if maintenance.is_over(Clock.now()) { fail error.conflict("the maintenance is over") }
-
-  affected = audience.of(edit tx, maintenance)
-  notice_ids = notices.add_missing(edit tx, id, affected)
-  for at, notice_id in notice_ids {
-    invariant every done in notice_ids[..at] { add_job(_, id, done) called }
-
-    add_job(edit tx, id, notice_id)
-  }
-
-  Accepted(Queued { queued: notice_ids.size })
-}
-
-data Search is http.Query { status: Status? = none }
-
-fn list_notices(_: Operator, edit tx: Tx, id: Int, search: Search, paging: Paging) -> Page<Notice> {
-  _ = maintenances.find(edit tx, id)
-  notices.page(edit tx, id, search.status, paging.page())
-}
-
-// ## The jobs
-
-pub type Mailer { relay: mail.Relay, sender: smtp.Address }
-
-pub fn Mailer.from_settings() -> Mailer {
-  sender = settings.parsed("MAIL_FROM", text => smtp.Address.parse(text), "an email address")
-    else fail settings.invalid("MAIL_FROM", "it isn't set")
-
-  var relay = if settings.bool("SMTP_TLS") else true {
-    mail.relay("SMTP")
-  } else {
-    mail.relay_plain("SMTP")
-  }
-
-  if settings.has("SMTP_LOGIN") { relay = relay.with_login_from_env("SMTP_LOGIN") }
-  Mailer { relay, sender }
 }
 
 // The most time between two tries of a mail. With the 20 s that it takes to give up on a silent
@@ -114,7 +49,7 @@ const longest_wait = 1m
 
 // Runs until the server stops. No job is given up, since its notice is withdrawn once the
 // maintenance is over.
-pub fn Mailer.run(self) {
+pub fn run(mailer: Mailer) {
   options = jobs.Options {
     waits: jobs.doubling(1s, longest_wait),
     give_up: :not_ever,
@@ -128,7 +63,7 @@ pub fn Mailer.run(self) {
   _ = tasks.all(
     () => Deliveries {}.run_calls(
       :one_peer,
-      (_: Text, job: Job) => @deliver(job, shutdown),
+      (_: Text, job: Job) => deliver(mailer, job, shutdown),
       options,
     ),
     () => {
@@ -139,8 +74,8 @@ pub fn Mailer.run(self) {
 }
 
 // One attempt. It fails if there should be another.
-fn Mailer.deliver(self, job: Job, shutdown: tasks.Notify) {
-  claim Mailer.hand_over.calls.size <= 1
+fn deliver(mailer: Mailer, job: Job, shutdown: tasks.Notify) {
+  claim hand_over.calls.size <= 1
 
   // Nothing is saved of the attempt but what the relay's answer leads to.
   claim before notices.settle(_, id, outcome) {
@@ -148,11 +83,11 @@ fn Mailer.deliver(self, job: Job, shutdown: tasks.Notify) {
   }
 
   // The relay's answer is never dropped, unless the server is stopping.
-  claim after Mailer.hand_over returned _ { was_saved(job) or http.is_stopping returned true }
+  claim after hand_over returned _ { was_saved(job) or http.is_stopping returned true }
 
   // Nor is the job reported as done if its mail has yet to go.
   claim if succeeds {
-    every Mailer.hand_over returned verdict { verdict is not :retry(_) | :busy(_) }
+    every hand_over returned verdict { verdict is not :retry(_) | :busy(_) }
   }
 
   notice_id = job.value.notice_id
@@ -164,7 +99,7 @@ fn Mailer.deliver(self, job: Job, shutdown: tasks.Notify) {
   attempt = "{uuid.v4(Random.bytes(16))}"
   verdict = tasks.uncanceled(
     mail.try_timeout,
-    () => tasks.cancel_on_wake(shutdown, () => @hand_over(notice_id, attempt, draft)),
+    () => tasks.cancel_on_wake(shutdown, () => hand_over(mailer, notice_id, attempt, draft)),
   )
 
   outcome = Outcome {
@@ -191,7 +126,7 @@ fn put_off(job: Job, problem: error.Error) -> error.Error {
 }
 
 spec fn is_answer(notice_id: Int, outcome: Outcome) -> Bool {
-  any Mailer.hand_over(_, id, attempt, draft) returned verdict {
+  any hand_over(_, id, attempt, draft) returned verdict {
     id == notice_id
       and outcome.attempt == attempt
       and outcome.letter == draft
@@ -200,7 +135,7 @@ spec fn is_answer(notice_id: Int, outcome: Outcome) -> Bool {
 }
 
 // The relay discards the mail unless `confirm` returns true.
-fn Mailer.hand_over(self, notice_id: Int, attempt: Str, draft: Letter) -> error.Verdict<Text> {
+fn hand_over(mailer: Mailer, notice_id: Int, attempt: Str, draft: Letter) -> error.Verdict<Text> {
   claim mail.try_send_smtp_if.calls.size <= 1
   claim last mail.try_send_smtp_if returned verdict and identical(verdict, result)
 
@@ -214,7 +149,7 @@ fn Mailer.hand_over(self, notice_id: Int, attempt: Str, draft: Letter) -> error.
       and message.text == draft.text
   }
 
-  mail.try_send_smtp_if(@relay, "", @mail_of(draft), confirm: () => {
+  mail.try_send_smtp_if(mailer.relay, "", mailer.mail_of(draft), confirm: () => {
     // It's only completed once the reservation has committed.
     claim if succeeds and result {
       last db.transaction<Bool> returned true
@@ -351,16 +286,6 @@ fn reserve_if_unchanged(edit tx: Tx, notice_id: Int, attempt: Str, draft: Letter
   is_current = letter_to_send(edit tx, notice_id) is some(latest) and latest == draft
   if is_current { notices.reserve(edit tx, notice_id, attempt, draft) }
   is_current
-}
-
-fn Mailer.mail_of(self, draft: Letter) -> smtp.Mail {
-  address = smtp.Address.parse(draft.to_email) else panic("it was checked when it was saved")
-  smtp.Mail {
-    sender: smtp.Mailbox { name: "", address: @sender },
-    to: [smtp.Mailbox { name: draft.to_name, address }],
-    subject: draft.subject,
-    text: draft.text,
-  }
 }
 
 fn problem_of(verdict: error.Verdict<Text>) -> Text? {

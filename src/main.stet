@@ -11,7 +11,9 @@ import server/mail
 import ./access
 import ./audience
 import ./database
-import ./delivery { Mailer }
+import ./delivery
+import ./delivery/relay { Mailer }
+import ./delivery/routes as delivery_routes
 import ./gear
 import ./maintenances
 import ./members
@@ -22,12 +24,12 @@ import ./saved_filters
 import ./sessions
 
 // All mail goes by the functions whose claims say when it may, and only they change its notice.
-claim never uses mail.try_send_smtp_if except [delivery.Mailer.hand_over]
-claim never uses delivery.Mailer.hand_over except [delivery.Mailer.deliver]
+claim never uses mail.try_send_smtp_if except [delivery.hand_over]
+claim never uses delivery.hand_over except [delivery.deliver]
 claim never uses notices.reserve except [delivery.reserve_if_unchanged]
 claim never uses notices.withdraw except [delivery.letter_to_send]
 claim never uses notices.withdraw_cancelled except [maintenances.cancel, notices.settle]
-claim never uses notices.add_missing except [delivery.send_notices]
+claim never uses notices.add_missing except [delivery_routes.send_notices]
 claim never uses notices.settle except [delivery.save_outcome]
 
 // The only route that's added anywhere else is the health check.
@@ -37,7 +39,7 @@ fn add_routes(edit router: http.Router<Text>, mailer: Mailer) {
   from mailer
 
   add_operator_routes(edit router)
-  router.background(() => mailer.run())
+  router.background(() => delivery.run(mailer))
   router.health("/healthz", () => true)
 }
 
@@ -52,7 +54,7 @@ fn add_operator_routes(edit router: http.Router<Text>) {
   saved_filters.add_routes(edit router)
   maintenances.add_routes(edit router)
   audience.add_routes(edit router)
-  delivery.add_routes(edit router)
+  delivery_routes.add_routes(edit router)
   outdated.add_routes(edit router)
 }
 
