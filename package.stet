@@ -6,7 +6,7 @@ limits src/main.stet
   may connect to $DATABASE_URL
   may connect to $SMTP
 
-  only src/delivery, src/delivery/relay may use server/mail
+  only src/delivery/ may use server/mail
   nobody may use server/mail except mail.relay, mail.relay_plain, mail.Relay.with_login_from_env, mail.try_send_smtp_if
   nobody may use db.unchecked
 

@@ -11,9 +11,11 @@ import server/mail
 import ./access
 import ./audience
 import ./database
-import ./delivery
+import ./delivery/attempt
+import ./delivery/queue
 import ./delivery/relay { Mailer }
 import ./delivery/routes as delivery_routes
+import ./delivery/saving
 import ./gear
 import ./maintenances
 import ./members
@@ -24,13 +26,13 @@ import ./saved_filters
 import ./sessions
 
 // All mail goes by the functions whose claims say when it may, and only they change its notice.
-claim never uses mail.try_send_smtp_if except [delivery.hand_over]
-claim never uses delivery.hand_over except [delivery.deliver]
-claim never uses notices.reserve except [delivery.reserve_if_unchanged]
-claim never uses notices.withdraw except [delivery.letter_to_send]
+claim never uses mail.try_send_smtp_if except [attempt.hand_over]
+claim never uses attempt.hand_over except [attempt.deliver]
+claim never uses notices.reserve except [attempt.reserve_if_unchanged]
+claim never uses notices.withdraw except [attempt.letter_to_send]
 claim never uses notices.withdraw_cancelled except [maintenances.cancel, notices.settle]
 claim never uses notices.add_missing except [delivery_routes.send_notices]
-claim never uses notices.settle except [delivery.save_outcome]
+claim never uses notices.settle except [saving.write_outcome]
 
 // The only route that's added anywhere else is the health check.
 claim never uses http.Router.adds except [add_operator_routes, http.Router.health]
@@ -39,7 +41,7 @@ fn add_routes(edit router: http.Router<Text>, mailer: Mailer) {
   from mailer
 
   add_operator_routes(edit router)
-  router.background(() => delivery.run(mailer))
+  router.background(() => queue.run(mailer))
   router.health("/healthz", () => true)
 }
 

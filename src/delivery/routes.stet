@@ -6,10 +6,10 @@ import server/http { Accepted }
 import server/verbs { Verbs }
 import ../access { Operator }
 import ../audience
-import ../delivery { add_job }
 import ../fields { Paging }
 import ../maintenances
 import ../notices { Notice, Status }
+import ./queue { add_job }
 
 pub fn add_routes(edit router: http.Router<Text>) {
   router.change("POST /maintenances/:id/send", send_notices)

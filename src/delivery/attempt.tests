@@ -3,12 +3,12 @@ import keys
 import tasks
 import server/scenarios { becomes_true, consistently, set_peer, wait }
 import server/test_db
-import ./exchanges { with_exchange, with_maintenance }
-import ./mails { mails_to, notices_of, recipients, send, send_while_relay_is_down, statuses }
-import ./scene {
+import ../exchanges { with_exchange, with_maintenance }
+import ../mails { mails_to, notices_of, recipients, send, send_while_relay_is_down, statuses }
+import ../scene {
   PlanBody, change_email, change_port, each_of, in_2035, is_held_by, operator, taking, test_keys,
 }
-import ./scripted_relay {
+import ../scripted_relay {
   answer, completes_mail, restart_with_working_relay, rewritten_mail, with_mail_under_way,
 }
 

@@ -1,80 +1,29 @@
-// Sends a maintenance's notices, each as a saved job.
+// One attempt at a notice's mail.
 //
-// A job is run again after a crash, and a relay can't be asked whether it has a mail already. So a
-// job reserves its notice at the last moment, when the relay has all of the mail but its final
+// A job is run again after a crash, and a relay can't be asked whether it has a mail already. So an
+// attempt reserves its notice at the last moment, when the relay has all of the mail but its final
 // line, and only completes the mail if that has committed.
 //
 // Only that attempt can then say what became of the mail. But the queue cancels a job, and drops
 // what it returns, if an outage of the database keeps it from renewing the job's lease. So an
 // attempt ignores that cancel, hears the relay out, and saves the answer itself.
 import error
-import json { Json }
 import tasks
 import uuid
 import server/db { Tx }
 import server/http
 import server/jobs
-import server/jobs_sql
 import server/mail
-import ./audience
-import ./delivery/relay { Mailer }
-import ./letter { Letter }
-import ./maintenances
-import ./notices { Outcome }
+import ../audience
+import ../letter { Letter }
+import ../maintenances
+import ../notices { Outcome }
+import ./queue { Job, longest_wait }
+import ./relay { Mailer }
+import ./saving { was_saved }
 
-// A job holds a notice's id. Its owner is the maintenance's, so a large one doesn't hold up others.
-//
-// A job ends once it finds that its notice isn't waiting. So whatever makes a notice wait again has
-// to add a job, in the same transaction.
-data Deliveries {}
-
-Deliveries is jobs_sql.Queue<Text> {
-  name = "notices"
-  Value = Delivery
-}
-
-data Delivery { notice_id: Int }
-Delivery is Json { is_saved = true }
-type Job = jobs.Job<Delivery>
-
-pub fn add_job(edit tx: Tx, maintenance_id: Int, notice_id: Int, at: Moment? = none) {
-  claim if succeeds { jobs_sql.Queue.add called }
-
-  Deliveries {}.add(edit tx, "{maintenance_id}", Delivery { notice_id }, at)
-}
-
-// The most time between two tries of a mail. With the 20 s that it takes to give up on a silent
-// relay, mail resumes within the 90 s that NOTES.md promises.
-const longest_wait = 1m
-
-// Runs until the server stops. No job is given up, since its notice is withdrawn once the
-// maintenance is over.
-pub fn run(mailer: Mailer) {
-  options = jobs.Options {
-    waits: jobs.doubling(1s, longest_wait),
-    give_up: :not_ever,
-    try_timeout: mail.try_timeout,
-    // A limit on the total would in the end stop an attempt that's waiting for the database.
-    limits: tasks.Limits { cpu: :per_slice(10s) },
-  }
-
-  // This is woken when a shutdown cancels the server's background work.
-  shutdown = tasks.Notify.new().core_local()
-  _ = tasks.all(
-    () => Deliveries {}.run_calls(
-      :one_peer,
-      (_: Text, job: Job) => deliver(mailer, job, shutdown),
-      options,
-    ),
-    () => {
-      _ = tasks.sleep(forever)
-      shutdown.wake_all()
-    },
-  )
-}
-
-// One attempt. It fails if there should be another.
-fn deliver(mailer: Mailer, job: Job, shutdown: tasks.Notify) {
+// Fails if there should be another attempt.
+pub fn deliver(mailer: Mailer, job: Job, shutdown: tasks.Notify) {
   claim hand_over.calls.size <= 1
 
   // Nothing is saved of the attempt but what the relay's answer leads to.
@@ -109,7 +58,7 @@ fn deliver(mailer: Mailer, job: Job, shutdown: tasks.Notify) {
     problem: problem_of(verdict),
   }
 
-  tasks.uncanceled(forever, () => save_when_possible(job, outcome))
+  tasks.uncanceled(forever, () => saving.save_with_retries(job, outcome))
   match verdict {
     // The trouble is with the relay, so the queue goes easy on it.
     :busy(e) => fail error.with_retry_after(e, min(e.wait(), longest_wait))
@@ -163,69 +112,6 @@ fn hand_over(mailer: Mailer, notice_id: Int, attempt: Str, draft: Letter) -> err
         and not tasks.is_canceled()
     })
   })
-}
-
-spec fn was_saved(job: Job) -> Bool { try_to_save(job, _) returned _ }
-
-// How long a server that's stopping waits for the database. README.md promises five seconds.
-const shutdown_grace = 7s
-
-// Waits for the database for as long as the server runs.
-fn save_when_possible(job: Job, outcome: Outcome) {
-  claim if succeeds { was_saved(job) } else { http.is_stopping returned true }
-
-  var give_up_at: MonotonicTime? = none
-  loop {
-    return try_to_save(job, outcome) catch e {
-      if http.is_stopping() {
-        deadline = give_up_at else (Clock.monotonic() + shutdown_grace)
-        if Clock.monotonic() >= deadline {
-          fail error.with_context(e, "saving notice {job.value.notice_id} as {outcome.status}")
-        }
-
-        give_up_at = deadline
-      }
-
-      _ = tasks.sleep(500ms)
-      continue
-    }
-  }
-}
-
-fn try_to_save(job: Job, outcome: Outcome) {
-  claim if succeeds {
-    last db.transaction<()> returned _ and save_outcome(_, job, outcome) returned _
-  }
-
-  // A connection may have gone silent, though a new one would work.
-  tasks.limit_waits(5s, () => db.transaction(tx => save_outcome(edit tx, job, outcome)))
-}
-
-// This can be repeated, as it is if the reply to its commit is lost.
-fn save_outcome(edit tx: Tx, job: Job, outcome: Outcome) {
-  claim before notices.settle(_, id, saved) { id == job.value.notice_id and saved == outcome }
-  claim if succeeds { notices.settle(_, job.value.notice_id, outcome) returned _ }
-
-  // A reserved notice that goes back to waiting gets another job.
-  claim if succeeds and outcome.status is :waiting {
-    last notices.find_reserved(_, job.value.notice_id, outcome.attempt) returned found
-      and (found is none or add_job(_, _, job.value.notice_id) called)
-  }
-
-  notice_id = job.value.notice_id
-  if outcome.status is :waiting
-      and notices.find_reserved(edit tx, notice_id, outcome.attempt) is some(notice) {
-    // This job won't do, since a copy that took it over may have found the notice reserved.
-    Deliveries {}.cancel(edit tx, "{notice.maintenance_id}", job.idempotency_key)
-    add_job(
-      edit tx,
-      notice.maintenance_id,
-      notice_id,
-      at: maintenances.database_time(edit tx) + longest_wait,
-    )
-  }
-
-  notices.settle(edit tx, notice_id, outcome)
 }
 
 // What a waiting notice should say now. It may have waited for hours, so this applies the filter
