@@ -18,9 +18,10 @@ import ../audience
 import ../letter { Letter }
 import ../maintenances
 import ../notices { Outcome }
-import ./queue { Job, longest_wait }
+import ./queue { Job }
 import ./relay { Mailer }
 import ./saving { was_saved }
+import ./timing
 
 // Fails if there should be another attempt.
 pub fn deliver(mailer: Mailer, job: Job, shutdown: tasks.Notify) {
@@ -47,7 +48,7 @@ pub fn deliver(mailer: Mailer, job: Job, shutdown: tasks.Notify) {
 
   attempt = "{uuid.v4(Random.bytes(16))}"
   verdict = tasks.uncanceled(
-    mail.try_timeout,
+    timing.try_limit,
     () => tasks.cancel_on_wake(shutdown, () => hand_over(mailer, notice_id, attempt, draft)),
   )
 
@@ -61,17 +62,17 @@ pub fn deliver(mailer: Mailer, job: Job, shutdown: tasks.Notify) {
   tasks.uncanceled(forever, () => saving.save_with_retries(job, outcome))
   match verdict {
     // The trouble is with the relay, so the queue goes easy on it.
-    :busy(e) => fail error.with_retry_after(e, min(e.wait(), longest_wait))
+    :busy(e) => fail error.with_retry_after(e, timing.wait_after(:relay_is_busy(e.wait())))
     :retry(e) => fail put_off(job, e)
     :done(_) | :give_up(_, _) | :outcome_unknown(_) => {}
   }
 }
 
-// Delays just this mail, whereas a failure would slow the whole queue. Its waits grow with its age.
+// Delays just this mail, whereas a failure would slow the whole queue.
 fn put_off(job: Job, problem: error.Error) -> error.Error {
   Log.line("notice {job.value.notice_id} will be tried again: {problem}")
-  wait = max(problem.wait(), Clock.now() - job.added_at)
-  jobs.again_in(min(max(wait, 1s), longest_wait))
+  age = Clock.now() - job.added_at
+  jobs.again_in(timing.wait_after(:mail_is_put_off(problem.wait(), age)))
 }
 
 spec fn is_answer(notice_id: Int, outcome: Outcome) -> Bool {
@@ -105,9 +106,7 @@ fn hand_over(mailer: Mailer, notice_id: Int, attempt: Str, draft: Letter) -> err
         and last reserve_if_unchanged(_, notice_id, attempt, draft) returned true
     }
 
-    // A relay that's kept waiting may hang up, which after the last line would look like a lost
-    // answer. So a reservation that's this slow breaks the mail off.
-    tasks.limit_waits(15s, () => {
+    tasks.limit_waits(timing.reservation_limit, () => {
       db.transaction(tx => reserve_if_unchanged(edit tx, notice_id, attempt, draft))
         and not tasks.is_canceled()
     })

@@ -4,9 +4,9 @@ import tasks
 import server/db { Tx }
 import server/jobs
 import server/jobs_sql
-import server/mail
 import ./attempt
 import ./relay { Mailer }
+import ./timing
 
 // A job holds a notice's id. Its owner is the maintenance's, so a large one doesn't hold up others.
 //
@@ -33,19 +33,14 @@ pub fn cancel_job(edit tx: Tx, maintenance_id: Int, job: Job) {
   Deliveries {}.cancel(edit tx, "{maintenance_id}", job.idempotency_key)
 }
 
-// The most time between two tries of a mail. With the 20 s that it takes to give up on a silent
-// relay, mail resumes within the 90 s that NOTES.md promises.
-pub const longest_wait = 1m
-
 // Runs until the server stops. No job is given up, since its notice is withdrawn once the
 // maintenance is over.
 pub fn run(mailer: Mailer) {
   options = jobs.Options {
-    waits: jobs.doubling(1s, longest_wait),
+    waits: timing.waits_after_failures,
     give_up: :not_ever,
-    try_timeout: mail.try_timeout,
-    // A limit on the total would in the end stop an attempt that's waiting for the database.
-    limits: tasks.Limits { cpu: :per_slice(10s) },
+    try_timeout: timing.try_limit,
+    limits: tasks.Limits { cpu: :per_slice(timing.cpu_limit) },
   }
 
   // This is woken when a shutdown cancels the server's background work.

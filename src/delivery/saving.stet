@@ -6,12 +6,10 @@ import server/db { Tx }
 import server/http
 import ../maintenances
 import ../notices { Outcome }
-import ./queue { Job, add_job, longest_wait }
+import ./queue { Job, add_job }
+import ./timing
 
 pub spec fn was_saved(job: Job) -> Bool { save_once(job, _) returned _ }
-
-// How long a server that's stopping waits for the database. README.md promises five seconds.
-const shutdown_grace = 7s
 
 // Waits for the database for as long as the server runs.
 pub fn save_with_retries(job: Job, outcome: Outcome) {
@@ -21,7 +19,7 @@ pub fn save_with_retries(job: Job, outcome: Outcome) {
   loop {
     return save_once(job, outcome) catch e {
       if http.is_stopping() {
-        deadline = give_up_at else (Clock.monotonic() + shutdown_grace)
+        deadline = give_up_at else (Clock.monotonic() + timing.shutdown_grace)
         if Clock.monotonic() >= deadline {
           fail error.with_context(e, "saving notice {job.value.notice_id} as {outcome.status}")
         }
@@ -29,7 +27,7 @@ pub fn save_with_retries(job: Job, outcome: Outcome) {
         give_up_at = deadline
       }
 
-      _ = tasks.sleep(500ms)
+      _ = tasks.sleep(timing.pause_between_saves)
       continue
     }
   }
@@ -41,8 +39,10 @@ fn save_once(job: Job, outcome: Outcome) {
     last db.transaction<()> returned _ and write_outcome(_, job, outcome) returned _
   }
 
-  // A connection may have gone silent, though a new one would work.
-  tasks.limit_waits(5s, () => db.transaction(tx => write_outcome(edit tx, job, outcome)))
+  tasks.limit_waits(
+    timing.save_limit,
+    () => db.transaction(tx => write_outcome(edit tx, job, outcome)),
+  )
 }
 
 // That transaction's statements. They can be repeated, as when the reply to its commit is lost.
@@ -61,12 +61,8 @@ fn write_outcome(edit tx: Tx, job: Job, outcome: Outcome) {
       and notices.find_reserved(edit tx, notice_id, outcome.attempt) is some(notice) {
     // This job won't do, since a copy that took it over may have found the notice reserved.
     queue.cancel_job(edit tx, notice.maintenance_id, job)
-    add_job(
-      edit tx,
-      notice.maintenance_id,
-      notice_id,
-      at: maintenances.database_time(edit tx) + longest_wait,
-    )
+    due_at = maintenances.database_time(edit tx) + timing.wait_after(:reserved_mail_did_not_go)
+    add_job(edit tx, notice.maintenance_id, notice_id, at: due_at)
   }
 
   notices.settle(edit tx, notice_id, outcome)

@@ -12,6 +12,16 @@ with scenarios
 with Keys, keys.KeyChecks = test_keys()
 with Relay = FakeRelay.new()
 
+test wait_after {
+  :relay_is_busy(0s)        => 0s
+  :relay_is_busy(1h)        => 1m
+  :mail_is_put_off(0s, 0s)  => 1s
+  :mail_is_put_off(30s, 5s) => 30s
+  :mail_is_put_off(5s, 30s) => 30s
+  :mail_is_put_off(0s, 1h)  => 1m
+  :reserved_mail_did_not_go => 1m
+}
+
 test "a deferred mail is tried again" {
   with_maintenance(since => {
     set_peer("smtp", :status(451))
