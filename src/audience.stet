@@ -24,7 +24,7 @@ pub const batch_size = 500
 
 // Each overlap makes a member slower to judge, and a request may only compute for so long between
 // two reads of the database.
-fn batch_size_with(others: [Work]) -> Int { batch_size.ceil_div(1 + others.size / 100) }
+pub fn batch_size_with(others: [Work]) -> Int { batch_size.ceil_div(1 + others.size / 100) }
 
 // The audience as the records now stand, in order of id. With `only_id`, no other member is
 // considered.
@@ -179,44 +179,6 @@ fn by_member(
   }
 
   networks
-}
-
-// ## Changes that mustn't shrink an audience
-
-// Makes a change that may alter whom filters pick, but not whom any gear affects. Fails with 409 if
-// that takes a member out of the audience of a maintenance that's going ahead.
-pub fn keep_everyone(edit tx: Tx, change: fn(edit Tx)) {
-  by_filter = maintenances.all_going_ahead(edit tx).group_by(one => copy one.filter_expression)
-  picked_before = by_filter.map((expression, _) => picked_ids(edit tx, expression))
-  change(edit tx)
-
-  var shrunk_ids = List<Int>()
-  for at, group in by_filter.entry_list() {
-    picked_now = Set.of(picked_ids(edit tx, group.key))
-    dropped = picked_before[at].filter(id => not picked_now.has(id))
-    shrunk_ids.append(ids_affecting(edit tx, group.value.map(one => one.work()), dropped))
-  }
-
-  maintenances.check_none_depends(edit tx, "id = any({shrunk_ids})")
-}
-
-fn picked_ids(edit tx: Tx, expression: Str) -> List<Int> {
-  member_query.picked(edit tx, expression, none).map(member => member.id.value)
-}
-
-// The ids of those whose own gear affects any of these members. An id may be repeated.
-fn ids_affecting(edit tx: Tx, works: [Work], member_ids: [Int]) -> List<Int> {
-  var ids = List<Int>()
-  for batch in member_ids.chunks(batch_size_with(works)) {
-    networks = networks_of(edit tx, batch)
-    for work in works {
-      if networks.any((_, network) => impact.assess(work.gear, network) is not none) {
-        ids.push(work.id)
-      }
-    }
-  }
-
-  ids
 }
 
 // ## The list for operators

@@ -10,9 +10,9 @@ import server/row_ids { Id }
 import server/tables
 import server/verbs { Verbs }
 import ./access { Operator }
-import ./audience
 import ./fields { Name, Paging }
 import ./maintenances
+import ./renames
 
 pub fn add_routes(edit router: http.Router<Text>) {
   router.read("GET /switches", list_switches)
@@ -63,12 +63,7 @@ fn add_switch(_: Operator, edit tx: Tx, input: SwitchInput) -> Created<Switch> {
 }
 
 fn replace_switch(_: Operator, edit tx: Tx, id: Int, input: SwitchInput) -> Switch {
-  if error.found(tx.find<Switch>(Switch.rows(), id)).name != input.name {
-    audience.keep_everyone(edit tx, same => {
-      same.must_change("update {Switch.rows()} set name = {input.name} where id = {id}")
-    })
-  }
-
+  renames.rename<Switch>(edit tx, id, input.name)
   error.found(tx.execute_one<Switch>("""
     update {Switch.rows()} set city = {input.city}, city_key = {city_key(input.city)}
     where id = {id} returning *
@@ -139,12 +134,7 @@ fn add_route_server(_: Operator, edit tx: Tx, input: RouteServerInput) -> Create
 
 fn replace_route_server(_: Operator, edit tx: Tx, id: Int, input: RouteServerInput) -> RouteServer {
   check_line_card(edit tx, input.line_card_id)
-  if error.found(tx.find<RouteServer>(RouteServer.rows(), id)).name != input.name {
-    audience.keep_everyone(edit tx, same => {
-      same.must_change("update {RouteServer.rows()} set name = {input.name} where id = {id}")
-    })
-  }
-
+  renames.rename<RouteServer>(edit tx, id, input.name)
   error.found(tx.execute_one<RouteServer>("""
     update {RouteServer.rows()} set line_card_id = {input.line_card_id} where id = {id} returning *
     """))

@@ -100,12 +100,15 @@ pub fn overlapping(edit tx: Tx, own: Work) -> List<Work> {
   })
 }
 
-// Refuses a deletion or a rename with 409, if one that's going ahead meets the condition.
+// Refuses a deletion with 409, if one that's going ahead meets the condition.
 pub fn check_none_depends(edit tx: Tx, depends: sql.Where<Maintenance>) {
   lowest = tx.one<Int>("select id from {going_ahead().where(depends)} order by id limit 1")
-  if lowest is some(id) {
-    fail error.conflict("maintenance {id} depends on it, and hasn't ended")
-  }
+  if lowest is some(id) { fail in_the_way(id) }
+}
+
+// The 409 for a deletion or a rename that would harm this maintenance.
+pub fn in_the_way(id: Int) -> error.Error {
+  error.conflict("maintenance {id} depends on it, and hasn't ended")
 }
 
 data Plan is Json {
