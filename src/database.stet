@@ -324,7 +324,7 @@ pub fn Upgrade.steps(self) -> List<db.Step> {
       ),
     ]
     :city_matching => [
-      // See `gear.city_match`. An older build still compares by `city_key`, so that stays as it
+      // See src/cities.stet. An older build still compares by `city_key`, so that stays as it
       // was, and a trigger covers the switches that such a build records.
       db.step(
         "add_switch_city_match",

@@ -2,7 +2,6 @@
 import error
 import json { Json }
 import sql { Row }
-import unicode
 import server/db { Page, Tx }
 import server/http { Created }
 import server/row
@@ -10,6 +9,7 @@ import server/row_ids { Id }
 import server/tables
 import server/verbs { Verbs }
 import ./access { Operator }
+import ./cities
 import ./fields { Name, Paging }
 import ./maintenances
 import ./renames
@@ -42,15 +42,6 @@ pub Switch is row_ids.Table {
 
 data SwitchInput is Json { name: Name, city: Name }
 
-// "ZÜRICH" and "Zürich" have the same key.
-fn city_key(city: Str) -> Text { unicode.name_key(city) }
-
-// Filters compare cities by this, in which I, İ, ı and i are one letter too. A key has İ as an i
-// with a combining dot. For a switch, the trigger `set_city_match` takes the same steps.
-pub fn city_match(city: Str) -> Text {
-  unicode.nfc(city_key(city).replace("ı", "i").replace("i\u{307}", "i"))
-}
-
 fn list_switches(_: Operator, paging: Paging) -> Page<Switch> {
   db.page<Switch>(Switch.rows(), "id", paging.page())
 }
@@ -58,14 +49,14 @@ fn list_switches(_: Operator, paging: Paging) -> Page<Switch> {
 fn add_switch(_: Operator, edit tx: Tx, input: SwitchInput) -> Created<Switch> {
   Created(row.required(tx.execute_one<Switch>("""
     insert into {Switch.rows()} (name, city, city_key)
-    values ({input.name}, {input.city}, {city_key(input.city)}) returning *
+    values ({input.name}, {input.city}, {cities.without_case(input.city)}) returning *
     """)))
 }
 
 fn replace_switch(_: Operator, edit tx: Tx, id: Int, input: SwitchInput) -> Switch {
   renames.rename<Switch>(edit tx, id, input.name)
   error.found(tx.execute_one<Switch>("""
-    update {Switch.rows()} set city = {input.city}, city_key = {city_key(input.city)}
+    update {Switch.rows()} set city = {input.city}, city_key = {cities.without_case(input.city)}
     where id = {id} returning *
     """))
 }

@@ -1,10 +1,10 @@
 // The fields and relations that an audience filter may use, and the SQL that it becomes.
-import filters { Filter, Value }
+import filters { Filter }
 import sql { Row }
-import unicode
 import server/db { Tx }
 import server/db_query { column, relation }
 import server/tables { Shared }
+import ./cities
 import ./gear { LineCard, RouteServer, Switch }
 import ./members { Member }
 import ./ports { Bundle, Port }
@@ -13,7 +13,7 @@ import ./sessions { Session }
 // The members who pass the filter, in order of id. Fails with a 400 that says what's wrong with it.
 // With `only_id`, no other member is considered.
 pub fn matching(filter: Filter, only_id: Int? = none) -> db_query.Query {
-  db_query.build("members", with_whole_cities_trimmed(filter), [], name => table_for(name, only_id))
+  db_query.build("members", cities.trim_whole_names(filter), [], name => table_for(name, only_id))
 }
 
 // Runs a filter's text.
@@ -109,7 +109,8 @@ fn table_for(name: Str, only_id: Int?) -> db_query.Table {
         column("number", :int),
         column("slot", :int),
         column("switch", :text),
-        column<LocatedPort>("city", :text).compared_by(column("city_match", :text), city_match_of),
+        column<LocatedPort>("city", :text)
+          .compared_by(column("city_match", :text), cities.fold_filter_value),
       ],
       rule: filters.everything(),
     )
@@ -126,33 +127,4 @@ fn table_for(name: Str, only_id: Int?) -> db_query.Table {
     )
     else => panic("a relation leads to a table that isn't described")
   }
-}
-
-// ## Cities
-
-// The text may be just a part of a name, so the spaces at its ends are kept: "San " doesn't start
-// "Santiago".
-fn city_match_of(value: Value) -> Value {
-  :text(text) = value else return value
-  words = unicode.trim(text)
-  if words.is_empty() { value } else { :text(text.replace(words, gear.city_match(words))) }
-}
-
-// A switch's city is compared without any spaces around it, so a whole name in a filter is too.
-fn with_whole_cities_trimmed(filter: Filter) -> Filter {
-  match filter {
-    :all_of(parts) => :all_of(parts.map(with_whole_cities_trimmed))
-    :any_of(parts) => :any_of(parts.map(with_whole_cities_trimmed))
-    :none_of(parts) => :none_of(parts.map(with_whole_cities_trimmed))
-    :exists(name, inner) => :exists(name, with_whole_cities_trimmed(inner))
-    :compare(:field(name), :equal, :value(value)) | :compare(:value(value), :equal, :field(name))
-      if name.text == "city" => :compare(:field(name), :equal, :value(trimmed(value)))
-    :one_of(:field(name), values) if name.text == "city" =>
-      :one_of(:field(name), values.map(trimmed))
-    else => filter
-  }
-}
-
-fn trimmed(value: Value) -> Value {
-  if value is :text(text) { :text(unicode.trim(text)) } else { value }
 }

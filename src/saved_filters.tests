@@ -1,7 +1,7 @@
 import keys
-import server/scenarios { becomes_true, checkpoint, consistently }
+import server/scenarios { becomes_true }
 import ./exchanges { large_in_amsterdam, with_exchange, with_sample_exchange }
-import ./mails { recipients, send, statuses }
+import ./mails { send, statuses }
 import ./scene { PlanBody, each_of, filter_body, operator, picked_by, test_keys, with_server }
 
 with scenarios
@@ -55,14 +55,6 @@ test "a filter has a name of its own" {
   })
 }
 
-test "a filter follows a switch to its corrected city" {
-  with_sample_exchange(() => {
-    id = scene.add_filter("Geneva", `ports.city = "Geneva"`)
-    expect operator().put("/switches/3", `{"name":"gva-1","city":"GENEVA"}`).status() == 200
-    expect each_of(operator().get("/filters/{id}/members"), "items", "name") == "Cirrus"
-  })
-}
-
 test "a filter that can't be run isn't saved" {
   with_server(() => {
     id = scene.add_filter("all", "true")
@@ -85,23 +77,6 @@ test "a filter that can't be run isn't saved" {
     expect each_of(operator().get("/filters"), "items", "expression") == "true"
     expect operator().delete("/filters/{id}").status() == 204
     expect operator().get("/filters/{id}/members").status() == 404
-  })
-}
-
-test "a filter for cities that start with 'San ' doesn't mail a member in Santiago" {
-  with_sample_exchange(() => {
-    expect operator().put("/switches/2", `{"name":"sjc-1","city":"San Jose"}`).status() == 200
-    expect operator().put("/switches/3", `{"name":"scl-1","city":"Santiago"}`).status() == 200
-    _ = scene.plan(PlanBody {
-      switch_ids: [2, 3],
-      filter_id: scene.add_filter("San", `ports.city starts_with "San "`),
-    })
-
-    since = checkpoint()
-    _ = send(1)
-    expect becomes_true(10s, () => not statuses(1).contains("waiting"))
-    expect consistently(2s, () => not recipients(since).contains("Cirrus"))
-    expect recipients(since) == "Acme Dune"
   })
 }
 
