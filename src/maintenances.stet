@@ -47,8 +47,6 @@ pub Maintenance is row_ids.Table {
   fn column() -> row_ids.Column { Maintenance.whole().ids_in("id") }
 }
 
-pub fn Maintenance.is_over(self, now: Moment) -> Bool { now >= @ends_at }
-
 pub fn Maintenance.work(self) -> Work {
   Work {
     id: @id.value,
@@ -62,24 +60,34 @@ pub fn find(edit tx: Tx, id: Int) -> Maintenance {
   error.found(tx.find<Maintenance>(Maintenance.rows(), id))
 }
 
-// Those that haven't ended by the database's clock, which its rules and all copies of the server
-// share.
-pub fn unfinished() -> sql.Rows<Maintenance> {
+// ## Whether it has ended
+//
+// The database's clock decides, since its rules and all copies of the server share it. A send goes
+// by the server's own clock as well, and a plan and each try of a mail go by that alone.
+
+pub fn database_time(edit tx: Tx) -> Moment { row.required(tx.one<Moment>("select now()")) }
+
+pub fn not_ended_by_database_clock() -> sql.Rows<Maintenance> {
   Maintenance.rows().where("ends_at > now()").read_only()
 }
 
+pub fn Maintenance.has_ended_by_database_clock(self, edit tx: Tx) -> Bool {
+  tx.find<Maintenance>(not_ended_by_database_clock(), @id.value) is none
+}
+
+pub fn Maintenance.has_ended_by_server_clock(self) -> Bool {
+  claim last Clock.now returned now and result == (now >= @ends_at)
+
+  Clock.now() >= @ends_at
+}
+
+// ## Those that are going ahead
+
 // Those whose work is still to be done, or is under way.
-fn going_ahead() -> sql.Rows<Maintenance> { unfinished().where("not cancelled") }
+fn going_ahead() -> sql.Rows<Maintenance> { not_ended_by_database_clock().where("not cancelled") }
 
 pub fn all_going_ahead(edit tx: Tx) -> List<Maintenance> {
   tx.all<Maintenance>("select * from {going_ahead()} order by id")
-}
-
-// Fails with 409 if it has ended by the database's clock.
-pub fn check_unfinished(edit tx: Tx, id: Int) {
-  if tx.find<Maintenance>(unfinished(), id) is none {
-    fail error.conflict("the maintenance is over")
-  }
 }
 
 data WorkRow is Row { id: Int, window: Window, switch_ids: List<Int>, line_card_ids: List<Int> }
@@ -110,6 +118,8 @@ pub fn check_none_depends(edit tx: Tx, depends: sql.Where<Maintenance>) {
 pub fn in_the_way(id: Int) -> error.Error {
   error.conflict("maintenance {id} depends on it, and hasn't ended")
 }
+
+// ## The routes
 
 data Plan is Json {
   title: Name,
@@ -202,13 +212,14 @@ fn extend(_: Operator, edit tx: Tx, id: Int, input: Extension) -> Maintenance {
   Maintenance { ..maintenance, ends_at: input.ends_at }
 }
 
-pub fn database_time(edit tx: Tx) -> Moment { row.required(tx.one<Moment>("select now()")) }
-
 fn cancel(_: Operator, edit tx: Tx, id: Int) -> Maintenance {
   maintenance = find(edit tx, id)
   if maintenance.cancelled { return maintenance }
 
-  check_unfinished(edit tx, id)
+  if maintenance.has_ended_by_database_clock(edit tx) {
+    fail error.conflict("the maintenance is over")
+  }
+
   tx.must_change("update {Maintenance.rows()} set cancelled = true where id = {id}")
   notices.withdraw_cancelled(edit tx, "maintenance_id = {id}")
   Maintenance { ..maintenance, cancelled: true }

@@ -55,11 +55,11 @@ pub fn page(
 }
 
 // Those that their members may have, of maintenances that haven't ended, even if they're cancelled.
-pub fn mailed_and_unfinished() -> sql.Rows<Notice> {
+pub fn mailed_and_not_ended() -> sql.Rows<Notice> {
   Notice.rows()
     .where("""
       status in ('sent', 'unconfirmed')
-        and maintenance_id in (select maintenance.id from {maintenances.unfinished()})
+        and maintenance_id in (select maintenance.id from {maintenances.not_ended_by_database_clock()})
       """)
     .read_only()
 }

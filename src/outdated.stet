@@ -35,13 +35,13 @@ fn list_outdated(_: Operator, edit tx: Tx, paging: Paging) -> Page<Outdated> {
   var found = Map<Int, ImpactNow>(), after = copy wanted.after
   while found.size <= wanted.limit {
     request = PageRequest { after, limit: audience.batch_size }
-    batch = tx.page<Notice>(notices.mailed_and_unfinished(), "id", request)
+    batch = tx.page<Notice>(notices.mailed_and_not_ended(), "id", request)
     add_outdated(edit tx, batch.items, edit found)
     after = batch.next else break
   }
 
   // The library cuts the page, so that `next` is like any other list's.
-  rows = notices.mailed_and_unfinished().where("id = any({found.keys()})")
+  rows = notices.mailed_and_not_ended().where("id = any({found.keys()})")
   page = tx.page<Notice>(rows, "id", wanted)
   Page {
     items: page.items.map(notice => Outdated {

@@ -140,7 +140,7 @@ fn letter_to_send(edit tx: Tx, notice_id: Int) -> Letter? {
 
   notice = try notices.find_waiting(edit tx, notice_id)
   maintenance = maintenances.find(edit tx, notice.maintenance_id)
-  if maintenance.is_over(Clock.now()) {
+  if maintenance.has_ended_by_server_clock() {
     notices.withdraw(edit tx, notice_id, "the maintenance ended before it could be sent")
     return none
   }

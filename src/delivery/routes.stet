@@ -33,8 +33,9 @@ fn send_notices(_: Operator, edit tx: Tx, id: Int) -> Accepted<Queued> {
   if maintenance.cancelled { fail error.conflict("the maintenance was cancelled") }
 
   // Mailed members can be deleted once it's over by the database's clock, even if ours is behind.
-  maintenances.check_unfinished(edit tx, id)
-  if maintenance.is_over(Clock.now()) { fail error.conflict("the maintenance is over") }
+  if maintenance.has_ended_by_database_clock(edit tx) or maintenance.has_ended_by_server_clock() {
+    fail error.conflict("the maintenance is over")
+  }
 
   affected = audience.of(edit tx, maintenance)
   notice_ids = notices.add_missing(edit tx, id, affected)
