@@ -48,10 +48,15 @@ pub Maintenance is row_ids.Table {
 }
 
 pub fn Maintenance.work(self) -> Work {
+  window = Window { starts_at: @starts_at, ends_at: @ends_at }
+  work_of(@id.value, window, @switch_ids, @line_card_ids)
+}
+
+fn work_of(id: Int, window: Window, switch_ids: [Int], line_card_ids: [Int]) -> Work {
   Work {
-    id: @id.value,
-    window: Window { starts_at: @starts_at, ends_at: @ends_at },
-    gear: Gear { switch_ids: Set.of(@switch_ids), line_card_ids: Set.of(@line_card_ids) },
+    id,
+    window,
+    gear: Gear { switch_ids: Set.of(switch_ids), line_card_ids: Set.of(line_card_ids) },
   }
 }
 
@@ -90,6 +95,7 @@ pub fn all_going_ahead(edit tx: Tx) -> List<Maintenance> {
   tx.all<Maintenance>("select * from {going_ahead()} order by id")
 }
 
+// Each mail reads these, so they leave out the details and the filter, which may be long.
 data WorkRow is Row { id: Int, window: Window, switch_ids: List<Int>, line_card_ids: List<Int> }
 
 // The others that count when this one is judged, in order of id. There are none once it has ended.
@@ -101,11 +107,7 @@ pub fn overlapping(edit tx: Tx, own: Work) -> List<Work> {
     order by id
     """)
 
-  rows.map(other => Work {
-    id: other.id,
-    window: other.window,
-    gear: Gear { switch_ids: Set.of(other.switch_ids), line_card_ids: Set.of(other.line_card_ids) },
-  })
+  rows.map(other => work_of(other.id, other.window, other.switch_ids, other.line_card_ids))
 }
 
 // Refuses a deletion with 409, if one that's going ahead meets the condition.
