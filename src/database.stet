@@ -1,4 +1,21 @@
-// The tables.
+// The tables, and the rules that the database checks at each commit, whoever writes.
+//
+// A rule can't be edited once it has landed, so some steps below add one that a later step drops.
+// These are all of the rules in force, with the upgrade that has each. Keep the list up to date.
+//
+//     one_notice_each                              first_tables
+//     reserved_by_a_new_attempt                    notice_rules
+//     sent_is_final                                notice_rules
+//     reserved_until_declined                      notice_rules
+//     notice_is_never_moved                        notice_rules
+//     notice_lasts_as_long_as_its_member           notice_rules
+//     named_switch_is_kept_unless_cancelled        overlaps_and_cancellations
+//     named_line_card_is_kept_unless_cancelled     overlaps_and_cancellations
+//     mailed_notice_is_kept_unless_cancelled       overlaps_and_cancellations
+//     maintenance_is_final_but_for_two_changes     extensions
+//     closed_maintenance_keeps_its_end             extensions
+//
+// So are the tables' own keys and checks, and the triggers close_maintenances and set_city_match.
 import server/db
 import server/db_rules
 import server/idempotency_sql
@@ -172,11 +189,11 @@ pub fn Upgrade.steps(self) -> List<db.Step> {
         "not exists (select 1 from member where id = old.member_id)",
       ),
 
-      // The filter that's applied at each mail is then the one that the operator chose.
+      // Dropped later. See maintenance_is_final_but_for_two_changes.
       db_rules.on_update("maintenance_is_final", "maintenance", "false"),
     ]
     :deletion_rules => [
-      // Gear that's recorded again has a new id, so a maintenance would warn nobody on it.
+      // All three are dropped later. See the rules whose names add _unless_cancelled.
       db_rules.on_delete(
         "named_switch_is_kept",
         "switch",
@@ -187,8 +204,6 @@ pub fn Upgrade.steps(self) -> List<db.Step> {
         "line_card",
         "not exists (select 1 from maintenance where old.id = any(line_card_ids) and ends_at > now())",
       ),
-
-      // Nor would it know that a member who's recorded again has been mailed.
       db_rules.on_delete(
         "mailed_notice_is_kept",
         "notice",
@@ -212,6 +227,8 @@ pub fn Upgrade.steps(self) -> List<db.Step> {
         "add_maintenance_cancelled",
         "alter table maintenance add column cancelled boolean not null default false",
       ).block_rollback(),
+
+      // Dropped later. See maintenance_is_final_but_for_two_changes.
       db_rules.on_update(
         "maintenance_is_final_unless_cancelled",
         "maintenance",
@@ -225,7 +242,8 @@ pub fn Upgrade.steps(self) -> List<db.Step> {
       ),
       db_rules.drop("maintenance_is_final"),
 
-      // A cancelled maintenance can't be sent, so it needn't keep its gear or its members.
+      // A maintenance that's going ahead keeps the gear that it names. Gear that's recorded again
+      // has a new id, so the maintenance would warn nobody on it.
       db_rules.on_delete(
         "named_switch_is_kept_unless_cancelled",
         "switch",
@@ -244,6 +262,8 @@ pub fn Upgrade.steps(self) -> List<db.Step> {
           """,
       ),
       db_rules.drop("named_line_card_is_kept"),
+
+      // It also keeps its mailed members, or one who's recorded again would be mailed again.
       db_rules.on_delete(
         "mailed_notice_is_kept_unless_cancelled",
         "notice",
@@ -255,7 +275,8 @@ pub fn Upgrade.steps(self) -> List<db.Step> {
       db_rules.drop("mailed_notice_is_kept"),
     ]
     :extensions => [
-      // Until it's cancelled, a maintenance can also be given a later end.
+      // A maintenance can be given a later end or be cancelled, and never changes after that
+      // cancellation. So the filter that's applied at each mail is the one that the operator chose.
       db_rules.on_update(
         "maintenance_is_final_but_for_two_changes",
         "maintenance",
