@@ -54,6 +54,7 @@ fn add_switch(_: Operator, edit tx: Tx, input: SwitchInput) -> Created<Switch> {
 }
 
 fn replace_switch(_: Operator, edit tx: Tx, id: Int, input: SwitchInput) -> Switch {
+  // A new name is judged by itself, with the city as it was.
   renames.rename<Switch>(edit tx, id, input.name)
   error.found(tx.execute_one<Switch>("""
     update {Switch.rows()} set city = {input.city}, city_key = {cities.without_case(input.city)}
@@ -125,6 +126,8 @@ fn add_route_server(_: Operator, edit tx: Tx, input: RouteServerInput) -> Create
 
 fn replace_route_server(_: Operator, edit tx: Tx, id: Int, input: RouteServerInput) -> RouteServer {
   check_line_card(edit tx, input.line_card_id)
+
+  // A new name is judged by itself, with the line card as it was.
   renames.rename<RouteServer>(edit tx, id, input.name)
   error.found(tx.execute_one<RouteServer>("""
     update {RouteServer.rows()} set line_card_id = {input.line_card_id} where id = {id} returning *
