@@ -3,7 +3,7 @@
 //
 //     Step                                  For a switch                 For a filter
 //     1. Case is ignored, and ß is ss.      `without_case`, saved as     `without_case`
-//        Accents count.                     `city_key`
+//        Accents count, however typed.      `city_key`
 //     2. I, İ, ı and i are one letter.      The trigger set_city_match,  `with_one_i`
 //                                           saved as `city_match`
 //

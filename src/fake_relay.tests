@@ -97,7 +97,7 @@ pub fn with_members(count: Int, steps: fn()) {
       _ = scene.add_port(member_id, scene.PortBody { line_card_id, number })
     }
 
-    _ = scene.add_filter("all", "true")
+    _ = scene.add_filter("chosen", "true")
     _ = scene.plan(taking(1))
     steps()
   })

@@ -5,8 +5,7 @@ import server/scenarios { anonymous, becomes_true, checkpoint, consistently }
 import ./exchanges { with_exchange }
 import ./mails { becomes_idle, mails_to, send, send_while_relay_is_down, statuses, try_send }
 import ./scene {
-  PlanBody, PortBody, audience_of, cancel, extend, is_held_by, operator, taking, test_keys,
-  with_server,
+  PlanBody, PortBody, audience_of, is_held_by, operator, taking, test_keys, with_server,
 }
 
 with scenarios
